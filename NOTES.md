@@ -1,0 +1,15 @@
+# Notes
+
+## Open questions about the spec
+- **Is a day judged by what was known then, or with hindsight?** By what was known: a decision uses only the notices received by that day, since nobody can switch on yesterday's account. So a late notice takes effect on the day it arrives.
+- **How long are retention and the waiting period?** The spec gives no figures. They are options, with defaults of 90 and 180 days, and both systems get the same ones.
+- **When does retention start if a leaver's notice is late, or the engagement is withdrawn?** On the day that the account was really closed, so that one mistaken notice can't delete a working account. If a late notice shows that the person worked beyond that day, it starts after their last day.
+- **What does a records hold cover?** A person: their account, and every username that they have had, even if the hold arrives after the deletion. It protects them from the day it's received, even if its first day is still to come. A name that somebody else already has isn't taken back.
+
+## Rules that must always hold
+1. My account is active exactly when an engagement covers the day and no suspension applies.
+2. If I come back while my account is retained, I get that account back, with its username.
+3. My username is never given to someone else while I have it, during its waiting period, or while my records are on hold.
+4. My account is never deleted while I'm engaged or due back, while my records are on hold, or before its retention is over.
+5. An out-of-date notice that arrives late never undoes a newer one, such as a withdrawal.
+6. The comparison lists every day on which the two systems treat an account differently, and no other day.
