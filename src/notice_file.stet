@@ -1,0 +1,89 @@
+// Notices as CSV. README.md describes the columns.
+import csv
+import time
+import ./notices { Content, Id, Notice, Period }
+
+type Kind = engagement | suspension | hold | withdrawal
+
+data Row {
+  received: time.Date,
+  written: time.Date,
+  person: Id,
+  record: Id,
+  kind: Kind,
+  first: time.Date?,
+  last: time.Date?,
+  name: Text,
+}
+
+Row is csv.Csv
+
+pub table Problem   | message: Str {
+  received_too_soon | "it's received before it's written"
+  no_first_day      | "it needs a first day"
+  ends_too_soon     | "its last day is before its first"
+  no_name           | "an engagement needs the person's name"
+  dated_withdrawal  | "a withdrawal has no first or last day: to end a record, send it again"
+  kind_changed      | "another notice gives this record a different kind"
+}
+
+pub data BadNotice { line: Int, problem: Problem }
+
+BadNotice is Shown {
+  fn text(self) -> Text { "line {@line}: {@problem.message}" }
+}
+
+fn Row.period(self) -> Period {
+  first = @first else fail Problem.no_first_day
+  last = @last.map(date => date.day_number())
+  if last is some(day) and day < first.day_number() { fail Problem.ends_too_soon }
+  Period { first: first.day_number(), last }
+}
+
+fn Row.content(self) -> Content {
+  match @kind {
+    :engagement if @name.is_blank() => fail Problem.no_name
+    :engagement => :engagement(@period(), @name)
+    :suspension => :suspension(@period())
+    :hold => :hold(@period())
+    :withdrawal if @first is none and @last is none => :withdrawal
+    :withdrawal => fail Problem.dated_withdrawal
+  }
+}
+
+fn Row.notice(self) -> Notice {
+  if @received < @written { fail Problem.received_too_soon }
+
+  Notice {
+    received: @received.day_number(),
+    written: @written.day_number(),
+    person: @person,
+    record: @record,
+    content: @content(),
+  }
+}
+
+// Returns the notices in order of arrival. Those of one day keep the file's order.
+pub fn parse(text: Str) -> List<Notice> {
+  var rows = csv.named_reader(text, ',')
+  for column in csv.column_names<Row>() {
+    if not rows.names.has(column) {
+      fail csv.RecordError { column, line: 1, message: "the header doesn't have this column" }
+    }
+  }
+
+  var arrivals = List<Notice>(), kinds = Map<(Id, Id), Kind>()
+  while rows.next() {
+    row = rows.decode<Row>()
+    arrivals.push(row.notice() catch problem { fail BadNotice { line: rows.line, problem } })
+
+    // Otherwise a suspension that reused an engagement's id would silently replace it.
+    if row.kind != :withdrawal
+        and kinds.get_or_insert((row.person, row.record), row.kind) != row.kind {
+      fail BadNotice { line: rows.line, problem: :kind_changed }
+    }
+  }
+
+  arrivals.sort_by(notice => notice.received)
+  arrivals
+}

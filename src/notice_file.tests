@@ -1,0 +1,52 @@
+const header = "received,written,person,record,kind,first,last,name\n"
+
+test "each kind of notice is read, in order of arrival" {
+  arrivals = parse(
+    header + """
+      1970-01-09,1970-01-02,p1,E1,withdrawal,,,
+      1970-01-03,1970-01-01,p1,S1,suspension,1970-01-05,1970-01-05,
+      1970-01-03,1970-01-03,p1,E1,engagement,1970-01-04,,"Smith, Jo"
+      1970-01-01,1970-01-01,p2,S1,hold,1970-01-01,1970-01-02,
+      """
+  )
+  expect arrivals.map(notice => notice.content) == [
+    :hold(Period { first: 0, last: 1 }),
+    :suspension(Period { first: 4, last: 4 }),
+    :engagement(Period { first: 3, last: none }, "Smith, Jo"),
+    :withdrawal,
+  ]
+  expect arrivals[3]
+    == Notice { received: 8, written: 1, person: "p1", record: "E1", content: :withdrawal }
+}
+
+test "a notice that makes no sense is refused, with its line" {
+  (row, problem) = each(
+    ("2026-01-01,2026-01-02,p,H,hold,2026-01-01,,", Problem.received_too_soon),
+    ("2026-01-01,2026-01-01,p,H,hold,,2026-01-01,", Problem.no_first_day),
+    ("2026-01-01,2026-01-01,p,H,hold,2026-01-02,2026-01-01,", Problem.ends_too_soon),
+    ("2026-01-01,2026-01-01,p,E,engagement,2026-01-01,, ", Problem.no_name),
+    ("2026-01-01,2026-01-01,p,H,withdrawal,,2026-03-01,", Problem.dated_withdrawal),
+    ("2026-01-01,2026-01-01,p,H,suspension,2026-01-01,,", Problem.kind_changed),
+  )
+  text = "{header}2026-01-01,2026-01-01,p,H,hold,2026-01-01,,\n{row}"
+  expect parse(text) fails BadNotice { line: 3, .. }
+  _ = parse(text) catch BadNotice(bad) { expect bad.problem == problem }
+}
+
+test "a bad cell or a missing column is refused" {
+  expect parse("{header}2026-02-30,2026-01-01,p,H,withdrawal,,,") fails csv.RecordError {
+    column: "received",
+    line: 2,
+    ..,
+  }
+
+  expect parse("{header}2026-01-01,2026-01-01,p ,H,withdrawal,,,") fails csv.RecordError {
+    column: "person",
+    line: 2,
+    ..,
+  }
+
+  expect parse(header.replace("last", "end")) fails csv.RecordError { column: "last", .. }
+  expect parse("") fails csv.RecordError { column: "received", .. }
+  expect parse(header).is_empty()
+}
