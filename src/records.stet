@@ -1,0 +1,60 @@
+// What is known about one person, and what it says about any given day.
+import ./notices { Content, Day, Id, Notice }
+
+pub data Version { written: Day, content: Content }
+
+// A withdrawn record stays here, so that a late copy of the original can't bring it back.
+pub type Records { pub readonly latest: Map<Id, Version> = Map() }
+
+pub fn Records.new() -> Records { Records {} }
+
+// The notice that was written last counts. Of two from the same day, the later arrival does.
+pub fn Records.receive(edit self, notice: Notice) {
+  claim if (old @latest).get(notice.record) is some(known) and known.written > notice.written {
+    @latest.get(notice.record) == known
+  } else {
+    @latest.get(notice.record) == Version { written: notice.written, content: notice.content }
+  }
+
+  claim every other: Id {
+    other == notice.record or @latest.get(other) == (old @latest).get(other)
+  }
+
+  if @latest.get(notice.record) is some(known) and known.written > notice.written { return }
+  @latest[notice.record] = Version { written: notice.written, content: notice.content }
+}
+
+// The name on an engagement that covers the day, or none if no engagement does.
+pub fn Records.engaged_as(self, day: Day) -> Text? {
+  claim (result is not none) == @is_engaged(day)
+
+  for _, version in @latest {
+    if version.content is :engagement(period, full_name) and period.covers(day) { return full_name }
+  }
+
+  none
+}
+
+pub fn Records.is_engaged(self, day: Day) -> Bool {
+  any _, version in @latest {
+    version.content is :engagement(period, _) and period.covers(day)
+  }
+}
+
+pub fn Records.is_suspended(self, day: Day) -> Bool {
+  any _, version in @latest {
+    version.content is :suspension(period) and period.covers(day)
+  }
+}
+
+// Whether an engagement covers this day or a later one.
+pub fn Records.is_expected(self, day: Day) -> Bool {
+  any _, version in @latest {
+    version.content is :engagement(period, _) and not period.is_over(day)
+  }
+}
+
+// A hold that hasn't begun counts too, since what's deleted today can't be held tomorrow.
+pub fn Records.is_held(self, day: Day) -> Bool {
+  any _, version in @latest { version.content is :hold(period) and not period.is_over(day) }
+}
