@@ -1,0 +1,3 @@
+module joiners
+
+go 1.23
