@@ -19,7 +19,7 @@ pub fn Period.covers(self, day: Day) -> Bool {
   @first <= day and not @is_over(day)
 }
 
-pub fn Period.is_over(self, day: Day) -> Bool { @last is some(last) and last < day }
+pub fn Period.is_over(self, day: Int) -> Bool { @last is some(last) and last < day }
 
 // All that one record says. A correction states the whole record again.
 pub type Content =

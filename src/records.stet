@@ -48,7 +48,7 @@ pub fn Records.is_suspended(self, day: Day) -> Bool {
 }
 
 // Whether an engagement covers this day or a later one.
-pub fn Records.is_expected(self, day: Day) -> Bool {
+pub fn Records.is_expected(self, day: Int) -> Bool {
   any _, version in @latest {
     version.content is :engagement(period, _) and not period.is_over(day)
   }

@@ -1,4 +1,5 @@
 import ./notices { Period }
+import ./samples { job }
 
 fn after(versions: [(Id, Day, Content)]) -> Records {
   var records = Records.new()
@@ -8,8 +9,6 @@ fn after(versions: [(Id, Day, Content)]) -> Records {
 
   records
 }
-
-fn job(first: Day, last: Day?) -> Content { :engagement(Period { first, last }, "Jo Smith") }
 
 test "the end of a contract leaves an overlapping job alone" {
   records = after([("C", 0, job(10, 20)), ("E", 0, job(18, none))])
