@@ -8,14 +8,23 @@ pub data Account {
   username: Username,
   opened: Day,
   status: Status,
-  since: Day,  // when it got this status
+  since: Day,                           // when it got this status
+  passed_over: List<Reservation> = [],  // the earlier proposals that were unused, but reserved
 }
+
+// Why a name that nobody has can't be given out.
+pub data Reservation { username: Username, former_owner: Id, reason: Reason }
+pub type Reason = waiting_period | records_hold
+
+data Deletion { person: Id, day: Day }
 
 pub type Directory {
   pub readonly policy: Policy,
   pub readonly people: Map<Id, Records> = Map(),
   pub readonly accounts: Map<Id, Account> = Map(),
   holders: Map<Username, Id> = Map(),
+  // These are never forgotten, since a hold can arrive at any time.
+  deletions: Map<Username, List<Deletion>> = Map(),
 }
 
 pub data NoFreeName { person: Id }
@@ -44,14 +53,24 @@ pub fn Directory.review(edit self, person: Id, day: Day) {
   }
 
   status = status_on(@people[person], day)
-  if @accounts.get(person) is some(account) {
-    if account.status != status {
-      @accounts[person] = Account { ..account, status, since: day }
+  if @accounts.get(person) is some(before) {
+    account = if before.status == status {
+      before
+    } else {
+      Account { ..before, status, since: day }
+    }
+
+    if is_due_for_deletion(account, @people[person], day, @policy) {
+      _ = @accounts.swap_remove(person)
+      _ = @holders.swap_remove(account.username)
+      @deletions.get_or_insert(account.username, []).push(Deletion { person, day })
+    } else {
+      @accounts[person] = account
     }
   } else if @people[person].engaged_as(day) is some(full_name) {
-    username = @choose_username(person, full_name)
+    (username, passed_over) = @choose_username(person, full_name, day)
     @holders[username] = person
-    @accounts[person] = Account { username, opened: day, status, since: day }
+    @accounts[person] = Account { username, opened: day, status, since: day, passed_over }
   }
 }
 
@@ -60,12 +79,47 @@ fn status_on(known: Records, day: Day) -> Status {
   if known.is_suspended(day) { :suspended } else { :active }
 }
 
+// Retention has to have passed since the account closed, and also since the end of every
+// engagement. Those differ when a notice is late or withdrawn.
+fn is_due_for_deletion(account: Account, known: Records, day: Day, policy: Policy) -> Bool {
+  account.status == :retained
+    and account.since + policy.retention_days <= day
+    and not known.is_expected(day - policy.retention_days)
+    and not known.is_held(day)
+}
+
 // Takes the Go module's first proposal that's free. One must be, unless it repeats itself.
-fn Directory.choose_username(self, person: Id, full_name: Str) -> Username {
-  for refused in 0..=@holders.size {
+fn Directory.choose_username(
+  self,
+  person: Id,
+  full_name: Str,
+  day: Day,
+) -> (Username, List<Reservation>) {
+  var passed_over = List<Reservation>()
+  for refused in 0..=@holders.size + @deletions.size {
     username = OldModule.propose_username(full_name, refused)
-    if not @holders.has(username) { return username }
+    if @holders.has(username) { continue }
+
+    reservation = @reservation(username, person, day) else return (username, passed_over)
+    passed_over.push(reservation)
   }
 
   fail NoFreeName { person }
+}
+
+// A name is never reserved against its own former owner.
+fn Directory.reservation(self, username: Username, applicant: Id, day: Day) -> Reservation? {
+  for deletion in try @deletions.get(username) {
+    if deletion.person == applicant { continue }
+
+    if @people[deletion.person].is_held(day) {
+      return Reservation { username, former_owner: deletion.person, reason: :records_hold }
+    }
+
+    if day <= deletion.day + @policy.waiting_days {
+      return Reservation { username, former_owner: deletion.person, reason: :waiting_period }
+    }
+  }
+
+  none
 }

@@ -1,4 +1,4 @@
-import ./samples { job, sent, short_policy, suspension }
+import ./samples { hold, job, sent, short_policy, suspension }
 
 // Reviews everybody on every day up to `last_day`.
 fn directory_on(last_day: Day, arrivals: [Notice]) -> Directory {
@@ -48,4 +48,65 @@ test "a module that only proposes a taken name is reported" {
     sent(0, "a", "E", job(0, 5)),
     sent(0, "b", "E", job(0, 5)),
   ]) fails NoFreeName { person: "b" }
+}
+
+// The first day on which "a", who had an account on day 0, has none.
+fn deletion_day(arrivals: [Notice]) -> Day? {
+  for day in 0..100 {
+    if not directory_on(day, arrivals).accounts.has("a") { return day }
+  }
+
+  none
+}
+
+// This account closes on day 5 and is deleted on day 15. Its name is reserved through day 35.
+const leaver = sent(0, "a", "E", job(0, 4))
+
+test "an account is deleted when its retention is over" { expect deletion_day([leaver]) == 15 }
+
+test "a late notice never shortens retention" {
+  stayer = sent(0, "a", "E", job(0, none))
+  expect deletion_day([stayer, sent(50, "a", "E", each(job(0, 4), :withdrawal))]) == 60
+  expect deletion_day([leaver, sent(12, "a", "E", job(0, 9))]) == 20
+}
+
+test "an account is kept for somebody who is due back" {
+  offer = sent(15, "a", "E2", job(40, none))
+  expect deletion_day([leaver, offer]) is none
+  expect deletion_day([leaver, offer, sent(30, "a", "E2", :withdrawal)]) == 30
+}
+
+test "an account is kept until its last hold is over" {
+  expect deletion_day([leaver, sent(1, "a", "H1", hold(1, 20)), sent(2, "a", "H2", hold(25, 30))])
+    == 31
+}
+
+fn newcomer(day: Day, earlier: [Notice]) -> Account {
+  directory_on(day, earlier + [sent(day, "z", "E", job(day, none))]).accounts["z"]
+}
+
+test "a name is reserved to the last day of its waiting period" {
+  expect newcomer(each(14, 15, 35), [leaver]).username == "jsmith2"
+  expect newcomer(35, [leaver]).passed_over
+    == [Reservation { username: "jsmith", former_owner: "a", reason: :waiting_period }]
+  expect newcomer(36, [leaver]).username == "jsmith"
+}
+
+test "a hold reserves a name even if it arrives after the waiting period" {
+  held = [leaver, sent(40, "a", "H", hold(0, 50))]
+  expect newcomer(each(40, 50), held).passed_over
+    == [Reservation { username: "jsmith", former_owner: "a", reason: :records_hold }]
+  expect newcomer(51, held).username == "jsmith"
+}
+
+test "a hold on any former owner reserves the name" {
+  earlier = [leaver, sent(36, "b", "E", job(36, 36)), sent(40, "a", "H", hold(40, none))]
+  expect directory_on(40, earlier).accounts["b"].username == "jsmith"
+  expect newcomer(90, earlier).username == "jsmith2"
+}
+
+test "somebody who returns after deletion gets a new account, and can have their own name" {
+  arrivals = [leaver, sent(16, "a", "H", hold(16, none)), sent(20, "a", "E2", job(20, none))]
+  expect directory_on(20, arrivals).accounts["a"]
+    == Account { username: "jsmith", opened: 20, status: :active, since: 20 }
 }
