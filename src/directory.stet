@@ -2,7 +2,7 @@
 import ./accounts { Policy, Status }
 import ./notices { Day, Id, Notice }
 import ./old_module { OldModule, Username }
-import ./records { Records }
+import ./records { Records, sooner }
 
 pub data Account {
   username: Username,
@@ -72,6 +72,18 @@ pub fn Directory.review(edit self, person: Id, day: Day) {
     @holders[username] = person
     @accounts[person] = Account { username, opened: day, status, since: day, passed_over }
   }
+}
+
+// After a review, the next day on which another could change anything, unless a notice comes first.
+pub fn Directory.next_review(self, person: Id, day: Day) -> Day? {
+  require @people.has(person)
+
+  var turn = @people[person].next_turn(day, @policy.retention_days)
+  if @accounts.get(person) is some(account) and account.status == :retained {
+    turn = sooner(turn, account.since + @policy.retention_days, after: day)
+  }
+
+  Day.of(try turn)  // A day after the year 9999 never comes.
 }
 
 fn status_on(known: Records, day: Day) -> Status {

@@ -43,6 +43,10 @@ pub fn Content.period(self) -> Period? {
   }
 }
 
+pub fn are_in_arrival_order(arrivals: [Notice]) -> Bool {
+  every at in 1..arrivals.size { arrivals[at - 1].received <= arrivals[at].received }
+}
+
 pub fn date_of(day: Day) -> time.Date { time.Date.from_day_number(day) }
 
 expect Period { first: 5, last: 5 }.covers(5)

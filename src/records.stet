@@ -1,4 +1,5 @@
 // What is known about one person, and what it says about any given day.
+import ./accounts { Days }
 import ./notices { Content, Day, Id, Notice }
 
 pub data Version { written: Day, content: Content }
@@ -57,4 +58,23 @@ pub fn Records.is_expected(self, day: Int) -> Bool {
 // A hold that hasn't begun counts too, since what's deleted today can't be held tomorrow.
 pub fn Records.is_held(self, day: Day) -> Bool {
   any _, version in @latest { version.content is :hold(period) and not period.is_over(day) }
+}
+
+// The first day after this one on which a record begins or ends, or an engagement has been over
+// for the whole of its retention.
+pub fn Records.next_turn(self, day: Day, retention_days: Days) -> Int? {
+  var turn: Int? = none
+  for _, version in @latest {
+    period = version.content.period() else continue
+    turn = sooner(turn, period.first, after: day)
+    last = period.last else continue
+    turn = sooner(turn, last + 1, after: day)
+    turn = sooner(turn, last + 1 + retention_days, after: day)
+  }
+
+  turn
+}
+
+pub fn sooner(best: Int?, candidate: Int, after: Day) -> Int? {
+  if candidate <= after { best } else { min(best else candidate, candidate) }
 }

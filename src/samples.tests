@@ -13,3 +13,50 @@ pub fn hold(first: Day, last: Day?) -> Content { :hold(Period { first, last }) }
 pub fn sent(day: Day, person: Id, record: Id, content: Content) -> Notice {
   Notice { received: day, written: day, person, record, content }
 }
+
+// A generated notice. With few people, records and days, they often overlap and overtake.
+pub data Drawn {
+  person: Who,
+  kind: DrawnKind,
+  is_second_record: Bool,
+  gap: Few,    // days since the previous arrival
+  delay: Few,  // days on the way
+  start: Offset,
+  length: Few?,
+}
+
+pub type Who = ann | bob | cy
+pub type DrawnKind = job | short_job | suspension | hold | no_job | no_suspension | no_hold
+pub type Few = Int where 0 <= it <= 6
+pub type Offset = Int where -6 <= it <= 6
+
+pub fn arrivals_of(drawn: [Drawn]) -> List<Notice> {
+  var arrivals = List<Notice>(), received = 0
+  for each_one in drawn {
+    received += each_one.gap
+    first = received + each_one.start
+    last: Day? = each_one.length.map(days => first + days)
+    (record, content): (Str, Content) = match each_one.kind {
+      :job => ("E", job(first, last))
+      :short_job => ("E", job(received, received + 1))
+      :suspension => ("S", suspension(first, last))
+      :hold => ("H", hold(first, last))
+      :no_job => ("E", :withdrawal)
+      :no_suspension => ("S", :withdrawal)
+      :no_hold => ("H", :withdrawal)
+    }
+
+    arrivals.push(Notice {
+      received,
+      written: received - each_one.delay,
+      person: each_one.person.name,
+      record: if each_one.is_second_record { "{record}2" } else { "{record}1" },
+      content,
+    })
+  }
+
+  arrivals
+}
+
+// Nothing changes after this day, under a policy of a few days.
+pub fn quiet_day(arrivals: [Notice]) -> Day { (arrivals.last()?.received else 0) + 30 }
