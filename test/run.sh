@@ -19,7 +19,7 @@ expect_text() {
 }
 
 printf 'Zo\353\n' > latin1.csv
-expect_exit 2 "$PROGRAM" latin1.csv
+expect_exit 2 "$PROGRAM" decide latin1.csv
 expect_text err "aren't UTF-8"
 
 expect_exit 0 "$PROGRAM" --help
