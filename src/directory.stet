@@ -53,19 +53,16 @@ pub fn Directory.review(edit self, person: Id, day: Day) {
   }
 
   status = status_on(@people[person], day)
-  if @accounts.get(person) is some(before) {
-    account = if before.status == status {
-      before
-    } else {
-      Account { ..before, status, since: day }
+  if edit @accounts.get(person) is some(account) {
+    if account.status != status {
+      account.status = status
+      account.since = day
     }
 
     if is_due_for_deletion(account, @people[person], day, @policy) {
-      _ = @accounts.swap_remove(person)
       _ = @holders.swap_remove(account.username)
       @deletions.get_or_insert(account.username, []).push(Deletion { person, day })
-    } else {
-      @accounts[person] = account
+      _ = @accounts.swap_remove(person)
     }
   } else if @people[person].engaged_as(day) is some(full_name) {
     (username, passed_over) = @choose_username(person, full_name, day)

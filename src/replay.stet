@@ -44,8 +44,8 @@ fn Replay.review_before(edit self, end: Int) {
 }
 
 fn Replay.review(edit self, person: Id, day: Day) {
-  before: Account? = @directory.accounts.get(person)
+  before: Account? = copy @directory.accounts.get(person)
   @directory.review(person, day)
-  account: Account? = @directory.accounts.get(person)
+  account: read Account? = @directory.accounts.get(person)
   if account != before { @decisions.push(Decision { day, person, account }) }
 }
