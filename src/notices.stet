@@ -3,7 +3,8 @@ import time
 
 pub type Day = time.DayNumber
 
-pub const end_of_calendar: Day = 2_932_896  // 9999-12-31
+pub const start_of_calendar: Day = -719_528  // 0000-01-01
+pub const end_of_calendar: Day = 2_932_896   // 9999-12-31
 
 // Names a person or one of their records. A stray space would make one person into two.
 pub type Id = Text where is_id(it), "must be printable ASCII with no spaces"

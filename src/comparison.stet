@@ -1,0 +1,106 @@
+// Runs the same notices through the old module and the new rules, and says where they part.
+import ./accounts { Policy, Status }
+import ./directory { Reservation }
+import ./notices { Day, Id, Notice, Period }
+import ./old_module { OldModule, Standing, Step }
+import ./replay { Decision }
+import ./timeline { Change, Mismatch, Timeline }
+
+// A run of days on each of which the two systems give a person the same two different things.
+pub data Difference {
+  person: Id,
+  period: Period,
+  by_old: Standing?,
+  by_new: Standing?,
+  old_cause: Text?,           // the old module's latest step for this person
+  reservation: Reservation?,  // why the new rules refused the username that the old module gave
+}
+
+pub data Comparison {
+  people: Size,
+  differences: List<Difference>,  // by person in order of arrival, and then by day
+  last_change: Day?,              // after this, both systems leave every account as it is
+}
+
+// What the old module does wrong, if the new rules are right.
+pub table Effect    | title: Str {
+  locked_out        | "locked out"
+  suspension_missed | "suspension missed"
+  left_open         | "left open"
+  account_missing   | "account missing"
+  account_left_over | "account left over"
+  wrong_reason      | "off for another reason"
+  name_reused       | "reserved name reused"
+  other_name        | "other username"
+}
+
+// This is none if the statuses are the same.
+table status_effect(by_old: Status?, by_new: Status?) -> Effect? {
+  some(:active)    | some(:active)    => none
+  _                | some(:active)    => :locked_out
+  some(:active)    | some(:suspended) => :suspension_missed
+  some(:active)    | _                => :left_open
+  none             | none             => none
+  none             | _                => :account_missing
+  _                | none             => :account_left_over
+  some(:suspended) | some(:suspended) => none
+  some(:retained)  | some(:retained)  => none
+  _                | _                => :wrong_reason
+}
+
+pub fn Difference.effect(self) -> Effect {
+  status_effect(@by_old?.status, @by_new?.status)
+    else if @reservation is none { :other_name } else { :name_reused }
+}
+
+data History { steps: List<Step> = [], decisions: List<Decision> = [] }
+
+pub fn compare(arrivals: [Notice], policy: Policy) -> Comparison {
+  steps = OldModule.run(arrivals, policy, notices.end_of_calendar)
+  decisions = replay.decide(arrivals, policy)
+  last_change = [steps.last()?.day, decisions.last()?.day].filter_map(day => day).max()
+
+  var histories = Map<Id, History>()
+  for notice in arrivals { _ = histories.get_or_insert(notice.person, History {}) }
+  for step in take steps { histories[step.person].steps.push(step) }
+  for decision in take decisions { histories[decision.person].decisions.push(decision) }
+
+  var differences = List<Difference>()
+  for person, history in histories {
+    for mismatch in history.mismatches() { differences.push(history.explain(person, mismatch)) }
+  }
+
+  Comparison { people: histories.size, differences, last_change }
+}
+
+fn History.mismatches(self) -> List<Mismatch> {
+  by_old = @steps.map(step => Change { day: step.day, standing: step.standing })
+  by_new = @decisions.map(decision => Change {
+    day: decision.day,
+    standing: decision.account.map(has => Standing { username: has.username, status: has.status }),
+  })
+
+  timeline.mismatches(Timeline { changes: by_old }, Timeline { changes: by_new })
+}
+
+fn History.explain(self, person: Id, mismatch: Mismatch) -> Difference {
+  day = mismatch.period.first
+  Difference {
+    person,
+    period: mismatch.period,
+    by_old: mismatch.by_old,
+    by_new: mismatch.by_new,
+    old_cause: @steps.last_where(step => step.day <= day)?.cause,
+    reservation: if mismatch.by_old is some(has) {
+      @reservation_of(has.username, day)
+    } else {
+      none
+    },
+  }
+}
+
+fn History.reservation_of(self, username: Str, day: Day) -> Reservation? {
+  decision = try @decisions.last_where(made => made.day <= day)
+  account = try decision.account
+  account.passed_over.first_where(reserved => reserved.username == username)
+}

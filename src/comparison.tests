@@ -1,0 +1,68 @@
+import ./samples { Drawn, Few, arrivals_of, hold, job, quiet_day, sent, short_policy, suspension }
+
+fn effects(arrivals: [Notice]) -> List<(Id, Day, Day?, Effect)> {
+  compare(arrivals, short_policy).differences
+    .map(found => (found.person, found.period.first, found.period.last, found.effect()))
+}
+
+test "a contractor who becomes an employee is locked out by the old module" {
+  arrivals = [sent(0, "a", "C", job(0, 10)), sent(5, "a", "E", job(8, none))]
+  expect effects(arrivals) == [("a", 11, 20, :locked_out), ("a", 21, none, :locked_out)]
+  expect compare(arrivals, short_policy).differences[0].old_cause == "C ended"
+}
+
+test "a status that the old module changes and restores within a day is no difference" {
+  expect effects([sent(0, "a", "C", job(0, 10)), sent(5, "a", "E", job(11, none))]).is_empty()
+}
+
+test "overlapping suspensions, and one that outlasts the job" {
+  expect effects([
+    sent(0, "a", "E", job(0, 9)),
+    sent(1, "a", "S1", suspension(1, 3)),
+    sent(1, "a", "S2", suspension(2, 5)),
+    sent(8, "a", "S3", suspension(8, 12)),
+  ]) == [("a", 4, 5, :suspension_missed), ("a", 13, 19, :left_open), ("a", 20, none, :left_open)]
+}
+
+test "a name on hold is reused by the old module" {
+  arrivals = [
+    sent(0, "a", "E", job(0, 4)),
+    sent(16, "a", "H", hold(16, none)),
+    sent(40, "b", "E", job(40, none)),
+  ]
+  expect effects(arrivals) == [("b", 40, none, :name_reused)]
+  expect compare(arrivals, short_policy).differences[0].reservation
+    == Reservation { username: "jsmith", former_owner: "a", reason: :records_hold }
+}
+
+test "somebody who is due back loses their account and name under the old module" {
+  expect effects([sent(0, "a", "E1", job(0, 4)), sent(10, "a", "E2", job(20, none))])
+    == [("a", 15, 19, :account_missing), ("a", 20, none, :other_name)]
+}
+
+test "statuses have an effect exactly when they differ" (by_old: Status?, by_new: Status?) {
+  expect (status_effect(by_old, by_new) is none) == (by_old == by_new)
+}
+
+test "each day on which the two differ is listed once, and no other day is" (
+  drawn: List<Drawn>,
+  retention_days: Few,
+  waiting_days: Few,
+) {
+  arrivals = arrivals_of(drawn)
+  policy = Policy { retention_days, waiting_days }
+  steps = OldModule.run(arrivals, policy, quiet_day(arrivals))
+  decisions = replay.decide(arrivals, policy)
+  differences = compare(arrivals, policy).differences
+  for day in -1..=quiet_day(arrivals) {
+    for person in ["ann", "bob", "cy"] {
+      by_old = steps.last_where(step => step.person == person and step.day <= day)?.standing
+      by_new = decisions
+        .last_where(made => made.person == person and made.day <= day)?.account
+        .map(has => Standing { username: has.username, status: has.status })
+      listed = differences.filter(found => found.person == person and found.period.covers(day))
+      expect listed.map(found => (found.by_old, found.by_new))
+        == if by_old == by_new { [] } else { [(by_old, by_new)] }
+    }
+  }
+}
