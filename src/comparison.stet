@@ -53,6 +53,14 @@ pub fn Difference.effect(self) -> Effect {
     else if @reservation is none { :other_name } else { :name_reused }
 }
 
+// Leaves out everything after the day.
+pub fn Comparison.cut_off(edit self, last_day: Day) {
+  @differences.retain(found => found.period.first <= last_day)
+  for edit found in @differences {
+    if found.period.covers(last_day) { found.period.last = last_day }
+  }
+}
+
 data History { steps: List<Step> = [], decisions: List<Decision> = [] }
 
 pub fn compare(arrivals: [Notice], policy: Policy) -> Comparison {

@@ -2,7 +2,9 @@
 import cli
 import io
 import system
+import time
 import ./accounts { Days, Policy }
+import ./comparison
 import ./notice_file
 import ./notices { Notice }
 import ./replay
@@ -16,9 +18,17 @@ data Options {
 }
 
 type Command =
+  | compare(Compare)              // list the days on which the old module and the new rules differ
   | decide(file: cli.FileOrDash)  // list what the new rules do to each account
 
+data Compare {
+  file: cli.FileOrDash,
+  until: time.Date?,  // leave out the days after this one
+  each_day: Bool,     // print CSV with a row for each day, instead of a line for each run of days
+}
+
 Options is cli.Cli { command as "COMMAND" }
+Compare is cli.Cli { file as "FILE", until as "--until DATE" }
 
 data NotUtf8 {}
 
@@ -31,9 +41,24 @@ fn read_notices(file: cli.FileOrDash) -> List<Notice> {
   notice_file.parse(bytes.utf8() else fail NotUtf8 {})
 }
 
+// As with diff, the exit code is 1 if there are differences.
+fn run_compare(options: Compare, policy: Policy) -> u8 {
+  var compared = comparison.compare(read_notices(options.file), policy)
+  if options.until is some(date) { compared.cut_off(date.day_number()) }
+
+  if options.each_day {
+    io.with_stdout(add => report.write_each_day(compared, add))
+  } else {
+    io.write_stdout(report.difference_table(compared))
+  }
+
+  if compared.differences.is_empty() { 0 } else { 1 }
+}
+
 fn run(options: Options) -> u8 {
   policy = Policy { retention_days: options.retention_days, waiting_days: options.waiting_days }
   match options.command {
+    :compare(compare) => run_compare(compare, policy)
     :decide(file) => {
       io.write_stdout(report.decision_table(replay.decide(read_notices(file), policy)))
       0

@@ -29,6 +29,61 @@ test "decide lists what happens to each account" with scenarios {
   })
 }
 
+test "compare lists each run of days, and exits with 1" with scenarios {
+  with_tool(() => {
+    expect run_command("compare contractor.csv") == CommandResult {
+      exit_code: 1,
+      stdout: """
+        PERSON  FROM        TO          OLD              NEW              DIFFERENCE       WHY
+        jo      2026-04-01  2026-06-29  jsmith retained  jsmith active    locked out       old: C1 ended
+        jo      2026-06-30  2026-08-31  no account       jsmith active    locked out       old: retention ran out
+        jo      2026-09-01  2026-11-29  no account       jsmith retained  account missing  old: retention ran out
+
+        Treated differently: 1 of 1 person
+        1  locked out
+        1  account missing
+
+        """,
+    }
+  })
+}
+
+test "compare can stop at a day, and list the days one by one" with scenarios {
+  with_tool(() => {
+    expect run_command("compare contractor.csv --until 2026-03-31")
+      == CommandResult { stdout: "No differences for 1 person.\n" }
+    expect run_command("compare contractor.csv --until 2026-04-02 --each-day") == CommandResult {
+      exit_code: 1,
+      stdout: """
+        day,person,old,new,difference,why
+        2026-04-01,jo,jsmith retained,jsmith active,locked out,old: C1 ended
+        2026-04-02,jo,jsmith retained,jsmith active,locked out,old: C1 ended
+
+        """,
+    }
+
+    expect run_command("compare contractor.csv --each-day").stdout.lines().size == 1 + 243
+  })
+}
+
+test "a difference with no end is listed to the last change, or to the day given" with scenarios {
+  input = header + """
+    2020-01-01,2020-01-01,jo,E1,engagement,2020-01-01,2020-01-31,Jo Smith
+    2021-01-01,2021-01-01,jo,H1,hold,2021-01-01,,
+    2022-01-01,2022-01-01,jan,E1,engagement,2022-01-01,,Jan Smith
+    """
+  with_tool(() => {
+    expect run_command("compare -", input: input).stdout.lines()[1]
+      == "jan     2022-01-01  onward  jsmith active  jsmith2 active  reserved name reused  "
+        + "jsmith was on hold for jo"
+    expect run_command("compare - --each-day", input: input).stdout.lines().size == 1 + 1
+    expect run_command("compare - --each-day --until 2022-01-31", input: input).stdout.lines().size
+      == 1 + 31
+    expect run_command("compare -", input: header)
+      == CommandResult { stdout: "No differences for 0 people.\n" }
+  })
+}
+
 test "input that can't be read ends the command with 2" with scenarios {
   with_tool(() => {
     expect run_command("decide x")

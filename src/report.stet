@@ -1,6 +1,10 @@
 // What the commands print.
+import csv
+import io
 import unicode
+import ./comparison { Comparison, Difference, Effect }
 import ./notices { date_of }
+import ./old_module { Standing }
 import ./replay { Decision }
 
 pub fn decision_table(decisions: [Decision]) -> Text {
@@ -17,4 +21,77 @@ pub fn decision_table(decisions: [Decision]) -> Text {
   }
 
   unicode.format_table(rows, [])
+}
+
+// One line for each run of days, and then the totals.
+pub fn difference_table(compared: Comparison) -> Text {
+  people = compared.people.with_noun("person", "people")
+  if compared.differences.is_empty() { return "No differences for {people}.\n" }
+
+  var rows: List<List<Text>> = [["PERSON", "FROM", "TO", "OLD", "NEW", "DIFFERENCE", "WHY"]]
+  for found in compared.differences {
+    to: Text = if found.period.last is some(last) { "{date_of(last)}" } else { "onward" }
+    rows.push([found.person, "{date_of(found.period.first)}", to] + details(found))
+  }
+
+  var totals = List<List<Text>>()
+  for effect in Effect.all {
+    affected = count_people(compared, found => found.effect() == effect)
+    if affected > 0 { totals.push(["{affected}", effect.title]) }
+  }
+
+  unicode.format_table(rows, [])
+    + "\nTreated differently: {count_people(compared, _ => true)} of {people}\n"
+    + unicode.format_table(totals, [:right])
+}
+
+// CSV with one row for each person and day. A difference with no end is listed to the last change.
+pub fn write_each_day(compared: Comparison, add: fn([u8]) fails io.Error) {
+  var sheet = csv.Writer.for_people(',', line_ending: :lf)
+  sheet.write_row(["day", "person", "old", "new", "difference", "why"])
+  add(sheet.take_text())
+  for found in compared.differences {
+    last = found.period.last else compared.last_change else panic("it began with a change")
+    cells = details(found)
+    for day in found.period.first..=last {
+      sheet.write_cell("{date_of(day)}")
+      sheet.write_cell(found.person)
+      for cell in cells { sheet.write_cell(cell) }
+      sheet.end_row()
+      add(sheet.take_text())
+    }
+  }
+}
+
+fn count_people(compared: Comparison, counts: fn(Difference) -> Bool) -> Int {
+  var people = Set<Text>()
+  for found in compared.differences {
+    if counts(found) { people.add(found.person) }
+  }
+
+  people.size
+}
+
+fn details(found: Difference) -> List<Text> {
+  [describe(found.by_old), describe(found.by_new), found.effect().title, why(found)]
+}
+
+fn describe(standing: Standing?) -> Text {
+  if standing is some(has) { "{has.username} {has.status.name}" } else { "no account" }
+}
+
+fn why(found: Difference) -> Text {
+  var parts = List<Text>()
+  if found.by_old?.status != found.by_new?.status {
+    parts.push("old: {found.old_cause else "never opened"}")
+  }
+
+  if found.reservation is some(reserved) {
+    parts.push(match reserved.reason {
+      :records_hold => "{reserved.username} was on hold for {reserved.former_owner}"
+      :waiting_period => "{reserved.username} was waiting after {reserved.former_owner}"
+    })
+  }
+
+  parts.join("; ")
 }
