@@ -18,7 +18,7 @@ pub data Difference {
 
 pub data Comparison {
   people: Size,
-  differences: List<Difference>,  // by person in order of arrival, and then by day
+  differences: List<Difference>,  // by person, and then by day
   last_change: Day?,              // after this, both systems leave every account as it is
 }
 
@@ -78,6 +78,7 @@ pub fn compare(arrivals: [Notice], policy: Policy) -> Comparison {
     for mismatch in history.mismatches() { differences.push(history.explain(person, mismatch)) }
   }
 
+  differences.sort_by(found => found.person[..])
   Comparison { people: histories.size, differences, last_change }
 }
 

@@ -4,6 +4,7 @@ import io
 import system
 import time
 import ./accounts { Days, Policy }
+import ./careers
 import ./comparison
 import ./notice_file
 import ./notices { Notice }
@@ -22,9 +23,9 @@ type Command =
   | decide(file: cli.FileOrDash)  // list what the new rules do to each account
 
 data Compare {
-  file: cli.FileOrDash,
+  file: cli.FileOrDash?,  // notices as CSV, or - for standard input. With none, it invents careers
   until: time.Date?,  // leave out the days after this one
-  each_day: Bool,     // print CSV with a row for each day, instead of a line for each run of days
+  each_day: Bool,  // print CSV with a row for each day, instead of a line for each run of days
 }
 
 Options is cli.Cli { command as "COMMAND" }
@@ -43,7 +44,12 @@ fn read_notices(file: cli.FileOrDash) -> List<Notice> {
 
 // As with diff, the exit code is 1 if there are differences.
 fn run_compare(options: Compare, policy: Policy) -> u8 {
-  var compared = comparison.compare(read_notices(options.file), policy)
+  arrivals = match options.file {
+    some(file) => read_notices(file)
+    none => careers.invent(careers.Story.all.size, seed: 1)
+  }
+
+  var compared = comparison.compare(arrivals, policy)
   if options.until is some(date) { compared.cut_off(date.day_number()) }
 
   if options.each_day {

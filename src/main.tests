@@ -84,6 +84,12 @@ test "a difference with no end is listed to the last change, or to the day given
   })
 }
 
+test "with no file, compare invents careers" with scenarios {
+  with_tool(() => {
+    expect run_command("compare").stdout.contains("Treated differently: 10 of 15 people")
+  })
+}
+
 test "input that can't be read ends the command with 2" with scenarios {
   with_tool(() => {
     expect run_command("decide x")
