@@ -11,6 +11,8 @@ import ./notices { Notice }
 import ./replay
 import ./report
 
+const default_seed = 1
+
 // Decides the life cycles of staff accounts from dated engagements.
 data Options {
   retention_days: Days = 90,  // keep a closed account for N days
@@ -21,6 +23,7 @@ data Options {
 type Command =
   | compare(Compare)              // list the days on which the old module and the new rules differ
   | decide(file: cli.FileOrDash)  // list what the new rules do to each account
+  | invent(Invent)                // print the notices of invented careers
 
 data Compare {
   file: cli.FileOrDash?,  // notices as CSV, or - for standard input. With none, it invents careers
@@ -28,8 +31,14 @@ data Compare {
   each_day: Bool,  // print CSV with a row for each day, instead of a line for each run of days
 }
 
+data Invent {
+  careers: Size = careers.Story.all.size,  // how many careers to invent
+  seed: Int = default_seed,                // another seed gives other dates and names
+}
+
 Options is cli.Cli { command as "COMMAND" }
 Compare is cli.Cli { file as "FILE", until as "--until DATE" }
+Invent is cli.Cli
 
 data NotUtf8 {}
 
@@ -46,7 +55,7 @@ fn read_notices(file: cli.FileOrDash) -> List<Notice> {
 fn run_compare(options: Compare, policy: Policy) -> u8 {
   arrivals = match options.file {
     some(file) => read_notices(file)
-    none => careers.invent(careers.Story.all.size, seed: 1)
+    none => careers.invent(careers.Story.all.size, default_seed)
   }
 
   var compared = comparison.compare(arrivals, policy)
@@ -67,6 +76,10 @@ fn run(options: Options) -> u8 {
     :compare(compare) => run_compare(compare, policy)
     :decide(file) => {
       io.write_stdout(report.decision_table(replay.decide(read_notices(file), policy)))
+      0
+    }
+    :invent(invent) => {
+      io.write_stdout(notice_file.format(careers.invent(invent.careers, invent.seed)))
       0
     }
   }

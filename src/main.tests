@@ -90,6 +90,14 @@ test "with no file, compare invents careers" with scenarios {
   })
 }
 
+test "invent prints careers that compare can read" with scenarios {
+  with_tool(() => {
+    expect run_command("compare -", input: run_command("invent").stdout) == run_command("compare")
+    expect run_command("compare -", input: run_command("invent --careers 2 --seed 7").stdout)
+      == CommandResult { stdout: "No differences for 2 people.\n" }
+  })
+}
+
 test "input that can't be read ends the command with 2" with scenarios {
   with_tool(() => {
     expect run_command("decide x")

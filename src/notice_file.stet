@@ -1,7 +1,7 @@
 // Notices as CSV. README.md describes the columns.
 import csv
 import time
-import ./notices { Content, Id, Notice, Period }
+import ./notices { Content, Id, Notice, Period, date_of }
 
 type Kind = engagement | suspension | hold | withdrawal
 
@@ -86,4 +86,32 @@ pub fn parse(text: Str) -> List<Notice> {
 
   arrivals.sort_by(notice => notice.received)
   arrivals
+}
+
+fn Row.of(notice: Notice) -> Row {
+  (kind, name): (Kind, Text) = match notice.content {
+    :engagement(_, full_name) => (:engagement, full_name)
+    :suspension(_) => (:suspension, "")
+    :hold(_) => (:hold, "")
+    :withdrawal => (:withdrawal, "")
+  }
+
+  period = notice.content.period()
+  Row {
+    received: date_of(notice.received),
+    written: date_of(notice.written),
+    person: notice.person,
+    record: notice.record,
+    kind,
+    first: period.map(days => date_of(days.first)),
+    last: period?.last.map(day => date_of(day)),
+    name,
+  }
+}
+
+pub fn format(arrivals: [Notice]) -> Text {
+  var sheet = csv.Writer.for_programs(',', line_ending: :lf)
+  sheet.write_header<Row>()
+  for notice in arrivals { sheet.write_record(Row.of(notice)) }
+  sheet.take_text()
 }

@@ -1,3 +1,5 @@
+import ./samples { Drawn, arrivals_of }
+
 const header = "received,written,person,record,kind,first,last,name\n"
 
 test "each kind of notice is read, in order of arrival" {
@@ -49,4 +51,9 @@ test "a bad cell or a missing column is refused" {
   expect parse(header.replace("last", "end")) fails csv.RecordError { column: "last", .. }
   expect parse("") fails csv.RecordError { column: "received", .. }
   expect parse(header).is_empty()
+}
+
+test "what's written reads back the same" (drawn: List<Drawn>) {
+  arrivals = arrivals_of(drawn)
+  expect parse(format(arrivals)) == arrivals
 }

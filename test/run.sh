@@ -24,3 +24,15 @@ expect_text err "aren't UTF-8"
 
 expect_exit 0 "$PROGRAM" --help
 expect_text out usage
+
+# Without its Go half, the built program could print none of this.
+expect_exit 1 "$PROGRAM" compare
+expect_text out 'locked out'
+expect_text out 'was on hold for 14-late_hold'
+
+# A large employer's worth of careers.
+"$PROGRAM" invent --careers 14000 > many.csv
+expect_exit 1 "$PROGRAM" compare many.csv
+expect_text out 'of 15,000 people'
+expect_text out '3000  locked out'
+expect_exit 0 "$PROGRAM" decide many.csv
