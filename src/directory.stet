@@ -26,6 +26,33 @@ pub type Directory {
   // These are never forgotten, since a hold can arrive at any time.
   deletions: Map<Username, List<Deletion>> = Map(),
 }
+  claim every person, account in @accounts { @holders.get(account.username) == person }
+
+  // No two people have the same username.
+  claim every one, first in @accounts {
+    every other, second in @accounts { one == other or first.username != second.username }
+  }
+
+  // No deletion is forgotten, and the policy never changes.
+  claim every method {
+    @policy == old @policy and every username: Username {
+      every deletion in (old self).deletions_of(username) { @deletions_of(username).has(deletion) }
+    }
+  }
+
+spec fn Directory.deletions_of(self, username: Username) -> [Deletion] {
+  if @deletions.get(username) is some(all) { all } else { [] }
+}
+
+// Everybody else who had this name is past its waiting period, and has no hold.
+spec fn Directory.is_released(self, username: Username, applicant: Id, day: Day) -> Bool {
+  every deletion in @deletions_of(username) {
+    deletion.person == applicant
+      or (deletion.day + @policy.waiting_days < day
+        and @people.get(deletion.person) is some(former_owner)
+        and former_owner.every_hold_ended_before(day))
+  }
+}
 
 pub data NoFreeName { person: Id }
 
@@ -37,6 +64,8 @@ pub fn Directory.new(policy: Policy) -> Directory { Directory { policy } }
 
 // This changes no account. Review the person once all of the day's notices are in.
 pub fn Directory.receive(edit self, notice: Notice) {
+  claim identical(@accounts, old @accounts)
+
   @people.get_or_insert(notice.person, Records.new()).receive(notice)
 }
 
@@ -47,10 +76,38 @@ pub fn Directory.is_active(self, person: Id) -> Bool {
 // Brings one person's account up to date.
 pub fn Directory.review(edit self, person: Id, day: Day) {
   require @people.has(person)
+
+  // The account is active exactly when an engagement covers the day and no suspension applies.
   claim if succeeds {
     @is_active(person)
       == (@people[person].is_engaged(day) and not @people[person].is_suspended(day))
   }
+
+  // Somebody who has an account keeps that one, or else it's deleted when nothing needs it.
+  claim if (old @accounts).get(person) is some(before) {
+    succeeds and match @accounts.get(person) {
+      some(now) => now.username == before.username
+        and now.opened == before.opened
+        and now.since == if now.status == before.status { before.since } else { day }
+      none => (if before.status == :retained { before.since } else { day }) + @policy.retention_days
+          <= day
+        and @people[person].every_engagement_ended_before(day - @policy.retention_days)
+        and @people[person].every_hold_ended_before(day)
+        and @deletions_of(before.username).has(Deletion { person, day })
+    }
+  }
+
+  // Whatever Go proposes, a new account never has a name that's waiting or held for someone else.
+  claim if not (old @accounts).has(person) and @accounts.get(person) is some(opened) {
+    opened.since == day and (old self).is_released(opened.username, person, day)
+  }
+
+  // Nobody else is affected.
+  claim every other: Id {
+    other == person or @accounts.get(other) == (old @accounts).get(other)
+  }
+
+  claim identical(@people, old @people)
 
   status = status_on(@people[person], day)
   if edit @accounts.get(person) is some(account) {
@@ -104,6 +161,10 @@ fn Directory.choose_username(
   full_name: Str,
   day: Day,
 ) -> (Username, List<Reservation>) {
+  claim if succeeds {
+    not @holders.has(result.0) and @is_released(result.0, person, day)
+  }
+
   var passed_over = List<Reservation>()
   for refused in 0..=@holders.size + @deletions.size {
     username = OldModule.propose_username(full_name, refused)
@@ -118,6 +179,8 @@ fn Directory.choose_username(
 
 // A name is never reserved against its own former owner.
 fn Directory.reservation(self, username: Username, applicant: Id, day: Day) -> Reservation? {
+  claim (result is none) == @is_released(username, applicant, day)
+
   for deletion in try @deletions.get(username) {
     if deletion.person == applicant { continue }
 

@@ -48,8 +48,23 @@ pub fn Records.is_suspended(self, day: Day) -> Bool {
   }
 }
 
+// These two read the dates for themselves, so that claims share no slip with the code.
+pub spec fn Records.every_engagement_ended_before(self, day: Int) -> Bool {
+  every _, version in @latest {
+    if version.content is :engagement(period, _) { period.last is some(last) and last < day }
+  }
+}
+
+pub spec fn Records.every_hold_ended_before(self, day: Int) -> Bool {
+  every _, version in @latest {
+    if version.content is :hold(period) { period.last is some(last) and last < day }
+  }
+}
+
 // Whether an engagement covers this day or a later one.
 pub fn Records.is_expected(self, day: Int) -> Bool {
+  claim result == not @every_engagement_ended_before(day)
+
   any _, version in @latest {
     version.content is :engagement(period, _) and not period.is_over(day)
   }
@@ -57,6 +72,8 @@ pub fn Records.is_expected(self, day: Int) -> Bool {
 
 // A hold that hasn't begun counts too, since what's deleted today can't be held tomorrow.
 pub fn Records.is_held(self, day: Day) -> Bool {
+  claim result == not @every_hold_ended_before(day)
+
   any _, version in @latest { version.content is :hold(period) and not period.is_over(day) }
 }
 
