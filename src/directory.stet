@@ -131,6 +131,15 @@ pub fn Directory.review(edit self, person: Id, day: Day) {
 // After a review, the next day on which another could change anything, unless a notice comes first.
 pub fn Directory.next_review(self, person: Id, day: Day) -> Day? {
   require @people.has(person)
+  claim if result is some(next) { day < next }
+
+  // Nobody's engagement or suspension begins or ends on a day that's skipped.
+  claim every skipped: Day {
+    if records.is_between(skipped, day, result) {
+      @people[person].is_engaged(skipped) == @people[person].is_engaged(day)
+        and @people[person].is_suspended(skipped) == @people[person].is_suspended(day)
+    }
+  }
 
   var turn = @people[person].next_turn(day, @policy.retention_days)
   if @accounts.get(person) is some(account) and account.status == :retained {

@@ -1,6 +1,6 @@
 // What is known about one person, and what it says about any given day.
 import ./accounts { Days }
-import ./notices { Content, Day, Id, Notice }
+import ./notices { Content, Day, Id, Notice, Period }
 
 pub data Version { written: Day, content: Content }
 
@@ -80,6 +80,11 @@ pub fn Records.is_held(self, day: Day) -> Bool {
 // The first day after this one on which a record begins or ends, or an engagement has been over
 // for the whole of its retention.
 pub fn Records.next_turn(self, day: Day, retention_days: Days) -> Int? {
+  claim if result is some(next) { day < next }
+  claim every _, version in @latest {
+    if version.content.period() is some(period) { has_no_turn(period, retention_days, day, result) }
+  }
+
   var turn: Int? = none
   for _, version in @latest {
     period = version.content.period() else continue
@@ -90,6 +95,18 @@ pub fn Records.next_turn(self, day: Day, retention_days: Days) -> Int? {
   }
 
   turn
+}
+
+pub spec fn is_between(day: Int, after: Int, before: Int?) -> Bool {
+  after < day and if before is some(end) { day < end }
+}
+
+spec fn has_no_turn(period: Period, retention_days: Int, after: Int, before: Int?) -> Bool {
+  not is_between(period.first, after, before)
+    and if period.last is some(last) {
+      not is_between(last + 1, after, before)
+        and not is_between(last + 1 + retention_days, after, before)
+    }
 }
 
 pub fn sooner(best: Int?, candidate: Int, after: Day) -> Int? {

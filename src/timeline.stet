@@ -12,6 +12,9 @@ pub data Timeline { changes: List<Change> }
 pub data Mismatch { period: Period, by_old: Standing?, by_new: Standing? }
 
 fn Timeline.count_through(self, day: Day) -> Size {
+  claim result <= @changes.size
+  claim every at in 0..@changes.size { (at < result) == (@changes[at].day <= day) }
+
   @changes.partition_point(change => change.day <= day)
 }
 
@@ -22,14 +25,44 @@ pub fn Timeline.standing_on(self, day: Day) -> Standing? {
 
 // The last day before the next change, or none if there isn't another.
 fn Timeline.steady_through(self, day: Day) -> Day? {
+  claim if result is some(last) { day <= last }
+  claim every later: Day {
+    if day <= later <= (result else later) { @standing_on(later) == @standing_on(day) }
+  }
+
   (try @changes.get(@count_through(day))).day - 1
 }
 
 fn earlier(a: Day?, b: Day?) -> Day? { min(a else return b, b else return a) }
 
+spec fn Mismatch.is_true(self, by_old: Timeline, by_new: Timeline) -> Bool {
+  @by_old != @by_new and every day: Day {
+    if @period.covers(day) {
+      @by_old == by_old.standing_on(day) and @by_new == by_new.standing_on(day)
+    }
+  }
+}
+
 pub fn mismatches(by_old: Timeline, by_new: Timeline) -> List<Mismatch> {
+  // Every day on which the two differ is listed.
+  claim every day: Day {
+    if by_old.standing_on(day) != by_new.standing_on(day) {
+      any listed in result { listed.period.covers(day) }
+    }
+  }
+
+  // Every day that's listed has the two different things that are listed for it.
+  claim every listed in result { listed.is_true(by_old, by_new) }
+
   var found = List<Mismatch>(), first = notices.start_of_calendar
   loop {
+    invariant every listed in found { listed.is_true(by_old, by_new) }
+    invariant every day: Day {
+      if day < first and by_old.standing_on(day) != by_new.standing_on(day) {
+        any listed in found { listed.period.covers(day) }
+      }
+    }
+
     last = earlier(by_old.steady_through(first), by_new.steady_through(first))
     mismatch = Mismatch {
       period: Period { first, last },
