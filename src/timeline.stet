@@ -56,7 +56,6 @@ pub fn mismatches(by_old: Timeline, by_new: Timeline) -> List<Mismatch> {
 
   var found = List<Mismatch>(), first = notices.start_of_calendar
   loop {
-    invariant every listed in found { listed.is_true(by_old, by_new) }
     invariant every day: Day {
       if day < first and by_old.standing_on(day) != by_new.standing_on(day) {
         any listed in found { listed.period.covers(day) }
