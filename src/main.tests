@@ -84,6 +84,23 @@ test "a difference with no end is listed to the last change, or to the day given
   })
 }
 
+test "a name that the old module frees too soon is explained" with scenarios {
+  // Jo is due back until the offer is withdrawn, so only the old module deletes in May.
+  input = header + """
+    2020-01-01,2020-01-01,jo,E1,engagement,2020-01-01,2020-01-31,Jo Smith
+    2020-03-01,2020-03-01,jo,E2,engagement,2021-01-01,,Jo Smith
+    2020-12-01,2020-12-01,jo,E2,withdrawal,,,
+    2021-01-01,2021-01-01,jan,E1,engagement,2021-01-01,,Jan Smith
+    """
+  with_tool(() => {
+    expect run_command("compare - --each-day", input: input).stdout.lines()[1]
+      == "2021-01-01,jan,jsmith active,jsmith2 active,reserved name reused,"
+        + "jsmith was waiting after jo"
+    expect run_command("compare - --waiting-days 0", input: input).stdout
+      .contains("Treated differently: 1 of 2 people")
+  })
+}
+
 test "with no file, compare invents careers" with scenarios {
   with_tool(() => {
     expect run_command("compare").stdout.contains("Treated differently: 10 of 15 people")
