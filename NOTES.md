@@ -13,3 +13,14 @@
 4. My account is never deleted while I'm engaged or due back, while my records are on hold, or before its retention is over.
 5. An out-of-date notice that arrives late never undoes a newer one, such as a withdrawal.
 6. The comparison lists every day on which the two systems treat an account differently, and no other day.
+
+## Other rules
+- Of two notices about one record that were written on the same day, the later arrival counts. So a withdrawn record can be reinstated at once.
+- Each day is decided once, after all of its notices are in. Only an account's state at the end of a day is compared.
+- An account is opened on the first day that an engagement covers, and not before. If a suspension applies, it's opened as suspended. An engagement that's already over when its notice arrives opens nothing.
+- An account keeps its username even if its owner's name changes.
+- Somebody who returns after deletion gets a new account, with the first free proposal. Their own waiting period or hold doesn't keep a name from them.
+- If namesakes start on the same day, the one who was heard of first chooses first.
+- Two accounts with the same username and status count as the same, even if one was deleted and opened again. The days on which it was missing are listed.
+- A file with any bad notice is refused whole. Ids are compared exactly, and one record can't be given two kinds.
+- The old module's faults are deliberate, since they are what's being compared. Don't mend them.
