@@ -18,6 +18,7 @@
 - Of two notices about one record that were written on the same day, the later arrival counts. So a withdrawn record can be reinstated at once.
 - Each day is decided once, after all of its notices are in. Only an account's state at the end of a day is compared.
 - An account is opened on the first day that an engagement covers, and not before. If a suspension applies, it's opened as suspended. An engagement that's already over when its notice arrives opens nothing.
+- A new account is named from an engagement that covers its first day. Of several, it's the one that was heard of first.
 - An account keeps its username even if its owner's name changes.
 - Somebody who returns after deletion gets a new account, with the first free proposal. Their own waiting period or hold doesn't keep a name from them.
 - If namesakes start on the same day, the one who was heard of first chooses first.

@@ -110,3 +110,8 @@ test "somebody who returns after deletion gets a new account, and can have their
   expect directory_on(20, arrivals).accounts["a"]
     == Account { username: "jsmith", opened: 20, status: :active, since: 20 }
 }
+
+test "somebody who returns after deletion under a new name gets a username for that name" {
+  arrivals = [leaver, sent(20, "a", "E2", job(20, none, "Jo Jones"))]
+  expect directory_on(20, arrivals).accounts["a"].username == "jjones"
+}

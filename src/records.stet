@@ -28,6 +28,11 @@ pub fn Records.receive(edit self, notice: Notice) {
 // The name on an engagement that covers the day, or none if no engagement does.
 pub fn Records.engaged_as(self, day: Day) -> Text? {
   claim (result is not none) == @is_engaged(day)
+  claim if result is some(name) {
+    any _, version in @latest {
+      version.content is :engagement(period, full_name) and period.covers(day) and full_name == name
+    }
+  }
 
   for _, version in @latest {
     if version.content is :engagement(period, full_name) and period.covers(day) { return full_name }

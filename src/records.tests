@@ -32,3 +32,13 @@ test "a suspension applies on its days, and a hold from the time it's known" {
   expect [9, 10, 20, 21].map(day => records.is_held(day)) == [true, true, true, false]
   expect not records.is_engaged(15)
 }
+
+test "the name comes from an engagement that covers the day, and of two, from the first heard of" {
+  records = after([
+    ("C", 5, job(10, 20, "Jo Smith")),
+    ("E", 0, job(18, 30, "Jo Jones")),
+    ("F", 0, job(0, 8, "Jo Berg")),
+  ])
+  expect [8, 9, 10, 20, 21, 31].map(day => records.engaged_as(day) else "nobody")
+    == ["Jo Berg", "nobody", "Jo Smith", "Jo Smith", "Jo Jones", "nobody"]
+}

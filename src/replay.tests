@@ -1,14 +1,15 @@
 import ./accounts { Status }
 import ./notices { Content }
-import ./samples { Drawn, Few, arrivals_of, job, quiet_day, sent, short_policy }
+import ./samples { Drawn, DrawnName, Few, arrivals_of, job, quiet_day, sent, short_policy }
 
 // A slow model, written from SPEC.md and NOTES.md. It works out every day from all of the notices,
 // and calls nothing of the program's.
 
-// What each of a person's records says, as far as is known on the day.
+// What each of a person's records says, as far as is known on the day, in the order that the
+// records were first heard of.
 fn known_on(day: Int, person: Id, arrivals: [Notice]) -> List<Content> {
   mine = arrivals.filter(notice => notice.person == person and notice.received <= day)
-  var by_record = Map<Id, Content>()
+  var by_record = Map.of(mine, notice => (notice.record, notice.content))
   for notice in mine.sorted_by(notice => notice.written) {
     by_record[notice.record] = notice.content
   }
@@ -28,6 +29,18 @@ fn spans(known: [Content], kind: Str) -> List<(Int, Int)> {
   })
 }
 
+// The first proposal for the name on the first engagement that covers the day.
+fn stem_on(day: Int, known: [Content]) -> Str? {
+  for content in known {
+    if content is :engagement(period, full_name)
+        and period.first <= day <= (period.last else for_ever) {
+      return DrawnName.all.first_where(name => name.full_name == full_name)?.stem
+    }
+  }
+
+  none
+}
+
 data ModelAccount { username: Text, opened: Int, status: Status, last_engaged: Int }
 data Tenure { username: Text, person: Id, last_day: Int }
 
@@ -45,11 +58,11 @@ fn Model.step(edit self, person: Id, day: Int, arrivals: [Notice]) {
   known = known_on(day, person, arrivals)
   is_engaged = spans(known, "job").any(span => span.0 <= day <= span.1)
   is_suspended = spans(known, "suspension").any(span => span.0 <= day <= span.1)
-  if is_engaged and not @accounts.has(person) {
-    var username = "jsmith", number = 1
+  if not @accounts.has(person) and stem_on(day, known) is some(stem) {
+    var username: Text = stem, number = 1
     while not @is_free(username, person, day, arrivals) {
       number += 1
-      username = "jsmith{number}"
+      username = "{stem}{number}"
     }
 
     @accounts[person] = ModelAccount { username, opened: day, status: :active, last_engaged: day }

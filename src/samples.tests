@@ -4,8 +4,11 @@ import ./notices { Content, Day, Id, Notice, Period }
 
 pub const short_policy = Policy { retention_days: 10, waiting_days: 20 }
 
-// Everybody is called Jo Smith, so that they compete for usernames.
-pub fn job(first: Day, last: Day?) -> Content { :engagement(Period { first, last }, "Jo Smith") }
+// People are called Jo Smith unless a test says otherwise, so that they compete for usernames.
+pub fn job(first: Day, last: Day?, full_name: Str = "Jo Smith") -> Content {
+  :engagement(Period { first, last }, full_name)
+}
+
 pub fn suspension(first: Day, last: Day?) -> Content { :suspension(Period { first, last }) }
 pub fn hold(first: Day, last: Day?) -> Content { :hold(Period { first, last }) }
 
@@ -23,6 +26,14 @@ pub data Drawn {
   delay: Few,  // days on the way
   start: Offset,
   length: Few?,
+  name: DrawnName,
+}
+
+// Two of the three share a stem, so that people still compete for usernames.
+pub table DrawnName | full_name: Str | stem: Str {
+  jo_smith          | "Jo Smith"     | "jsmith"
+  jan_smith         | "Jan Smith"    | "jsmith"
+  jo_jones          | "Jo Jones"     | "jjones"
 }
 
 pub type Who = ann | bob | cy
@@ -37,8 +48,8 @@ pub fn arrivals_of(drawn: [Drawn]) -> List<Notice> {
     first = received + each_one.start
     last: Day? = each_one.length.map(days => first + days)
     (record, content): (Str, Content) = match each_one.kind {
-      :job => ("E", job(first, last))
-      :short_job => ("E", job(received, received + 1))
+      :job => ("E", job(first, last, each_one.name.full_name))
+      :short_job => ("E", job(received, received + 1, each_one.name.full_name))
       :suspension => ("S", suspension(first, last))
       :hold => ("H", hold(first, last))
       :no_job => ("E", :withdrawal)
