@@ -53,8 +53,29 @@ pub fn Difference.effect(self) -> Effect {
     else if @reservation is none { :other_name } else { :name_reused }
 }
 
+// The list covers this day, and says the same of it as `found` does.
+spec fn lists(differences: [Difference], found: Difference, day: Day) -> Bool {
+  any listed in differences {
+    listed.period.covers(day) and listed == Difference { ..found, period: listed.period }
+  }
+}
+
 // Leaves out everything after the day.
 pub fn Comparison.cut_off(edit self, last_day: Day) {
+  // No day up to and including the last is lost.
+  claim every found in old @differences {
+    every day: Day {
+      if found.period.covers(day) and day <= last_day { lists(@differences, found, day) }
+    }
+  }
+
+  // No later day is left, and none is added.
+  claim every found in @differences {
+    every day: Day {
+      if found.period.covers(day) { day <= last_day and lists(old @differences, found, day) }
+    }
+  }
+
   @differences.retain(found => found.period.first <= last_day)
   for edit found in @differences {
     if found.period.covers(last_day) { found.period.last = last_day }
@@ -66,7 +87,7 @@ data History { steps: List<Step> = [], decisions: List<Decision> = [] }
 pub fn compare(arrivals: [Notice], policy: Policy) -> Comparison {
   steps = OldModule.run(arrivals, policy, notices.end_of_calendar)
   decisions = replay.decide(arrivals, policy)
-  last_change = [steps.last()?.day, decisions.last()?.day].filter_map(day => day).max()
+  last_change = last_change_in(steps, decisions)
 
   var histories = Map<Id, History>()
   for notice in arrivals { _ = histories.get_or_insert(notice.person, History {}) }
@@ -80,6 +101,17 @@ pub fn compare(arrivals: [Notice], policy: Policy) -> Comparison {
 
   differences.sort_by(found => found.person[..])
   Comparison { people: histories.size, differences, last_change }
+}
+
+fn last_change_in(steps: [Step], decisions: [Decision]) -> Day? {
+  claim match result {
+    some(last) => steps.all(step => step.day <= last)
+      and decisions.all(made => made.day <= last)
+      and (steps.any(step => step.day == last) or decisions.any(made => made.day == last))
+    none => steps.is_empty() and decisions.is_empty()
+  }
+
+  (steps.map(step => step.day) + decisions.map(made => made.day)).max()
 }
 
 fn History.mismatches(self) -> List<Mismatch> {

@@ -66,3 +66,22 @@ test "each day on which the two differ is listed once, and no other day is" (
     }
   }
 }
+
+test "cutting off keeps each day up to the last once, and no later day" (drawn: List<Drawn>) {
+  arrivals = arrivals_of(drawn)
+  whole = compare(arrivals, short_policy)
+  for last_day in whole.differences.flat_map(found => [
+    found.period.first - 1,
+    found.period.first,
+  ]) {
+    var cut = copy whole
+    cut.cut_off(last_day)
+    for day in last_day - 1..=last_day + 1 {
+      expect people_on(day, cut) == if day <= last_day { people_on(day, whole) } else { [] }
+    }
+  }
+}
+
+fn people_on(day: Day, compared: Comparison) -> List<Id> {
+  compared.differences.filter(found => found.period.covers(day)).map(found => found.person)
+}

@@ -52,6 +52,18 @@ test "compare can stop at a day, and list the days one by one" with scenarios {
   with_tool(() => {
     expect run_command("compare contractor.csv --until 2026-03-31")
       == CommandResult { stdout: "No differences for 1 person.\n" }
+    expect run_command("compare contractor.csv --until 2026-04-01") == CommandResult {
+      exit_code: 1,
+      stdout: """
+        PERSON  FROM        TO          OLD              NEW            DIFFERENCE  WHY
+        jo      2026-04-01  2026-04-01  jsmith retained  jsmith active  locked out  old: C1 ended
+
+        Treated differently: 1 of 1 person
+        1  locked out
+
+        """,
+    }
+
     expect run_command("compare contractor.csv --until 2026-04-02 --each-day") == CommandResult {
       exit_code: 1,
       stdout: """
@@ -81,6 +93,22 @@ test "a difference with no end is listed to the last change, or to the day given
       == 1 + 31
     expect run_command("compare -", input: header)
       == CommandResult { stdout: "No differences for 0 people.\n" }
+  })
+}
+
+test "the last change may be either system's" with scenarios {
+  // The old module leaves Jo's account open from January 3, and deletes Al's on January 10. The
+  // new rules last change Al's when it's opened, or else when it's deleted after the longer job.
+  (job_ends, last_day) = each(("", "2026-01-10"), ("2026-01-20", "2026-01-23"))
+  input = header + """
+    2026-01-01,2026-01-01,jo,E,withdrawal,,,
+    2026-01-02,2025-12-31,jo,E,engagement,2026-01-03,,Jo Smith
+    2026-01-01,2026-01-01,al,E,engagement,2026-01-01,{job_ends},Al Berg
+    2026-01-01,2026-01-01,al,C,engagement,2026-01-01,2026-01-07,Al Berg
+    """
+  with_tool(() => {
+    rows = run_command("compare - --each-day --retention-days 2", input: input).stdout.lines()
+    expect rows.last() == "{last_day},jo,jsmith active,no account,left open,old: E began"
   })
 }
 
