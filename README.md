@@ -17,6 +17,17 @@ Build it with `stet build`, which needs Go 1.23 or later and a C compiler. That 
     03-converts  2026-10-17  2027-01-14  twojcik retained  twojcik active  locked out  old: C1 ended
     03-converts  2027-01-15  onward      no account        twojcik active  locked out  old: retention ran out
 
+| Difference | The old module's account | The new rules' account |
+|-|-|-|
+| locked out | anything but active | active |
+| suspension missed | active | suspended |
+| left open | active | retained, or none |
+| account missing | none | suspended or retained |
+| account left over | suspended or retained | none |
+| off for another reason | suspended or retained | the other of those two |
+| reserved name reused | has a name that the new rules passed over as reserved | the same status |
+| other username | has another name, for any other reason | the same status |
+
 `--each-day` lists an "onward" run up to `--until`, or else up to the last day on which either system changes any account. The exit code is 0 for no differences, 1 for differences and 2 for an error.
 
 An account is *active*, *suspended*, or *retained*, which means closed but kept. It's retained for 90 days, or longer if its owner is due back or on hold, and then deleted. Its username is reserved for the 180 days after that, and during any hold. NOTES.md has the finer rules.

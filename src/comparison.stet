@@ -49,6 +49,20 @@ table status_effect(by_old: Status?, by_new: Status?) -> Effect? {
 }
 
 pub fn Difference.effect(self) -> Effect {
+  spec was = @by_old?.status
+  spec now = @by_new?.status
+  claim match result {
+    :locked_out => was != :active and now == :active
+    :suspension_missed => was == :active and now == :suspended
+    :left_open => was == :active and (now is none or now == :retained)
+    :account_missing => was is none and now is some(:suspended | :retained)
+    :account_left_over => was is some(:suspended | :retained) and now is none
+    :wrong_reason =>
+      (was == :suspended and now == :retained) or (was == :retained and now == :suspended)
+    :name_reused => was == now and @reservation is not none
+    :other_name => was == now and @reservation is none
+  }
+
   status_effect(@by_old?.status, @by_new?.status)
     else if @reservation is none { :other_name } else { :name_reused }
 }
@@ -125,6 +139,9 @@ fn History.mismatches(self) -> List<Mismatch> {
 }
 
 fn History.explain(self, person: Id, mismatch: Mismatch) -> Difference {
+  // Nobody is named as a former owner unless it's of the username that the old module gave.
+  claim if result.reservation is some(reserved) { result.by_old?.username == reserved.username }
+
   day = mismatch.period.first
   Difference {
     person,

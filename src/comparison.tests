@@ -85,3 +85,79 @@ test "cutting off keeps each day up to the last once, and no later day" (drawn: 
 fn people_on(day: Day, compared: Comparison) -> List<Id> {
   compared.differences.filter(found => found.period.covers(day)).map(found => found.person)
 }
+
+test "an account that's off in one system, and missing or off for another reason in the other" {
+  // The old module closes the account when the contract ends, during a suspension.
+  expect effects([
+    sent(0, "a", "C", job(0, 4)),
+    sent(0, "a", "E", job(0, 6)),
+    sent(0, "a", "S", suspension(3, none)),
+  ]) == [("a", 5, 6, :wrong_reason), ("a", 15, 16, :account_missing)]
+
+  // It opens one for an offer whose withdrawal came first, and then retains it.
+  offer = Notice { ..sent(0, "a", "E", job(5, 6)), received: 2 }
+  expect effects([sent(1, "a", "E", :withdrawal), offer])
+    == [("a", 5, 6, :left_open), ("a", 7, 16, :account_left_over)]
+}
+
+// The accounts jsmith and jsmith2 are deleted on day 15, and only then are their owners put on
+// hold.
+const two_on_hold = [
+  sent(0, "a", "E", job(0, 4)),
+  sent(0, "b", "E", job(0, 4)),
+  sent(16, "a", "H", hold(16, none)),
+  sent(16, "b", "H", hold(16, none)),
+]
+
+test "of several reserved names, each difference blames the owner of the one that was reused" {
+  joiners = ["x", "y", "z"].map(person => sent(40, person, "E", job(40, none)))
+  differences = compare(two_on_hold + joiners, short_policy).differences
+  expect differences.map(found => (found.person, found.effect(), found.reservation)) == [
+    (
+      "x",
+      :name_reused,
+      Reservation { username: "jsmith", former_owner: "a", reason: :records_hold },
+    ),
+    (
+      "y",
+      :name_reused,
+      Reservation { username: "jsmith2", former_owner: "b", reason: :records_hold },
+    ),
+    ("z", :other_name, none),
+  ]
+}
+
+test "a name is judged as it was on the day that the new rules opened the account" {
+  // Only the old module deletes b's account, and it gives b jsmith after the waiting is over.
+  differences = compare(
+    [
+      sent(0, "a", "E", job(0, 4)),
+      sent(20, "b", "E1", job(20, 24)),
+      sent(25, "b", "E2", job(50, none)),
+    ],
+    short_policy,
+  ).differences
+  expect differences.map(
+    found => (found.period.first, found.effect(), found.reservation?.former_owner)
+  ) == [(35, :account_missing, none), (50, :name_reused, "a")]
+}
+
+test "a difference gives the old module's latest step by its first day" {
+  arrivals = [
+    sent(0, "a", "C", job(0, 10)),
+    sent(5, "a", "E", job(8, 30)),
+    sent(40, "a", "F", job(40, none)),
+  ]
+  expect compare(arrivals, short_policy).differences
+      .map(found => (found.period.first, found.old_cause))
+    == [(11, "C ended"), (21, "retention ran out"), (31, "retention ran out"), (40, "F began")]
+}
+
+test "people are listed by id, and each one's differences by day" {
+  arrivals = ["b", "a"].flat_map(person => [
+    sent(0, person, "C", job(0, 10)),
+    sent(0, person, "E", job(8, none)),
+  ])
+  expect effects(arrivals).map(found => (found.0, found.1))
+    == [("a", 11), ("a", 21), ("b", 11), ("b", 21)]
+}
