@@ -29,6 +29,45 @@ test "decide lists what happens to each account" with scenarios {
   })
 }
 
+test "in both systems, a name waits for 180 days unless an option says otherwise" with scenarios {
+  // Jo's account is deleted on 2020-05-01.
+  (option, start, username) = each(
+    ("", "2020-10-28", "jsmith2"),
+    ("", "2020-10-29", "jsmith"),
+    (" --waiting-days 3", "2020-05-04", "jsmith2"),
+    (" --waiting-days 3", "2020-05-05", "jsmith"),
+  )
+  input = header + """
+    2020-01-01,2020-01-01,jo,E1,engagement,2020-01-01,2020-01-31,Jo Smith
+    2020-01-01,2020-01-01,jan,E1,engagement,{start},,Jan Smith
+    """
+  with_tool(() => {
+    expect run_command("decide -{option}", input: input).stdout.lines().last()
+      == "{start}  jan     {username.pad_end(8)}  active (new)"
+    expect run_command("compare -{option}", input: input)
+      == CommandResult { stdout: "No differences for 2 people.\n" }
+  })
+}
+
+test "decide names the account that's deleted, and marks only an opening as new" with scenarios {
+  input = header + """
+    2026-01-01,2026-01-01,jo,S1,suspension,2026-01-01,2026-01-05,
+    2026-01-01,2026-01-01,jo,E1,engagement,2026-01-05,2026-01-06,Jo Smith
+    2026-02-01,2026-02-01,jo,E2,engagement,2026-02-01,2026-02-01,Jo Jones
+    """
+  with_tool(() => {
+    expect run_command("decide - --retention-days 0", input: input).stdout == """
+      DAY         PERSON  USERNAME  ACCOUNT
+      2026-01-05  jo      jsmith    suspended (new)
+      2026-01-06  jo      jsmith    active
+      2026-01-07  jo      jsmith    deleted
+      2026-02-01  jo      jjones    active (new)
+      2026-02-02  jo      jjones    deleted
+
+      """
+  })
+}
+
 test "compare lists each run of days, and exits with 1" with scenarios {
   with_tool(() => {
     expect run_command("compare contractor.csv") == CommandResult {
@@ -126,6 +165,17 @@ test "a name that the old module frees too soon is explained" with scenarios {
         + "jsmith was waiting after jo"
     expect run_command("compare - --waiting-days 0", input: input).stdout
       .contains("Treated differently: 1 of 2 people")
+  })
+}
+
+test "an account that the old module never opened is explained" with scenarios {
+  input = header + """
+    2026-01-02,2026-01-02,jo,E1,engagement,2026-01-05,,Jo Smith
+    2026-01-03,2026-01-01,jo,E1,withdrawal,,,
+    """
+  with_tool(() => {
+    expect run_command("compare - --each-day", input: input).stdout.lines()[1..]
+      == ["2026-01-05,jo,no account,jsmith active,locked out,old: never opened"]
   })
 }
 
