@@ -2,7 +2,7 @@
 import ./accounts { Policy, Status }
 import ./notices { Day, Id, Notice }
 import ./old_module { OldModule, Username }
-import ./records { Records, sooner }
+import ./records { Records, Version, sooner }
 
 pub data Account {
   username: Username,
@@ -54,6 +54,17 @@ spec fn Directory.is_released(self, username: Username, applicant: Id, day: Day)
   }
 }
 
+// The former owner is somebody else who had this name, and the reason applies to them.
+spec fn Directory.is_true(self, reserved: Reservation, applicant: Id, day: Day) -> Bool {
+  reserved.former_owner != applicant and any deletion in @deletions_of(reserved.username) {
+    deletion.person == reserved.former_owner and match reserved.reason {
+      :waiting_period => day <= deletion.day + @policy.waiting_days
+      :records_hold =>
+        @people.get(deletion.person) is some(known) and not known.every_hold_ended_before(day)
+    }
+  }
+}
+
 pub data NoFreeName { person: Id }
 
 NoFreeName is Shown {
@@ -62,15 +73,43 @@ NoFreeName is Shown {
 
 pub fn Directory.new(policy: Policy) -> Directory { Directory { policy } }
 
+pub spec fn Directory.version_of(self, person: Id, record: Id) -> Version? {
+  if @people.get(person) is some(known) { known.latest.get(record) } else { none }
+}
+
 // This changes no account. Review the person once all of the day's notices are in.
 pub fn Directory.receive(edit self, notice: Notice) {
-  claim identical(@accounts, old @accounts)
+  // The notice reaches its own person's record, and no other.
+  claim every person: Id {
+    every record: Id {
+      @version_of(person, record)
+        == if person == notice.person and record == notice.record {
+          some(records.version_after((old self).version_of(person, record), notice))
+        } else {
+          (old self).version_of(person, record)
+        }
+    }
+  }
+
+  claim every other: Id {
+    other == notice.person or identical(@people.get(other), (old @people).get(other))
+  }
+
+  claim @people.has(notice.person)
+  claim identical(self, Directory { ..old self, people: @people })
 
   @people.get_or_insert(notice.person, Records.new()).receive(notice)
 }
 
 pub fn Directory.is_active(self, person: Id) -> Bool {
   @accounts.get(person) is some(account) and account.status == :active
+}
+
+pub spec fn is_expired(account: Account, known: Records, day: Int, policy: Policy) -> Bool {
+  account.status == :retained
+    and account.since + policy.retention_days <= day
+    and known.every_engagement_ended_before(day - policy.retention_days)
+    and known.every_hold_ended_before(day)
 }
 
 // Brings one person's account up to date.
@@ -81,6 +120,16 @@ pub fn Directory.review(edit self, person: Id, day: Day) {
   claim if succeeds {
     @is_active(person)
       == (@people[person].is_engaged(day) and not @people[person].is_suspended(day))
+  }
+
+  // Otherwise it's suspended while they're engaged, and only when they aren't is it retained or
+  // gone.
+  claim if succeeds {
+    match @accounts.get(person)?.status {
+      some(:active) => true
+      some(:suspended) => @people[person].is_engaged(day) and @people[person].is_suspended(day)
+      some(:retained) | none => not @people[person].is_engaged(day)
+    }
   }
 
   // Somebody who has an account keeps that one, or else it's deleted when nothing needs it.
@@ -97,9 +146,22 @@ pub fn Directory.review(edit self, person: Id, day: Day) {
     }
   }
 
+  // No account is kept once it may be deleted.
+  claim if @accounts.get(person) is some(kept) {
+    not is_expired(kept, @people[person], day, @policy)
+  }
+
   // Whatever Go proposes, a new account never has a name that's waiting or held for someone else.
   claim if not (old @accounts).has(person) and @accounts.get(person) is some(opened) {
-    opened.since == day and (old self).is_released(opened.username, person, day)
+    opened.opened == day
+      and opened.since == day
+      and opened.status != :retained
+      and (old self).is_released(opened.username, person, day)
+  }
+
+  // The names that it passed over are reserved for the people and reasons given.
+  claim if not (old @accounts).has(person) and @accounts.get(person) is some(opened) {
+    every reserved in opened.passed_over { (old self).is_true(reserved, person, day) }
   }
 
   // Nobody else is affected.
@@ -141,6 +203,14 @@ pub fn Directory.next_review(self, person: Id, day: Day) -> Day? {
     }
   }
 
+  // Nor does their account become due for deletion on one.
+  claim every skipped: Day {
+    if records.is_between(skipped, day, result) and @accounts.get(person) is some(account) {
+      is_expired(account, @people[person], skipped, @policy)
+        == is_expired(account, @people[person], day, @policy)
+    }
+  }
+
   var turn = @people[person].next_turn(day, @policy.retention_days)
   if @accounts.get(person) is some(account) and account.status == :retained {
     turn = sooner(turn, account.since + @policy.retention_days, after: day)
@@ -174,6 +244,10 @@ fn Directory.choose_username(
     not @holders.has(result.0) and @is_released(result.0, person, day)
   }
 
+  claim if succeeds {
+    every reserved in result.1 { @is_true(reserved, person, day) }
+  }
+
   var passed_over = List<Reservation>()
   for refused in 0..=@holders.size + @deletions.size {
     username = OldModule.propose_username(full_name, refused)
@@ -189,6 +263,9 @@ fn Directory.choose_username(
 // A name is never reserved against its own former owner.
 fn Directory.reservation(self, username: Username, applicant: Id, day: Day) -> Reservation? {
   claim (result is none) == @is_released(username, applicant, day)
+  claim if result is some(reserved) {
+    reserved.username == username and @is_true(reserved, applicant, day)
+  }
 
   for deletion in try @deletions.get(username) {
     if deletion.person == applicant { continue }

@@ -64,6 +64,10 @@ const leaver = sent(0, "a", "E", job(0, 4))
 
 test "an account is deleted when its retention is over" { expect deletion_day([leaver]) == 15 }
 
+test "retention runs from the end of the job, and not from the start of a suspension" {
+  expect deletion_day([leaver, sent(1, "a", "S", suspension(1, each(none, some(8))))]) == 15
+}
+
 test "a late notice never shortens retention" {
   stayer = sent(0, "a", "E", job(0, none))
   expect deletion_day([stayer, sent(50, "a", "E", each(job(0, 4), :withdrawal))]) == 60

@@ -10,13 +10,16 @@ pub type Records { pub readonly latest: Map<Id, Version> = Map() }
 pub fn Records.new() -> Records { Records {} }
 
 // The notice that was written last counts. Of two from the same day, the later arrival does.
-pub fn Records.receive(edit self, notice: Notice) {
-  claim if (old @latest).get(notice.record) is some(known) and known.written > notice.written {
-    @latest.get(notice.record) == known
+pub spec fn version_after(before: Version?, notice: Notice) -> Version {
+  if before is some(known) and known.written > notice.written {
+    known
   } else {
-    @latest.get(notice.record) == Version { written: notice.written, content: notice.content }
+    Version { written: notice.written, content: notice.content }
   }
+}
 
+pub fn Records.receive(edit self, notice: Notice) {
+  claim @latest.get(notice.record) == version_after((old @latest).get(notice.record), notice)
   claim every other: Id {
     other == notice.record or @latest.get(other) == (old @latest).get(other)
   }
