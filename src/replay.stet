@@ -1,20 +1,14 @@
 // Runs notices through the new rules. It visits only the days on which something can change, so a
 // date far in the future costs nothing.
-import sorted { SortedMap }
 import ./accounts { Policy }
+import ./agenda { Agenda }
 import ./directory { Account, Directory }
 import ./notices { Day, Id, Notice }
 
 // What a person has from this day on. With no account, theirs was deleted.
 pub data Decision { day: Day, person: Id, account: Account? }
 
-type Replay {
-  directory: Directory,
-  // People are reviewed in the order that they were first heard of, which settles who gets a name.
-  ranks: Map<Id, Int> = Map(),
-  agenda: SortedMap<(Day, Int), Id> = SortedMap.new(),
-  decisions: List<Decision> = [],
-}
+type Replay { directory: Directory, agenda: Agenda = Agenda.new(), decisions: List<Decision> = [] }
 
 // Returns every change to an account, in order of day, with at most one for a person on a day.
 pub fn decide(arrivals: [Notice], policy: Policy) -> List<Decision> {
@@ -24,8 +18,7 @@ pub fn decide(arrivals: [Notice], policy: Policy) -> List<Decision> {
   for notice in arrivals {
     replay.review_before(notice.received)
     replay.directory.receive(notice)
-    rank = replay.ranks.get_or_insert(notice.person, replay.ranks.size)
-    _ = replay.agenda.put((notice.received, rank), notice.person)
+    replay.agenda.add(notice.person, notice.received)
   }
 
   replay.review_before(Int.max_value())
@@ -33,13 +26,9 @@ pub fn decide(arrivals: [Notice], policy: Policy) -> List<Decision> {
 }
 
 fn Replay.review_before(edit self, end: Int) {
-  while @agenda.first() is some(due) and due.key.0 < end {
-    entry = @agenda.pop_first() else panic("the agenda has a first entry")
-    (day, rank) = entry.key
-    @review(entry.value, day)
-    if @directory.next_review(entry.value, day) is some(next) {
-      _ = @agenda.put((next, rank), entry.value)
-    }
+  while @agenda.take_before(end) is some(due) {
+    @review(due.person, due.day)
+    if @directory.next_review(due.person, due.day) is some(next) { @agenda.add(due.person, next) }
   }
 }
 
