@@ -1,40 +1,102 @@
 // Runs notices through the new rules. It visits only the days on which something can change, so a
 // date far in the future costs nothing.
+part proofs/replay
+
 import ./accounts { Policy }
-import ./agenda { Agenda }
+import ./agenda { Agenda, Appointment }
 import ./directory { Account, Directory }
 import ./notices { Day, Id, Notice }
+import ./records { Records }
+import ./rules { account_on, version_on }
 
 // What a person has from this day on. With no account, theirs was deleted.
 pub data Decision { day: Day, person: Id, account: Account? }
 
-type Replay { directory: Directory, agenda: Agenda = Agenda.new(), decisions: List<Decision> = [] }
+type Replay {
+  directory: Directory,
+  agenda: Agenda = Agenda.new(),
+  decisions: List<Decision> = [],
+  heard: ProofOnly<List<Notice>> = proof_only([]),
+}
 
 // Returns every change to an account, in order of day, with at most one for a person on a day.
 pub fn decide(arrivals: [Notice], policy: Policy) -> List<Decision> {
   require notices.are_in_arrival_order(arrivals)
+  claim if succeeds { rules.are_in_order(result) }
+  claim if succeeds {
+    every person: Id {
+      every day: Day { rules.has_right_status(arrivals, result, person, day) }
+    }
+  }
 
   var replay = Replay { directory: Directory.new(policy) }
-  for notice in arrivals {
+  for at, notice in arrivals {
+    invariant replay.is_sound() and replay.heard == arrivals[..at]
+    invariant replay.last_decided() < replay.last_heard()
+
     replay.review_before(notice.received)
-    replay.directory.receive(notice)
-    replay.agenda.add(notice.person, notice.received)
+    replay.receive(notice)
   }
 
   replay.review_before(Int.max_value())
   replay.decisions
 }
 
+fn Replay.receive(edit self, notice: Notice) {
+  proved require @is_sound() and @is_ready_for(notice.received)
+  claim @mirrors_history()
+  claim @looks_only_ahead()
+  claim @is_right_until_reviewed()
+  claim @heard == old @heard + [notice]
+  claim identical(@decisions, old @decisions)
+
+  @directory.receive(notice)
+  @agenda.add(notice.person, notice.received)
+  proof one_more_notice(@heard, notice)
+  @heard = proof_only(@heard + [notice])
+}
+
 fn Replay.review_before(edit self, end: Int) {
-  while @agenda.take_before(end) is some(due) {
-    @review(due.person, due.day)
-    if @directory.next_review(due.person, due.day) is some(next) { @agenda.add(due.person, next) }
+  proved require @is_sound() and @last_heard() <= end and @last_decided() < end
+  claim if succeeds { @is_sound() and @is_ready_for(end) and @heard == old @heard }
+
+  loop {
+    invariant @is_sound()
+      and @last_heard() <= end
+      and @last_decided() < end
+      and @heard == old @heard
+
+    if not @review_next(end) { return }
   }
 }
 
-fn Replay.review(edit self, person: Id, day: Day) {
+// Keeps the earliest appointment. Returns false if there's none before `end`.
+fn Replay.review_next(edit self, end: Int) -> Bool {
+  proved require @is_sound() and @last_heard() <= end and @last_decided() < end
+  claim if succeeds { @mirrors_history() }
+  claim if succeeds { @looks_only_ahead() }
+  claim if succeeds { @is_right_until_reviewed() }
+  claim if succeeds { @last_decided() < end and @heard == old @heard }
+  claim if succeeds { result or @is_ready_for(end) }
+
+  Appointment { day, person } = @agenda.take_before(end) else return false
   before: Account? = copy @directory.accounts.get(person)
   @directory.review(person, day)
   account: read Account? = @directory.accounts.get(person)
-  if account != before { @decisions.push(Decision { day, person, account }) }
+  if account != before {
+    proof one_more_decision(@decisions, Decision { day, person, account })
+    @decisions.push(Decision { day, person, account })
+  }
+
+  next = @directory.next_review(person, day)
+  if next is some(due) { @agenda.add(person, due) }
+  prove every later: Day {
+    if day <= later and (later == day or records.is_between(later, day, next)) {
+      rules.has_right_status(@heard, @decisions, person, later)
+    }
+  } by {
+    records_agree(@directory.people[person], @heard, person, later)
+  }
+
+  true
 }
