@@ -25,7 +25,11 @@ pub fn decide(arrivals: [Notice], policy: Policy) -> List<Decision> {
   claim if succeeds { rules.are_in_order(result) }
   claim if succeeds {
     every person: Id {
-      every day: Day { rules.has_right_status(arrivals, result, person, day) }
+      every day: Day {
+        rules.has_right_status(arrivals, result, person, day)
+          and rules.keeps_account(arrivals, result, person, day)
+          and rules.is_deleted_on_time(arrivals, policy, result, person, day)
+      }
     }
   }
 
@@ -46,6 +50,8 @@ fn Replay.receive(edit self, notice: Notice) {
   proved require @is_sound() and @is_ready_for(notice.received)
   claim @mirrors_history()
   claim @looks_only_ahead()
+  claim @knows_since_when()
+  claim @directory.policy == old @directory.policy
   claim @is_right_until_reviewed()
   claim @heard == old @heard + [notice]
   claim identical(@decisions, old @decisions)
@@ -59,13 +65,9 @@ fn Replay.receive(edit self, notice: Notice) {
 fn Replay.review_before(edit self, end: Int) {
   proved require @is_sound() and @last_heard() <= end and @last_decided() < end
   claim if succeeds { @is_sound() and @is_ready_for(end) and @heard == old @heard }
+  claim @directory.policy == old @directory.policy
 
   loop {
-    invariant @is_sound()
-      and @last_heard() <= end
-      and @last_decided() < end
-      and @heard == old @heard
-
     if not @review_next(end) { return }
   }
 }
@@ -75,6 +77,8 @@ fn Replay.review_next(edit self, end: Int) -> Bool {
   proved require @is_sound() and @last_heard() <= end and @last_decided() < end
   claim if succeeds { @mirrors_history() }
   claim if succeeds { @looks_only_ahead() }
+  claim if succeeds { @knows_since_when() }
+  claim @directory.policy == old @directory.policy
   claim if succeeds { @is_right_until_reviewed() }
   claim if succeeds { @last_decided() < end and @heard == old @heard }
   claim if succeeds { result or @is_ready_for(end) }
@@ -90,12 +94,27 @@ fn Replay.review_next(edit self, end: Int) -> Bool {
 
   next = @directory.next_review(person, day)
   if next is some(due) { @agenda.add(person, due) }
+
+  // The person is right today, and on each day that's skipped. Nothing else has changed.
+  prove @mirrors_history() and @knows_since_when()
+  prove @is_right(person, day) by {
+    records_agree(self, person, day)
+    if before is not none { retained_run(old self, @decisions, person, day) }
+  }
+
   prove every later: Day {
-    if day <= later and (later == day or records.is_between(later, day, next)) {
-      rules.has_right_status(@heard, @decisions, person, later)
-    }
+    if records.is_between(later, day, next) { @is_right(person, later) }
   } by {
-    records_agree(@directory.people[person], @heard, person, later)
+    records_agree(self, person, later)
+    if account is not none { retained_run(self, @decisions, person, later) }
+  }
+
+  prove every other: Id {
+    every other_day: Day {
+      if (other != person or other_day < day) and (old self).is_right(other, other_day) {
+        @is_right(other, other_day)
+      }
+    }
   }
 
   true

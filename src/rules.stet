@@ -1,6 +1,7 @@
 // The rules of NOTES.md, in terms of the notices that come in and the decisions that go out.
 // `replay.decide` is proved to keep them. None of this runs, and it reads the dates for itself, so
 // that it shares no slip with the code.
+import ./accounts { Policy }
 import ./directory { Account }
 import ./notices { Day, Id, Notice, Period }
 import ./records { Version }
@@ -57,6 +58,28 @@ pub spec fn is_suspended(arrivals: [Notice], person: Id, day: Day) -> Bool {
   }
 }
 
+spec fn has_ended_before(period: Period, day: Int) -> Bool {
+  period.last is some(last) and last < day
+}
+
+// An engagement that's known on the day runs to `from` or beyond.
+pub spec fn is_needed_from(arrivals: [Notice], person: Id, day: Day, from: Int) -> Bool {
+  any record: Id {
+    version_on(arrivals, person, record, day) is some(version)
+      and version.content is :engagement(period, _)
+      and not has_ended_before(period, from)
+  }
+}
+
+// A hold counts from the day that it's received, even if it hasn't begun.
+pub spec fn is_on_hold(arrivals: [Notice], person: Id, day: Day) -> Bool {
+  any record: Id {
+    version_on(arrivals, person, record, day) is some(version)
+      and version.content is :hold(period)
+      and not has_ended_before(period, day)
+  }
+}
+
 // The account that a person has at the end of the day.
 pub spec fn account_on(decisions: [Decision], person: Id, day: Int) -> Account? {
   last = decisions.last() else return none
@@ -87,4 +110,37 @@ pub spec fn has_right_status(
     some(:suspended) => is_engaged(arrivals, person, day) and is_suspended(arrivals, person, day)
     some(:retained) | none => not is_engaged(arrivals, person, day)
   }
+}
+
+// Rule 2. Somebody who had an account yesterday has that same one today, unless it's deleted, which
+// it isn't if they're engaged. A new one is only opened for somebody who is engaged and has none.
+pub spec fn keeps_account(arrivals: [Notice], decisions: [Decision], person: Id, day: Day) -> Bool {
+  match (account_on(decisions, person, day - 1), account_on(decisions, person, day)) {
+    (some(before), some(now)) => now.username == before.username and now.opened == before.opened
+    (some(_), none) => not is_engaged(arrivals, person, day)
+    (none, some(now)) => now.opened == day and is_engaged(arrivals, person, day)
+    (none, none) => true
+  }
+}
+
+// Rule 4. An account is deleted on the first day that it has been retained for the whole retention,
+// no engagement reaches into that time or beyond, and its owner isn't on hold. It's never sooner.
+pub spec fn is_deleted_on_time(
+  arrivals: [Notice],
+  policy: Policy,
+  decisions: [Decision],
+  person: Id,
+  day: Day,
+) -> Bool {
+  from = day - policy.retention_days
+  if account_on(decisions, person, day - 1) is not none {
+    (account_on(decisions, person, day) is none)
+      == (is_retained_between(decisions, person, from, day)
+        and not is_needed_from(arrivals, person, day, from)
+        and not is_on_hold(arrivals, person, day))
+  }
+}
+
+pub spec fn is_retained_between(decisions: [Decision], person: Id, from: Int, end: Int) -> Bool {
+  every day in from..end { account_on(decisions, person, day)?.status == :retained }
 }

@@ -2,7 +2,7 @@
 part of replay
 
 spec fn Replay.is_sound(self) -> Bool {
-  @mirrors_history() and @looks_only_ahead() and @is_right_until_reviewed()
+  @mirrors_history() and @looks_only_ahead() and @knows_since_when() and @is_right_until_reviewed()
 }
 
 spec fn Replay.last_heard(self) -> Int { @heard.last()?.received else notices.start_of_calendar }
@@ -33,18 +33,35 @@ spec fn Replay.looks_only_ahead(self) -> Bool {
         @last_heard() <= day
           and @last_decided() <= day
           and @directory.people.has(person)
+          and account_on(@decisions, person, day - 1) == @directory.accounts.get(person)
           and every made in @decisions { made.person != person or made.day < day }
       }
     }
   } and rules.are_in_order(@decisions)
 }
 
+// Each account has had its status ever since the day that it says, and no longer.
+spec fn Replay.knows_since_when(self) -> Bool {
+  every person, account in @directory.accounts {
+    account.since <= @last_decided()
+      and account_on(@decisions, person, account.since - 1)?.status != account.status
+      and every day: Int {
+        day < account.since or account_on(@decisions, person, day)?.status == account.status
+      }
+  }
+}
+
+spec fn Replay.is_right(self, person: Id, day: Day) -> Bool {
+  rules.has_right_status(@heard, @decisions, person, day)
+    and rules.keeps_account(@heard, @decisions, person, day)
+    and rules.is_deleted_on_time(@heard, @directory.policy, @decisions, person, day)
+}
+
 // If no more notices came, each person's account would be right up to their next appointment.
 spec fn Replay.is_right_until_reviewed(self) -> Bool {
   every person: Id {
     every day: Day {
-      rules.has_right_status(@heard, @decisions, person, day)
-        or any due: Day { due <= day and @agenda.has(person, due) }
+      @is_right(person, day) or any due: Day { due <= day and @agenda.has(person, due) }
     }
   }
 }
@@ -87,11 +104,38 @@ proof fn one_more_decision(decisions: [Decision], made: Decision) {
 }
 
 // A person's Records answer as the notices do.
-proof fn records_agree(known: Records, heard: [Notice], person: Id, day: Day) {
-  require every record: Id {
-    known.latest.get(record) == version_on(heard, person, record, day)
+proof fn records_agree(replay: Replay, person: Id, day: Day) {
+  require replay.mirrors_history(), replay.last_heard() <= day, replay.directory.people.has(person)
+
+  spec known = replay.directory.people[person]
+  spec from = day - replay.directory.policy.retention_days
+  claim known.is_engaged(day) == rules.is_engaged(replay.heard, person, day)
+  claim known.is_suspended(day) == rules.is_suspended(replay.heard, person, day)
+  claim known.every_engagement_ended_before(from)
+    == not rules.is_needed_from(replay.heard, person, day, from)
+  claim known.every_hold_ended_before(day) == not rules.is_on_hold(replay.heard, person, day)
+
+  prove every record: Id {
+    known.latest.get(record) == version_on(replay.heard, person, record, day)
+  }
+}
+
+// An account's `since` says whether it has been retained for the whole retention. `decisions` may
+// be the replay's, or have one more that's made on the day.
+proof fn retained_run(replay: Replay, decisions: [Decision], person: Id, day: Day) {
+  require replay.knows_since_when()
+  require replay.directory.accounts.get(person) is some(has) and has.since < day
+  require every earlier: Int {
+    day <= earlier
+      or account_on(decisions, person, earlier) == account_on(replay.decisions, person, earlier)
   }
 
-  claim known.is_engaged(day) == rules.is_engaged(heard, person, day)
-  claim known.is_suspended(day) == rules.is_suspended(heard, person, day)
+  spec account = replay.directory.accounts[person]
+  spec from = day - replay.directory.policy.retention_days
+  claim rules.is_retained_between(decisions, person, from, day)
+    == (from == day or (account.status == :retained and account.since <= from))
+
+  // If it hasn't, one of these two days shows that.
+  prove account_on(decisions, person, account.since - 1)?.status != account.status
+  prove account_on(decisions, person, day - 1)?.status == account.status
 }
