@@ -44,8 +44,14 @@ spec fn Directory.deletions_of(self, username: Username) -> [Deletion] {
   if @deletions.get(username) is some(all) { all } else { [] }
 }
 
+// The person has this name now, or lost it after the day.
+pub spec fn Directory.remembers(self, person: Id, username: Username, day: Day) -> Bool {
+  @accounts.get(person)?.username == username
+    or any deletion in @deletions_of(username) { deletion.person == person and day < deletion.day }
+}
+
 // Everybody else who had this name is past its waiting period, and has no hold.
-spec fn Directory.is_released(self, username: Username, applicant: Id, day: Day) -> Bool {
+pub spec fn Directory.is_released(self, username: Username, applicant: Id, day: Day) -> Bool {
   every deletion in @deletions_of(username) {
     deletion.person == applicant
       or (deletion.day + @policy.waiting_days < day

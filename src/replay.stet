@@ -6,7 +6,8 @@ import ./accounts { Policy }
 import ./agenda { Agenda, Appointment }
 import ./directory { Account, Directory }
 import ./notices { Day, Id, Notice }
-import ./records { Records }
+import ./old_module { Username }
+import ./records
 import ./rules { account_on, version_on }
 
 // What a person has from this day on. With no account, theirs was deleted.
@@ -28,6 +29,8 @@ pub fn decide(arrivals: [Notice], policy: Policy) -> List<Decision> {
       every day: Day {
         rules.has_right_status(arrivals, result, person, day)
           and rules.keeps_account(arrivals, result, person, day)
+          and rules.has_own_username(result, person, day)
+          and rules.gets_free_username(arrivals, policy, result, person, day)
           and rules.is_deleted_on_time(arrivals, policy, result, person, day)
       }
     }
@@ -51,6 +54,9 @@ fn Replay.receive(edit self, notice: Notice) {
   claim @mirrors_history()
   claim @looks_only_ahead()
   claim @knows_since_when()
+  claim @remembers_owners()
+  claim @has_unique_names()
+  claim @gave_only_free_names()
   claim @directory.policy == old @directory.policy
   claim @is_right_until_reviewed()
   claim @heard == old @heard + [notice]
@@ -78,6 +84,9 @@ fn Replay.review_next(edit self, end: Int) -> Bool {
   claim if succeeds { @mirrors_history() }
   claim if succeeds { @looks_only_ahead() }
   claim if succeeds { @knows_since_when() }
+  claim if succeeds { @remembers_owners() }
+  claim if succeeds { @has_unique_names() }
+  claim if succeeds { @gave_only_free_names() }
   claim @directory.policy == old @directory.policy
   claim if succeeds { @is_right_until_reviewed() }
   claim if succeeds { @last_decided() < end and @heard == old @heard }
@@ -115,6 +124,23 @@ fn Replay.review_next(edit self, end: Int) -> Bool {
         @is_right(other, other_day)
       }
     }
+  }
+
+  // A name that's given today was free, and no other opening is seen any differently.
+  prove rules.gets_free_username(@heard, @directory.policy, @decisions, person, day) by {
+    if before is none and account is some(opened) {
+      name_was_free(old self, person, opened.username, day)
+    }
+  }
+
+  prove every other: Id {
+    every other_day: Day {
+      if other != person or other_day != day {
+        rules.gets_free_username(@heard, @directory.policy, @decisions, other, other_day)
+      }
+    }
+  } by {
+    cases other_day <= day
   }
 
   true

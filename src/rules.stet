@@ -123,6 +123,38 @@ pub spec fn keeps_account(arrivals: [Notice], decisions: [Decision], person: Id,
   }
 }
 
+// Rule 3, first part. No two people have the same username on the same day.
+pub spec fn has_own_username(decisions: [Decision], person: Id, day: Day) -> Bool {
+  if account_on(decisions, person, day) is some(account) {
+    every other: Id {
+      other == person or account_on(decisions, other, day)?.username != account.username
+    }
+  }
+}
+
+// Rule 3, second part. If somebody else ever had a new account's username, then the day of their
+// deletion and the whole waiting period have passed since, and they aren't on hold.
+pub spec fn gets_free_username(
+  arrivals: [Notice],
+  policy: Policy,
+  decisions: [Decision],
+  person: Id,
+  day: Day,
+) -> Bool {
+  if account_on(decisions, person, day - 1) is none
+      and account_on(decisions, person, day) is some(account) {
+    every other: Id {
+      every earlier: Day {
+        if other != person
+            and earlier < day
+            and account_on(decisions, other, earlier)?.username == account.username {
+          earlier + 1 + policy.waiting_days < day and not is_on_hold(arrivals, other, day)
+        }
+      }
+    }
+  }
+}
+
 // Rule 4. An account is deleted on the first day that it has been retained for the whole retention,
 // no engagement reaches into that time or beyond, and its owner isn't on hold. It's never sooner.
 pub spec fn is_deleted_on_time(

@@ -2,7 +2,13 @@
 part of replay
 
 spec fn Replay.is_sound(self) -> Bool {
-  @mirrors_history() and @looks_only_ahead() and @knows_since_when() and @is_right_until_reviewed()
+  @mirrors_history()
+    and @looks_only_ahead()
+    and @knows_since_when()
+    and @is_right_until_reviewed()
+    and @remembers_owners()
+    and @has_unique_names()
+    and @gave_only_free_names()
 }
 
 spec fn Replay.last_heard(self) -> Int { @heard.last()?.received else notices.start_of_calendar }
@@ -62,6 +68,31 @@ spec fn Replay.is_right_until_reviewed(self) -> Bool {
   every person: Id {
     every day: Day {
       @is_right(person, day) or any due: Day { due <= day and @agenda.has(person, due) }
+    }
+  }
+}
+
+// The directory knows of everybody who has ever had a name.
+spec fn Replay.remembers_owners(self) -> Bool {
+  every person: Id {
+    every day: Day {
+      if account_on(@decisions, person, day) is some(account) {
+        @directory.remembers(person, account.username, day)
+      }
+    }
+  }
+}
+
+spec fn Replay.has_unique_names(self) -> Bool {
+  every person: Id {
+    every day: Day { rules.has_own_username(@decisions, person, day) }
+  }
+}
+
+spec fn Replay.gave_only_free_names(self) -> Bool {
+  every person: Id {
+    every day: Day {
+      rules.gets_free_username(@heard, @directory.policy, @decisions, person, day)
     }
   }
 }
@@ -138,4 +169,22 @@ proof fn retained_run(replay: Replay, decisions: [Decision], person: Id, day: Da
   // If it hasn't, one of these two days shows that.
   prove account_on(decisions, person, account.since - 1)?.status != account.status
   prove account_on(decisions, person, day - 1)?.status == account.status
+}
+
+// A name that the directory releases is one that the notices and decisions say is free.
+proof fn name_was_free(replay: Replay, person: Id, username: Username, day: Day) {
+  require replay.mirrors_history(), replay.remembers_owners(), replay.last_heard() <= day
+  require replay.directory.is_released(username, person, day)
+  require every _, account in replay.directory.accounts { account.username != username }
+  claim every other: Id {
+    every earlier: Day {
+      if other != person and account_on(replay.decisions, other, earlier)?.username == username {
+        earlier + 1 + replay.directory.policy.waiting_days < day
+          and not rules.is_on_hold(replay.heard, other, day)
+      }
+    }
+  } by {
+    prove replay.directory.remembers(other, username, earlier)
+    records_agree(replay, other, day)
+  }
 }
