@@ -1,9 +1,12 @@
 // Runs the same notices through the old module and the new rules, and says where they part.
+part proofs/comparison
+
 import ./accounts { Policy, Status }
 import ./directory { Reservation }
 import ./notices { Day, Id, Notice, Period }
 import ./old_module { OldModule, Standing, Step }
 import ./replay { Decision }
+import ./rules { new_standing, old_standing }
 import ./timeline { Change, Mismatch, Timeline }
 
 // A run of days on each of which the two systems give a person the same two different things.
@@ -99,22 +102,81 @@ pub fn Comparison.cut_off(edit self, last_day: Day) {
 data History { steps: List<Step> = [], decisions: List<Decision> = [] }
 
 pub fn compare(arrivals: [Notice], policy: Policy) -> Comparison {
+  // Both systems get the same notices and policy, and the answer is about what they returned.
+  claim if succeeds {
+    any OldModule.run(old_arrivals, old_policy, last_day) returned steps {
+      any replay.decide(new_arrivals, new_policy) returned decisions {
+        old_arrivals == arrivals
+          and old_policy == policy
+          and last_day == notices.end_of_calendar
+          and new_arrivals == arrivals
+          and new_policy == policy
+          and rules.lists_every_difference(result.differences, steps, decisions)
+          and every found in result.differences { rules.is_real(found, steps, decisions) }
+      }
+    }
+  }
+
   steps = OldModule.run(arrivals, policy, notices.end_of_calendar)
-  decisions = replay.decide(arrivals, policy)
+  compare_runs(arrivals, steps, replay.decide(arrivals, policy))
+}
+
+fn compare_runs(
+  arrivals: [Notice],
+  take steps: List<Step>,
+  take decisions: List<Decision>,
+) -> Comparison {
+  claim rules.lists_every_difference(result.differences, old steps, old decisions)
+  claim every found in result.differences { rules.is_real(found, old steps, old decisions) }
+
   last_change = last_change_in(steps, decisions)
-
-  var histories = Map<Id, History>()
-  for notice in arrivals { _ = histories.get_or_insert(notice.person, History {}) }
-  for step in take steps { histories[step.person].steps.push(step) }
-  for decision in take decisions { histories[decision.person].decisions.push(decision) }
-
+  histories = histories_of(arrivals, steps, decisions)
   var differences = List<Difference>()
   for person, history in histories {
-    for mismatch in history.mismatches() { differences.push(history.explain(person, mismatch)) }
+    invariant every found in differences { rules.is_real(found, old steps, old decisions) }
+    invariant every done: Id {
+      every day: Day {
+        if not _rest.has(done)
+            and old_standing(old steps, done, day) != new_standing(old decisions, done, day) {
+          any found in differences { found.person == done and found.period.covers(day) }
+        }
+      }
+    }
+
+    differences.append(history.differences(person))
   }
 
   differences.sort_by(found => found.person[..])
   Comparison { people: histories.size, differences, last_change }
+}
+
+fn histories_of(
+  arrivals: [Notice],
+  take steps: List<Step>,
+  take decisions: List<Decision>,
+) -> Map<Id, History> {
+  claim are_histories_of(result, old steps, old decisions)
+
+  var histories = Map<Id, History>()
+  for notice in arrivals {
+    invariant are_histories_of(histories, [], [])
+
+    _ = histories.get_or_insert(notice.person, History {})
+  }
+
+  for at, step in take steps {
+    invariant are_histories_of(histories, (old steps)[..at], [])
+
+    histories[step.person].steps.push(step)
+  }
+
+  for at, decision in take decisions {
+    invariant are_histories_of(histories, old steps, (old decisions)[..at])
+
+    histories[decision.person].decisions.push(decision)
+  }
+
+  histories
 }
 
 fn last_change_in(steps: [Step], decisions: [Decision]) -> Day? {
@@ -128,14 +190,34 @@ fn last_change_in(steps: [Step], decisions: [Decision]) -> Day? {
   (steps.map(step => step.day) + decisions.map(made => made.day)).max()
 }
 
-fn History.mismatches(self) -> List<Mismatch> {
+fn History.differences(self, person: Id) -> List<Difference> {
+  proved require @is_about(person)
+  claim every found in result {
+    found.person == person and rules.is_real(found, @steps, @decisions)
+  }
+
+  claim every day: Day {
+    if old_standing(@steps, person, day) != new_standing(@decisions, person, day) {
+      any found in result { found.period.covers(day) }
+    }
+  }
+
   by_old = @steps.map(step => Change { day: step.day, standing: step.standing })
   by_new = @decisions.map(decision => Change {
     day: decision.day,
     standing: decision.account.map(has => Standing { username: has.username, status: has.status }),
   })
 
+  prove every day: Day {
+    timeline.standing_after(by_old, day) == old_standing(@steps, person, day)
+      and timeline.standing_after(by_new, day) == new_standing(@decisions, person, day)
+  } by {
+    old_timeline_agrees(by_old, @steps, person, day)
+    new_timeline_agrees(by_new, @decisions, person, day)
+  }
+
   timeline.mismatches(Timeline { changes: by_old }, Timeline { changes: by_new })
+    .map(mismatch => @explain(person, mismatch))
 }
 
 fn History.explain(self, person: Id, mismatch: Mismatch) -> Difference {

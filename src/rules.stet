@@ -1,9 +1,11 @@
 // The rules of NOTES.md, in terms of the notices that come in and the decisions that go out.
-// `replay.decide` is proved to keep them. None of this runs, and it reads the dates for itself, so
-// that it shares no slip with the code.
+// `replay.decide` and `comparison.compare` are proved to keep them. None of this runs, and it reads
+// the dates for itself, so that it shares no slip with the code.
 import ./accounts { Policy }
+import ./comparison { Difference }
 import ./directory { Account }
 import ./notices { Day, Id, Notice, Period }
+import ./old_module { Standing, Step }
 import ./records { Version }
 import ./replay { Decision }
 
@@ -175,4 +177,42 @@ pub spec fn is_deleted_on_time(
 
 pub spec fn is_retained_between(decisions: [Decision], person: Id, from: Int, end: Int) -> Bool {
   every day in from..end { account_on(decisions, person, day)?.status == :retained }
+}
+
+// What each system gives a person at the end of the day.
+pub spec fn old_standing(steps: [Step], person: Id, day: Day) -> Standing? {
+  last = steps.last() else return none
+  if last.person == person and last.day <= day { return last.standing }
+  old_standing(steps[..steps.size - 1], person, day)
+}
+
+pub spec fn new_standing(decisions: [Decision], person: Id, day: Day) -> Standing? {
+  account = account_on(decisions, person, day) else return none
+  Standing { username: account.username, status: account.status }
+}
+
+// Rule 6, first part. Every day on which the two treat somebody differently is listed for them.
+pub spec fn lists_every_difference(
+  listed: [Difference],
+  steps: [Step],
+  decisions: [Decision],
+) -> Bool {
+  every person: Id {
+    every day: Day {
+      if old_standing(steps, person, day) != new_standing(decisions, person, day) {
+        any found in listed { found.person == person and includes(found.period, day) }
+      }
+    }
+  }
+}
+
+// Rule 6, second part. On each day that's listed, the two give that person the two different things
+// that are listed.
+pub spec fn is_real(found: Difference, steps: [Step], decisions: [Decision]) -> Bool {
+  found.by_old != found.by_new and every day: Day {
+    if includes(found.period, day) {
+      found.by_old == old_standing(steps, found.person, day)
+        and found.by_new == new_standing(decisions, found.person, day)
+    }
+  }
 }

@@ -18,7 +18,14 @@ fn Timeline.count_through(self, day: Day) -> Size {
   @changes.partition_point(change => change.day <= day)
 }
 
+pub spec fn standing_after(changes: [Change], day: Day) -> Standing? {
+  last = changes.last() else return none
+  if last.day <= day { last.standing } else { standing_after(changes[..changes.size - 1], day) }
+}
+
 pub fn Timeline.standing_on(self, day: Day) -> Standing? {
+  claim result == standing_after(@changes, day)
+
   count = @count_through(day)
   if count == 0 { none } else { @changes[count - 1].standing }
 }
