@@ -24,5 +24,6 @@
 - Somebody who returns after deletion gets a new account, with the first free proposal. Their own waiting period or hold doesn't keep a name from them.
 - If namesakes start on the same day, the one who was heard of first chooses first.
 - Two accounts with the same username and status count as the same, even if one was deleted and opened again. The days on which it was missing are listed.
+- `--each-day` puts a ' before a cell that a spreadsheet would run as a formula.
 - A file with any bad notice is refused whole. Ids are compared exactly, and one record can't be given two kinds.
 - The old module's faults are deliberate, since they are what's being compared. Don't mend them.

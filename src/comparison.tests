@@ -127,6 +127,13 @@ test "of several reserved names, each difference blames the owner of the one tha
   ]
 }
 
+test "somebody who returns after deletion is explained by their new account" {
+  career = [sent(0, "x", "E1", job(0, 4, "Jo Jones")), sent(40, "x", "E2", job(40, none))]
+  arrivals = (two_on_hold[..] + career).sorted_by(notice => notice.received)
+  expect compare(arrivals, short_policy).differences.map(found => found.reservation)
+    == [Reservation { username: "jsmith", former_owner: "a", reason: :records_hold }]
+}
+
 test "a name is judged as it was on the day that the new rules opened the account" {
   // Only the old module deletes b's account, and it gives b jsmith after the waiting is over.
   differences = compare(

@@ -179,6 +179,14 @@ test "an account that the old module never opened is explained" with scenarios {
   })
 }
 
+test "an id can't become a formula in a spreadsheet" with scenarios {
+  with_tool(() => {
+    rows = run_command("compare - --each-day", input: contractor.replace(",jo,", ",=jo,")).stdout
+    expect rows.lines()[1]
+      == `2026-04-01,"'=jo","jsmith retained","jsmith active","locked out","old: C1 ended"`
+  })
+}
+
 test "with no file, compare invents careers" with scenarios {
   with_tool(() => {
     expect run_command("compare").stdout.contains("Treated differently: 10 of 15 people")
@@ -188,6 +196,7 @@ test "with no file, compare invents careers" with scenarios {
 test "invent prints careers that compare can read" with scenarios {
   with_tool(() => {
     expect run_command("compare -", input: run_command("invent").stdout) == run_command("compare")
+    expect run_command("invent --seed 7").stdout == notice_file.format(careers.invent(14, 7))
     expect run_command("compare -", input: run_command("invent --careers 2 --seed 7").stdout)
       == CommandResult { stdout: "No differences for 2 people.\n" }
   })

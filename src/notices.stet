@@ -55,3 +55,4 @@ pub fn date_of(day: Day) -> time.Date { time.Date.from_day_number(day) }
 expect Period { first: 5, last: 5 }.covers(5)
 expect not Period { first: 5, last: 5 }.covers(4) and not Period { first: 5, last: 5 }.covers(6)
 expect Period { first: 5, last: none }.covers(2_932_896)
+expect is_id("!a~") and not is_id(each("", "a b", "a\t", "é"))

@@ -21,6 +21,11 @@ test "proposals are valid, and never repeat" (full_name: Text, refused: u16, fur
     != OldModule.propose_username(full_name, Int(refused) + Int(further) + 1)
 }
 
+test "only a letter followed by letters and digits passes as a username" {
+  expect is_username(each("a", "z09"))
+  expect not is_username(each("", "2a", "Jo", "a b", "a,b", "é"))
+}
+
 fn log_of(arrivals: [Notice]) -> List<Text> {
   OldModule.run(arrivals, short_policy, notices.end_of_calendar).map(step => match step.standing {
     some(has) => "{step.day} {has.username} {has.status.name}: {step.cause}"
@@ -48,6 +53,7 @@ test "an orderly career goes as it should" {
 test "a run stops at its last day" {
   arrivals = [sent(0, "a", "E", job(0, 4)), sent(50, "b", "E", job(50, none))]
   expect OldModule.run(arrivals, short_policy, 5).map(step => step.day) == [0, 5]
+  expect OldModule.run(arrivals, short_policy, 50).map(step => step.day) == [0, 5, 15, 50]
 }
 
 // The rest pin down the module's faults, which the comparison depends on.
