@@ -50,17 +50,32 @@ A file of notices is CSV, in any order of days. `-` reads standard input.
 | name | The person's full name, on an engagement |
 
 ## What's proved
-These hold for any records, and whatever usernames Go proposes.
-- Each time an account is decided, it's active exactly when a known engagement covers the day and no known suspension applies. The day chosen for the next decision is never past a day on which that would change.
-- Somebody who has an account keeps that same account and username until it's deleted, so a returning person gets a retained one back.
-- An account is deleted only after it has been closed for the whole retention, every engagement has been over for that long, and every hold is over.
-- No two people have the same username, and nobody is given one while it's waiting or on hold for somebody else.
-- A notice never replaces one that was written later.
-- Given an account's two histories, the runs of days that are found cover every day on which they differ, and no other.
+These hold of all the decisions that `decide` and `compare` work from, for any notices and policy, for every person on every day, and whatever usernames Go proposes. A day is judged by the notices received by then. src/rules.stet states them, with the numbers that they have in NOTES.md.
+1. An account is active exactly when an engagement covers the day and no suspension applies. It's suspended exactly when both do. Otherwise it's retained, or there's none.
+2. Somebody who has an account keeps that same account and username until it's deleted, so a returning person gets a retained one back. A new one is opened only for somebody who is engaged and has none.
+3. No two people have the same username on a day, and nobody is given one while it's waiting or on hold for somebody else who had it.
+4. An account is deleted on the first day that it has been retained for the whole retention, every engagement has been over for that long, and every hold is over. It's never deleted sooner.
+5. A notice affects only its own person's record, and never replaces one that was written later.
+6. Both systems are given the same notices and policy. The runs of days that are found cover every day on which the two give somebody a different status or username, and no other day, and say what each gives.
+
+These are proved of one function each. Passing their answers along is only tested.
+- Cutting the runs off for `--until` keeps every day up to and including that one, and no later day.
+- The last change, where `--each-day` ends an "onward" run, is the latest of either system's.
+- A label fits the two statuses, as in the table above. A reserved name is only given as a reason if it's the one that the old module gave.
+- Each name that a new account passed over as reserved did belong to the person named, and was waiting or on hold that day.
+- The name that's sent to Go for proposals is from an engagement that covers the day.
+
+The proofs start from notices that have been read, and stop before printing. They're about runs that finish: they don't rule out a panic or an endless loop, and a run ends with an error if Go proposes no free name.
 
 ## What's only tested
-- That notices reach the right person's records, that decisions are made on the days chosen, that an account is deleted as soon as it may be, and that it gets the first free name. These are compared, day by day, with a slow model on generated notices.
-- Building the two histories, naming and explaining each difference, `--until`, reading CSV and printing.
-- The invented careers, and the Go module. The form of each username that Go returns, and the order of its steps for each person, are checked at run time.
+- That runs finish, that an account gets the first free name, and that namesakes choose in turn. These are compared, day by day, with a slow model on generated notices.
+- That no day is listed twice, the order of the list, the old module's reason for each difference, and finding the reserved name that it reused.
+- Reading the options and their defaults, reading CSV, and printing.
+- The invented careers, the Go module, and passing values to and from it.
 
+## What's checked at run time
+- That notices are in order of arrival when they're decided.
+- The form of each username that Go returns, and the order of its steps for each person.
+
+## Speed
 15,000 people take about a second. The time grows with the square of the number who compete for one username, so 100,000 invented careers, which share 480 names, take about 50 seconds.
