@@ -39,6 +39,8 @@ pub fn decide(arrivals: [Notice], policy: Policy) -> List<Decision> {
   var replay = Replay { directory: Directory.new(policy) }
   for at, notice in arrivals {
     invariant replay.is_sound() and replay.heard == arrivals[..at]
+
+    // No day is decided until all of its notices are in.
     invariant replay.last_decided() < replay.last_heard()
 
     replay.review_before(notice.received)

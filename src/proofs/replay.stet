@@ -166,9 +166,8 @@ proof fn retained_run(replay: Replay, decisions: [Decision], person: Id, day: Da
   claim rules.is_retained_between(decisions, person, from, day)
     == (from == day or (account.status == :retained and account.since <= from))
 
-  // If it hasn't, one of these two days shows that.
+  // If it was closed too recently, the day before that shows it.
   prove account_on(decisions, person, account.since - 1)?.status != account.status
-  prove account_on(decisions, person, day - 1)?.status == account.status
 }
 
 // A name that the directory releases is one that the notices and decisions say is free.
@@ -183,8 +182,5 @@ proof fn name_was_free(replay: Replay, person: Id, username: Username, day: Day)
           and not rules.is_on_hold(replay.heard, other, day)
       }
     }
-  } by {
-    prove replay.directory.remembers(other, username, earlier)
-    records_agree(replay, other, day)
   }
 }
