@@ -134,19 +134,42 @@ test "somebody who returns after deletion is explained by their new account" {
     == [Reservation { username: "jsmith", former_owner: "a", reason: :records_hold }]
 }
 
-test "a name is judged as it was on the day that the new rules opened the account" {
+// Each run of days for the person, with the reservation that's blamed on the old module.
+fn blame(person: Id, arrivals: [Notice]) -> List<(Day, Effect, Reservation?)> {
+  compare(arrivals.sorted_by(notice => notice.received), short_policy).differences
+    .filter(found => found.person == person)
+    .map(found => (found.period.first, found.effect(), found.reservation))
+}
+
+const held_for_a = Reservation { username: "jsmith", former_owner: "a", reason: :records_hold }
+
+test "a name that was free by the day that the old module gave it isn't called reused" {
   // Only the old module deletes b's account, and it gives b jsmith after the waiting is over.
-  differences = compare(
-    [
-      sent(0, "a", "E", job(0, 4)),
-      sent(20, "b", "E1", job(20, 24)),
-      sent(25, "b", "E2", job(50, none)),
-    ],
-    short_policy,
-  ).differences
-  expect differences.map(
-    found => (found.period.first, found.effect(), found.reservation?.former_owner)
-  ) == [(35, :account_missing, none), (50, :name_reused, "a")]
+  expect blame("b", [
+    sent(0, "a", "E", job(0, 4)),
+    sent(20, "b", "E1", job(20, 24)),
+    sent(25, "b", "E2", job(50, none)),
+  ]) == [(35, :account_missing, none), (50, :other_name, none)]
+}
+
+test "a name that was reserved by the day that the old module gave it is called reused" {
+  // Only the old module deletes b's account, and it gives b jsmith while a is on hold.
+  expect blame("b", [
+    sent(0, "a", "E", job(0, 4)),
+    sent(1, "b", "E1", job(1, 24)),
+    sent(16, "a", "H", hold(16, none)),
+    sent(25, "b", "E2", job(50, none)),
+  ]) == [(35, :account_missing, none), (50, :name_reused, held_for_a)]
+}
+
+test "a name is reserved while a hold keeps its owner's account" {
+  // The old module deletes a's account when the first of the two holds ends.
+  expect blame("b", [
+    sent(0, "a", "E", job(0, 4)),
+    sent(1, "a", "H1", hold(1, 8)),
+    sent(1, "a", "H2", hold(1, none)),
+    sent(40, "b", "E", job(40, none)),
+  ]) == [(40, :name_reused, held_for_a)]
 }
 
 test "a difference gives the old module's latest step by its first day" {
