@@ -172,6 +172,71 @@ test "a name is reserved while a hold keeps its owner's account" {
   ]) == [(40, :name_reused, held_for_a)]
 }
 
+// Going by the notices received by the day, and of each record by the one that was written last.
+fn is_on_hold(person: Id, day: Int, arrivals: [Notice]) -> Bool {
+  mine = arrivals.filter(notice => notice.person == person and notice.received <= day)
+  var latest = Map<Id, notices.Content>()
+  for notice in mine.sorted_by(notice => notice.written) { latest[notice.record] = notice.content }
+  latest.any((_, content) => content is :hold(period) and day <= (period.last else day))
+}
+
+// A slow model of everything that reserves the name on the day. It looks at each earlier day.
+fn reservations(
+  username: Str,
+  day: Int,
+  arrivals: [Notice],
+  policy: Policy,
+  decisions: [Decision],
+) -> List<Reservation> {
+  var found = List<Reservation>()
+  for owner in ["ann", "bob", "cy"] {
+    mine = decisions.filter(made => made.person == owner)
+    for earlier in 0..day {
+      account = mine.last_where(made => made.day <= earlier)?.account else continue
+      if account.username != username { continue }
+
+      held = Reservation { username: account.username, former_owner: owner, reason: :records_hold }
+      if is_on_hold(owner, day, arrivals) { found.push(held) }
+
+      is_last_day = mine.last_where(made => made.day <= earlier + 1)?.account is none
+      if is_last_day and day <= earlier + 1 + policy.waiting_days {
+        found.push(Reservation { ..held, reason: :waiting_period })
+      }
+    }
+  }
+
+  found
+}
+
+test "the old module is blamed for a name exactly if it was reserved on the day it was given" (
+  drawn: List<Drawn>,
+  retention_days: Few,
+  waiting_days: Few,
+) {
+  arrivals = arrivals_of(drawn)
+  policy = Policy { retention_days, waiting_days }
+  steps = OldModule.run(arrivals, policy, quiet_day(arrivals))
+  decisions = replay.decide(arrivals, policy)
+  for found in compare(arrivals, policy).differences {
+    var causes = List<Reservation>()
+    if found.by_old is some(has) and found.by_new?.username != has.username {
+      mine = steps.filter(step => step.person == found.person)
+      var given: Int = found.period.first
+      while mine.last_where(step => step.day < given)?.standing?.username == has.username {
+        given -= 1
+      }
+
+      causes = reservations(has.username, given, arrivals, policy, decisions)
+        .filter(cause => cause.former_owner != found.person)
+    }
+
+    match found.reservation {
+      some(blamed) => expect causes.has(blamed)
+      none => expect causes.is_empty()
+    }
+  }
+}
+
 test "a difference gives the old module's latest step by its first day" {
   arrivals = [
     sent(0, "a", "C", job(0, 10)),
