@@ -5,7 +5,7 @@
 - **How long are retention and the waiting period?** The spec gives no figures. They are options, with defaults of 90 and 180 days, and both systems get the same ones.
 - **When does retention start if a leaver's notice is late, or the engagement is withdrawn?** On the day that the account was really closed, so that one mistaken notice can't delete a working account. If a late notice shows that the person worked beyond that day, it starts after their last day.
 - **What does a records hold cover?** A person: their account, and every username that they have had, even if the hold arrives after the deletion. It protects them from the day it's received, even if its first day is still to come. A name that somebody else already has isn't taken back.
-- **When has the old module reused a reserved name?** When it gives somebody a name that the new rules passed over, as reserved, on the day that *they* opened that person's account. If the old module opens the account on another day, the label can accuse it of taking a name that was free by then, or miss one that was reserved by then. The days that are listed are right either way.
+- **When has the old module reused a reserved name?** When it gives somebody a name on a day that the new rules have it waiting or on hold for somebody else. Who had the name, and when they lost it, go by the new rules too, though the old module may have named that person differently. A name that's simply still in use under the new rules, with no hold, is only an "other username". The alternative is to go by the names that the old module itself gave out. The days that are listed are the same either way.
 
 ## Rules that must always hold
 1. My account is active exactly when an engagement covers the day and no suspension applies.

@@ -25,7 +25,7 @@ Build it with `stet build`, which needs Go 1.23 or later and a C compiler. That 
 | account missing | none | suspended or retained |
 | account left over | suspended or retained | none |
 | off for another reason | suspended or retained | the other of those two |
-| reserved name reused | has a name that the new rules passed over as reserved | the same status |
+| reserved name reused | has another name, which was waiting or on hold for somebody else on the day that it was given | the same status |
 | other username | has another name, for any other reason | the same status |
 
 `--each-day` lists an "onward" run up to `--until`, or else up to the last day on which either system changes any account. The exit code is 0 for no differences, 1 for differences and 2 for an error.
@@ -62,7 +62,6 @@ These are proved of one function each. Passing their answers along is only teste
 - Cutting the runs off for `--until` keeps every day up to and including that one, and no later day.
 - The last change, where `--each-day` ends an "onward" run, is the latest of either system's.
 - A label fits the two statuses, as in the table above. A reserved name is only given as a reason if it's the one that the old module gave.
-- Each name that a new account passed over as reserved did belong to the person named, and was waiting or on hold that day.
 - The name that's sent to Go for proposals is from an engagement that covers the day.
 
 The proofs start from notices that have been read, and stop before printing. They're about runs that finish: they don't rule out a panic or an endless loop, and a run ends with an error if Go proposes no free name.

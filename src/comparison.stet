@@ -2,10 +2,10 @@
 part proofs/comparison
 
 import ./accounts { Policy, Status }
-import ./directory { Reservation }
 import ./notices { Day, Id, Notice, Period }
-import ./old_module { OldModule, Standing, Step }
+import ./old_module { OldModule, Standing, Step, Username }
 import ./replay { Decision }
+import ./reuse { Register, Reservation }
 import ./rules { new_standing, old_standing }
 import ./timeline { Change, Mismatch, Timeline }
 
@@ -16,7 +16,7 @@ pub data Difference {
   by_old: Standing?,
   by_new: Standing?,
   old_cause: Text?,           // the old module's latest step for this person
-  reservation: Reservation?,  // why the new rules refused the username that the old module gave
+  reservation: Reservation?,  // why the old module shouldn't have given them its username
 }
 
 pub data Comparison {
@@ -118,11 +118,12 @@ pub fn compare(arrivals: [Notice], policy: Policy) -> Comparison {
   }
 
   steps = OldModule.run(arrivals, policy, notices.end_of_calendar)
-  compare_runs(arrivals, steps, replay.decide(arrivals, policy))
+  compare_runs(arrivals, policy, steps, replay.decide(arrivals, policy))
 }
 
 fn compare_runs(
   arrivals: [Notice],
+  policy: Policy,
   take steps: List<Step>,
   take decisions: List<Decision>,
 ) -> Comparison {
@@ -130,6 +131,7 @@ fn compare_runs(
   claim every found in result.differences { rules.is_real(found, old steps, old decisions) }
 
   last_change = last_change_in(steps, decisions)
+  register = Register.of(arrivals, policy, decisions)
   histories = histories_of(arrivals, steps, decisions)
   var differences = List<Difference>()
   for person, history in histories {
@@ -143,7 +145,7 @@ fn compare_runs(
       }
     }
 
-    differences.append(history.differences(person))
+    differences.append(history.differences(person, register))
   }
 
   differences.sort_by(found => found.person[..])
@@ -190,7 +192,7 @@ fn last_change_in(steps: [Step], decisions: [Decision]) -> Day? {
   (steps.map(step => step.day) + decisions.map(made => made.day)).max()
 }
 
-fn History.differences(self, person: Id) -> List<Difference> {
+fn History.differences(self, person: Id, register: Register) -> List<Difference> {
   proved require @is_about(person)
   claim every found in result {
     found.person == person and rules.is_real(found, @steps, @decisions)
@@ -217,10 +219,10 @@ fn History.differences(self, person: Id) -> List<Difference> {
   }
 
   timeline.mismatches(Timeline { changes: by_old }, Timeline { changes: by_new })
-    .map(mismatch => @explain(person, mismatch))
+    .map(mismatch => @explain(person, mismatch, register))
 }
 
-fn History.explain(self, person: Id, mismatch: Mismatch) -> Difference {
+fn History.explain(self, person: Id, mismatch: Mismatch, register: Register) -> Difference {
   // Nobody is named as a former owner unless it's of the username that the old module gave.
   claim if result.reservation is some(reserved) { result.by_old?.username == reserved.username }
 
@@ -231,16 +233,22 @@ fn History.explain(self, person: Id, mismatch: Mismatch) -> Difference {
     by_old: mismatch.by_old,
     by_new: mismatch.by_new,
     old_cause: @steps.last_where(step => step.day <= day)?.cause,
-    reservation: if mismatch.by_old is some(has) {
-      @reservation_of(has.username, day)
+    reservation: if mismatch.by_old is some(has) and mismatch.by_new?.username != has.username {
+      register.reservation(has.username, person, @day_given(has.username, day))
     } else {
       none
     },
   }
 }
 
-fn History.reservation_of(self, username: Str, day: Day) -> Reservation? {
-  decision = try @decisions.last_where(made => made.day <= day)
-  account = try decision.account
-  account.passed_over.first_where(reserved => reserved.username == username)
+// The day on which the old module gave the person the username that they have on this one.
+fn History.day_given(self, username: Username, day: Day) -> Day {
+  var given = day
+  for step in reverse @steps {
+    if step.day > day { continue }
+    if step.standing?.username != username { break }
+    given = step.day
+  }
+
+  given
 }

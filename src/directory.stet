@@ -8,13 +8,8 @@ pub data Account {
   username: Username,
   opened: Day,
   status: Status,
-  since: Day,                           // when it got this status
-  passed_over: List<Reservation> = [],  // the earlier proposals that were unused, but reserved
+  since: Day,  // when it got this status
 }
-
-// Why a name that nobody has can't be given out.
-pub data Reservation { username: Username, former_owner: Id, reason: Reason }
-pub type Reason = waiting_period | records_hold
 
 data Deletion { person: Id, day: Day }
 
@@ -57,17 +52,6 @@ pub spec fn Directory.is_released(self, username: Username, applicant: Id, day: 
       or (deletion.day + @policy.waiting_days < day
         and @people.get(deletion.person) is some(former_owner)
         and former_owner.every_hold_ended_before(day))
-  }
-}
-
-// The former owner is somebody else who had this name, and the reason applies to them.
-spec fn Directory.is_true(self, reserved: Reservation, applicant: Id, day: Day) -> Bool {
-  reserved.former_owner != applicant and any deletion in @deletions_of(reserved.username) {
-    deletion.person == reserved.former_owner and match reserved.reason {
-      :waiting_period => day <= deletion.day + @policy.waiting_days
-      :records_hold =>
-        @people.get(deletion.person) is some(known) and not known.every_hold_ended_before(day)
-    }
   }
 }
 
@@ -165,11 +149,6 @@ pub fn Directory.review(edit self, person: Id, day: Day) {
       and (old self).is_released(opened.username, person, day)
   }
 
-  // The names that it passed over are reserved for the people and reasons given.
-  claim if not (old @accounts).has(person) and @accounts.get(person) is some(opened) {
-    every reserved in opened.passed_over { (old self).is_true(reserved, person, day) }
-  }
-
   // Nobody else is affected.
   claim every other: Id {
     other == person or @accounts.get(other) == (old @accounts).get(other)
@@ -190,9 +169,9 @@ pub fn Directory.review(edit self, person: Id, day: Day) {
       _ = @accounts.swap_remove(person)
     }
   } else if @people[person].engaged_as(day) is some(full_name) {
-    (username, passed_over) = @choose_username(person, full_name, day)
+    username = @choose_username(person, full_name, day)
     @holders[username] = person
-    @accounts[person] = Account { username, opened: day, status, since: day, passed_over }
+    @accounts[person] = Account { username, opened: day, status, since: day }
   }
 }
 
@@ -240,50 +219,26 @@ fn is_due_for_deletion(account: Account, known: Records, day: Day, policy: Polic
 }
 
 // Takes the Go module's first proposal that's free. One must be, unless it repeats itself.
-fn Directory.choose_username(
-  self,
-  person: Id,
-  full_name: Str,
-  day: Day,
-) -> (Username, List<Reservation>) {
+fn Directory.choose_username(self, person: Id, full_name: Str, day: Day) -> Username {
   claim if succeeds {
-    not @holders.has(result.0) and @is_released(result.0, person, day)
+    not @holders.has(result) and @is_released(result, person, day)
   }
 
-  claim if succeeds {
-    every reserved in result.1 { @is_true(reserved, person, day) }
-  }
-
-  var passed_over = List<Reservation>()
   for refused in 0..=@holders.size + @deletions.size {
     username = OldModule.propose_username(full_name, refused)
-    if @holders.has(username) { continue }
-
-    reservation = @reservation(username, person, day) else return (username, passed_over)
-    passed_over.push(reservation)
+    if not @holders.has(username) and not @is_reserved(username, person, day) { return username }
   }
 
   fail NoFreeName { person }
 }
 
 // A name is never reserved against its own former owner.
-fn Directory.reservation(self, username: Username, applicant: Id, day: Day) -> Reservation? {
-  claim (result is none) == @is_released(username, applicant, day)
-  claim if result is some(reserved) {
-    reserved.username == username and @is_true(reserved, applicant, day)
-  }
+fn Directory.is_reserved(self, username: Username, applicant: Id, day: Day) -> Bool {
+  claim result == not @is_released(username, applicant, day)
 
-  for deletion in try @deletions.get(username) {
-    if deletion.person == applicant { continue }
-
-    if @people[deletion.person].is_held(day) {
-      return Reservation { username, former_owner: deletion.person, reason: :records_hold }
-    }
-
-    if day <= deletion.day + @policy.waiting_days {
-      return Reservation { username, former_owner: deletion.person, reason: :waiting_period }
-    }
-  }
-
-  none
+  deletions = @deletions.get(username) else return false
+  deletions.any(deletion => {
+    deletion.person != applicant
+      and (day <= deletion.day + @policy.waiting_days or @people[deletion.person].is_held(day))
+  })
 }

@@ -91,15 +91,12 @@ fn newcomer(day: Day, earlier: [Notice]) -> Account {
 
 test "a name is reserved to the last day of its waiting period" {
   expect newcomer(each(14, 15, 35), [leaver]).username == "jsmith2"
-  expect newcomer(35, [leaver]).passed_over
-    == [Reservation { username: "jsmith", former_owner: "a", reason: :waiting_period }]
   expect newcomer(36, [leaver]).username == "jsmith"
 }
 
 test "a hold reserves a name even if it arrives after the waiting period" {
   held = [leaver, sent(40, "a", "H", hold(0, 50))]
-  expect newcomer(each(40, 50), held).passed_over
-    == [Reservation { username: "jsmith", former_owner: "a", reason: :records_hold }]
+  expect newcomer(each(40, 50), held).username == "jsmith2"
   expect newcomer(51, held).username == "jsmith"
 }
 

@@ -1,6 +1,6 @@
 import ./accounts { Status }
-import ./directory { Reservation }
 import ./notices { Period }
+import ./reuse { Reservation }
 
 fn has(username: Str, status: Status) -> Standing? { Standing { username, status } }
 
