@@ -62,13 +62,14 @@ These are proved of one function each. Passing their answers along is only teste
 - Cutting the runs off for `--until` keeps every day up to and including that one, and no later day.
 - The last change, where `--each-day` ends an "onward" run, is the latest of either system's.
 - A label fits the two statuses, as in the table above. A reserved name is only given as a reason if it's the one that the old module gave.
+- Asked about a name and a day, the register in src/reuse.stet names a former owner exactly if the new rules have that name waiting or on hold for somebody else that day, and the owner and reason that it gives are true.
 - The name that's sent to Go for proposals is from an engagement that covers the day.
 
 The proofs start from notices that have been read, and stop before printing. They're about runs that finish: they don't rule out a panic or an endless loop, and a run ends with an error if Go proposes no free name.
 
 ## What's only tested
 - That runs finish, that an account gets the first free name, and that namesakes choose in turn. These are compared, day by day, with a slow model on generated notices.
-- That no day is listed twice, the order of the list, the old module's reason for each difference, and finding the reserved name that it reused.
+- That no day is listed twice, the order of the list, the old module's reason for each difference, and finding the day on which it gave out a name.
 - Reading the options and their defaults, reading CSV, and printing.
 - The invented careers, the Go module, and passing values to and from it.
 

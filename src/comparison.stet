@@ -127,6 +127,7 @@ fn compare_runs(
   take steps: List<Step>,
   take decisions: List<Decision>,
 ) -> Comparison {
+  proved require rules.are_in_order(decisions)
   claim rules.lists_every_difference(result.differences, old steps, old decisions)
   claim every found in result.differences { rules.is_real(found, old steps, old decisions) }
 
