@@ -36,3 +36,12 @@ expect_exit 1 "$PROGRAM" compare many.csv
 expect_text out 'of 15,000 people'
 expect_text out '3000  locked out'
 expect_exit 0 "$PROGRAM" decide many.csv
+
+# Names with no Latin letters all compete for "user". This takes a second or two.
+awk 'BEGIN {
+  print "received,written,person,record,kind,first,last,name"
+  for (n = 1; n <= 5000; n++)
+    print "2026-01-01,2026-01-01,p" n ",E,engagement,2026-01-01,,Γιώργος Παπαδόπουλος " n
+}' > greek.csv
+expect_exit 0 timeout 40 "$PROGRAM" compare greek.csv
+expect_text out 'No differences for 5,000 people.'
