@@ -1,5 +1,6 @@
 import ./accounts { Status }
 import ./notices { Content }
+import ./old_module { OldModule }
 import ./samples { Drawn, DrawnName, Few, arrivals_of, job, quiet_day, sent, short_policy }
 
 // A slow model, written from SPEC.md and NOTES.md. It works out every day from all of the notices,
@@ -107,6 +108,13 @@ test "every account on every day is as the model has it" (
   }
 
   expect decisions.map(made => made.day).is_sorted()
+}
+
+test "Go is asked once for each account, and once more for each new name" (drawn: List<Drawn>) {
+  decisions = decide(arrivals_of(drawn), Policy { retention_days: 1, waiting_days: 3 })
+  opened = decisions.count(made => made.account?.opened == made.day)
+  usernames = Set.of(decisions.filter_map(made => made.account?.username))
+  expect OldModule.propose_username.calls.size <= opened + usernames.size
 }
 
 test "dates at the ends of the calendar" {
