@@ -78,4 +78,6 @@ The proofs start from notices that have been read, and stop before printing. The
 - The form of each username that Go returns, and the order of its steps for each person.
 
 ## Speed
-15,000 people take about a second. The time grows with the square of the number who compete for one username, so 100,000 invented careers, which share 480 names, take about 50 seconds.
+15,000 invented careers take about half a second to compare, and 100,000, which share 480 names, take about 10 seconds.
+
+The old module tries every earlier namesake's username for each newcomer, so its time grows with the square of the number who compete for one. All names with no Latin letters compete for `user`: 15,000 of those take half a second in `decide`, but about 17 seconds in `compare`. The new rules only go through the names that are reserved. Their time does grow with the square of one person's records, and 20,000 of those take about 3 seconds.

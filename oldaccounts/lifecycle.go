@@ -170,10 +170,13 @@ func (m *Module) end(r *record, person, cause string) {
 }
 
 func (m *Module) open(person, fullName string) *account {
+	first := stem(fullName)
 	for refused := 0; ; refused++ {
-		username := ProposeUsername(fullName, refused)
-		lastDay, wasUsed := m.reservedThrough[username]
-		if !m.inUse[username] && (!wasUsed || lastDay < m.today) {
+		username := numbered(first, refused)
+		if m.inUse[username] {
+			continue
+		}
+		if lastDay, wasUsed := m.reservedThrough[username]; !wasUsed || lastDay < m.today {
 			m.inUse[username] = true
 			m.accounts[person] = &account{person: person, username: username}
 			return m.accounts[person]

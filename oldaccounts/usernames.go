@@ -18,10 +18,14 @@ var plainSpellings = map[string]string{
 // ProposeUsername returns the name to try after the given number have been refused. For Jo Smith
 // the names are jsmith, jsmith2, jsmith3 and so on.
 func ProposeUsername(fullName string, refused int) string {
+	return numbered(stem(fullName), refused)
+}
+
+func numbered(first string, refused int) string {
 	if refused == 0 {
-		return stem(fullName)
+		return first
 	}
-	return stem(fullName) + strconv.Itoa(refused+1)
+	return first + strconv.Itoa(refused+1)
 }
 
 // stem is the first initial and the last word. A name with no Latin letters gets "user".

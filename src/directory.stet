@@ -2,6 +2,7 @@
 import ./accounts { Policy, Status }
 import ./notices { Day, Id, Notice }
 import ./old_module { OldModule, Username }
+import ./proposals { Proposals }
 import ./records { Records, Version, sooner }
 
 pub data Account {
@@ -20,6 +21,7 @@ pub type Directory {
   holders: Map<Username, Id> = Map(),
   // These are never forgotten, since a hold can arrive at any time.
   deletions: Map<Username, List<Deletion>> = Map(),
+  proposals: Proposals = Proposals.new(),
 }
   claim every person, account in @accounts { @holders.get(account.username) == person }
 
@@ -165,12 +167,14 @@ pub fn Directory.review(edit self, person: Id, day: Day) {
 
     if is_due_for_deletion(account, @people[person], day, @policy) {
       _ = @holders.swap_remove(account.username)
+      @proposals.mark_unused(account.username)
       @deletions.get_or_insert(account.username, []).push(Deletion { person, day })
       _ = @accounts.swap_remove(person)
     }
   } else if @people[person].engaged_as(day) is some(full_name) {
     username = @choose_username(person, full_name, day)
     @holders[username] = person
+    @proposals.mark_used(username)
     @accounts[person] = Account { username, opened: day, status, since: day }
   }
 }
@@ -219,26 +223,34 @@ fn is_due_for_deletion(account: Account, known: Records, day: Day, policy: Polic
 }
 
 // Takes the Go module's first proposal that's free. One must be, unless it repeats itself.
-fn Directory.choose_username(self, person: Id, full_name: Str, day: Day) -> Username {
+fn Directory.choose_username(edit self, person: Id, full_name: Str, day: Day) -> Username {
   claim if succeeds {
     not @holders.has(result) and @is_released(result, person, day)
   }
 
-  for refused in 0..=@holders.size + @deletions.size {
-    username = OldModule.propose_username(full_name, refused)
-    if not @holders.has(username) and not @is_reserved(username, person, day) { return username }
+  claim identical(self, Directory { ..old self, proposals: @proposals })
+
+  stem = OldModule.propose_username(full_name, 0)
+  if @proposals.first_unused(stem, name => @is_free(name, person, day)) is some(username) {
+    return username
+  }
+
+  for _ in 0..=@holders.size + @deletions.size {
+    username = @proposals.ask(stem, full_name)
+    if @is_free(username, person, day) { return username }
   }
 
   fail NoFreeName { person }
 }
 
 // A name is never reserved against its own former owner.
-fn Directory.is_reserved(self, username: Username, applicant: Id, day: Day) -> Bool {
-  claim result == not @is_released(username, applicant, day)
+fn Directory.is_free(self, username: Username, applicant: Id, day: Day) -> Bool {
+  claim result == (not @holders.has(username) and @is_released(username, applicant, day))
 
-  deletions = @deletions.get(username) else return false
-  deletions.any(deletion => {
-    deletion.person != applicant
-      and (day <= deletion.day + @policy.waiting_days or @people[deletion.person].is_held(day))
+  if @holders.has(username) { return false }
+  deletions = @deletions.get(username) else return true
+  deletions.all(deletion => {
+    deletion.person == applicant
+      or (deletion.day + @policy.waiting_days < day and not @people[deletion.person].is_held(day))
   })
 }

@@ -43,7 +43,7 @@ test "a returning person gets their account back, and a namesake doesn't" {
 }
 
 test "a module that only proposes a taken name is reported" {
-  for _ in 0..3 { OldModule.propose_username.answer_next("same") }
+  for _ in 0..5 { OldModule.propose_username.answer_next("same") }
   expect directory_on(0, [
     sent(0, "a", "E", job(0, 5)),
     sent(0, "b", "E", job(0, 5)),

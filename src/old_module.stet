@@ -15,7 +15,8 @@ pub data Standing { username: Username, status: Status }
 pub data Step { day: Day, person: Id, standing: Standing?, cause: Text }
 
 pub port OldModule {
-  // The name to try after `refused` earlier ones. It knows nothing of which names are taken.
+  // The name to try after `refused` earlier ones. It knows nothing of which names are taken. Full
+  // names with the same first proposal get the same later ones, and other names share none of them.
   propose_username(full_name: Str, refused: Size) readonly -> Username
 
   // Runs a new instance of the module to the end of `last_day`. Returns each step that changed an

@@ -21,6 +21,12 @@ test "proposals are valid, and never repeat" (full_name: Text, refused: u16, fur
     != OldModule.propose_username(full_name, Int(refused) + Int(further) + 1)
 }
 
+test "the first proposal decides the rest, and no two series meet" (full_name: Text, refused: u16) {
+  stem = OldModule.propose_username(full_name, 0)
+  expect stem.bytes.all(byte => byte.is_letter())
+  expect OldModule.propose_username(full_name, Int(refused) + 1) == "{stem}{Int(refused) + 2}"
+}
+
 test "only a letter followed by letters and digits passes as a username" {
   expect is_username(each("a", "z09"))
   expect not is_username(each("", "2a", "Jo", "a b", "a,b", "é"))
