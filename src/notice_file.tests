@@ -28,6 +28,7 @@ test "a notice that makes no sense is refused, with its line" {
     ("2026-01-01,2026-01-01,p,H,hold,2026-01-02,2026-01-01,", Problem.ends_too_soon),
     ("2026-01-01,2026-01-01,p,E,engagement,2026-01-01,, ", Problem.no_name),
     ("2026-01-01,2026-01-01,p,H,withdrawal,,2026-03-01,", Problem.dated_withdrawal),
+    ("2026-01-01,2026-01-01,p,H,withdrawal,2026-03-01,,", Problem.dated_withdrawal),
     ("2026-01-01,2026-01-01,p,H,suspension,2026-01-01,,", Problem.kind_changed),
   )
   text = "{header}2026-01-01,2026-01-01,p,H,hold,2026-01-01,,\n{row}"
