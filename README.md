@@ -70,6 +70,7 @@ The proofs start from notices that have been read, and stop before printing. The
 ## What's only tested
 - That runs finish, that an account gets the first free name, and that namesakes choose in turn. These are compared, day by day, with a slow model on generated notices.
 - That no day is listed twice, the order of the list, the old module's reason for each difference, and finding the day on which it gave out a name.
+- That full names with the same first proposal get the same later ones, which the search for the first free name relies on.
 - Reading the options and their defaults, reading CSV, and printing.
 - The invented careers, the Go module, and passing values to and from it.
 
