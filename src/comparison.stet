@@ -1,13 +1,12 @@
 // Runs the same notices through the old module and the new rules, and says where they part.
-part proofs/comparison
-
 import ./accounts { Policy, Status }
+import ./histories { History, histories_of }
 import ./notices { Day, Id, Notice, Period }
 import ./old_module { OldModule, Standing, Step, Username }
 import ./replay { Decision }
 import ./reuse { Register, Reservation }
 import ./rules { new_standing, old_standing }
-import ./timeline { Change, Mismatch, Timeline }
+import ./timeline { Mismatch }
 
 // A run of days on each of which the two systems give a person the same two different things.
 pub data Difference {
@@ -99,8 +98,6 @@ pub fn Comparison.cut_off(edit self, last_day: Day) {
   }
 }
 
-data History { steps: List<Step> = [], decisions: List<Decision> = [] }
-
 pub fn compare(arrivals: [Notice], policy: Policy) -> Comparison {
   // Both systems get the same notices and policy, and the answer is about what they returned.
   claim if succeeds {
@@ -146,40 +143,11 @@ fn compare_runs(
       }
     }
 
-    differences.append(history.differences(person, register))
+    differences.append(differences_in(history, person, register))
   }
 
   differences.sort_by(found => found.person[..])
   Comparison { people: histories.size, differences, last_change }
-}
-
-fn histories_of(
-  arrivals: [Notice],
-  take steps: List<Step>,
-  take decisions: List<Decision>,
-) -> Map<Id, History> {
-  claim are_histories_of(result, old steps, old decisions)
-
-  var histories = Map<Id, History>()
-  for notice in arrivals {
-    invariant are_histories_of(histories, [], [])
-
-    _ = histories.get_or_insert(notice.person, History {})
-  }
-
-  for at, step in take steps {
-    invariant are_histories_of(histories, (old steps)[..at], [])
-
-    histories[step.person].steps.push(step)
-  }
-
-  for at, decision in take decisions {
-    invariant are_histories_of(histories, old steps, (old decisions)[..at])
-
-    histories[decision.person].decisions.push(decision)
-  }
-
-  histories
 }
 
 fn last_change_in(steps: [Step], decisions: [Decision]) -> Day? {
@@ -193,37 +161,23 @@ fn last_change_in(steps: [Step], decisions: [Decision]) -> Day? {
   (steps.map(step => step.day) + decisions.map(made => made.day)).max()
 }
 
-fn History.differences(self, person: Id, register: Register) -> List<Difference> {
-  proved require @is_about(person)
+fn differences_in(history: History, person: Id, register: Register) -> List<Difference> {
+  proved require history.is_about(person)
   claim every found in result {
-    found.person == person and rules.is_real(found, @steps, @decisions)
+    found.person == person and rules.is_real(found, history.steps, history.decisions)
   }
 
   claim every day: Day {
-    if old_standing(@steps, person, day) != new_standing(@decisions, person, day) {
+    if old_standing(history.steps, person, day) != new_standing(history.decisions, person, day) {
       any found in result { found.period.covers(day) }
     }
   }
 
-  by_old = @steps.map(step => Change { day: step.day, standing: step.standing })
-  by_new = @decisions.map(decision => Change {
-    day: decision.day,
-    standing: decision.account.map(has => Standing { username: has.username, status: has.status }),
-  })
-
-  prove every day: Day {
-    timeline.standing_after(by_old, day) == old_standing(@steps, person, day)
-      and timeline.standing_after(by_new, day) == new_standing(@decisions, person, day)
-  } by {
-    old_timeline_agrees(by_old, @steps, person, day)
-    new_timeline_agrees(by_new, @decisions, person, day)
-  }
-
-  timeline.mismatches(Timeline { changes: by_old }, Timeline { changes: by_new })
-    .map(mismatch => @explain(person, mismatch, register))
+  timeline.mismatches(history.by_old(person), history.by_new(person))
+    .map(mismatch => explain(history, person, mismatch, register))
 }
 
-fn History.explain(self, person: Id, mismatch: Mismatch, register: Register) -> Difference {
+fn explain(history: History, person: Id, mismatch: Mismatch, register: Register) -> Difference {
   // Nobody is named as a former owner unless it's of the username that the old module gave.
   claim if result.reservation is some(reserved) { result.by_old?.username == reserved.username }
 
@@ -233,9 +187,9 @@ fn History.explain(self, person: Id, mismatch: Mismatch, register: Register) -> 
     period: mismatch.period,
     by_old: mismatch.by_old,
     by_new: mismatch.by_new,
-    old_cause: @steps.last_where(step => step.day <= day)?.cause,
+    old_cause: history.steps.last_where(step => step.day <= day)?.cause,
     reservation: if mismatch.by_old is some(has) and mismatch.by_new?.username != has.username {
-      register.reservation(has.username, person, @day_given(has.username, day))
+      register.reservation(has.username, person, day_given(history, has.username, day))
     } else {
       none
     },
@@ -243,9 +197,9 @@ fn History.explain(self, person: Id, mismatch: Mismatch, register: Register) -> 
 }
 
 // The day on which the old module gave the person the username that they have on this one.
-fn History.day_given(self, username: Username, day: Day) -> Day {
+fn day_given(history: History, username: Username, day: Day) -> Day {
   var given = day
-  for step in reverse @steps {
+  for step in reverse history.steps {
     if step.day > day { continue }
     if step.standing?.username != username { break }
     given = step.day

@@ -1,30 +1,5 @@
 // Why a person's timelines say what the two whole runs do.
-part of comparison
-
-spec fn History.is_about(self, person: Id) -> Bool {
-  @steps.all(step => step.person == person) and @decisions.all(made => made.person == person)
-}
-
-// Each person's history has only their own changes, and says what the whole lists do about them.
-spec fn are_histories_of(
-  histories: Map<Id, History>,
-  steps: [Step],
-  decisions: [Decision],
-) -> Bool {
-  every person: Id {
-    match histories.get(person) {
-      some(history) => history.is_about(person) and every day: Day {
-        old_standing(history.steps, person, day) == old_standing(steps, person, day)
-          and rules.account_on(history.decisions, person, day)
-            == rules.account_on(decisions, person, day)
-      }
-      none => every day: Day {
-        old_standing(steps, person, day) is none
-          and rules.account_on(decisions, person, day) is none
-      }
-    }
-  }
-}
+part of histories
 
 proof fn old_timeline_agrees(changes: [Change], steps: [Step], person: Id, day: Day) {
   require changes.size == steps.size
