@@ -1,6 +1,6 @@
 // What one person's account is from day to day, and the days on which two such histories differ.
 import ./notices { Day, Period }
-import ./old_module { Standing }
+import ./old_module { Standing, Username }
 
 // With no standing, the person has no account from this day on.
 pub data Change { day: Day, standing: Standing? }
@@ -10,6 +10,9 @@ pub data Timeline { changes: List<Change> }
   where every at in 1..changes.size { changes[at - 1].day <= changes[at].day }
 
 pub data Mismatch { period: Period, by_old: Standing?, by_new: Standing? }
+
+// A whole run of days with one username, whatever the account's status.
+pub data Tenure { username: Username, period: Period }
 
 fn Timeline.count_through(self, day: Day) -> Size {
   claim result <= @changes.size
@@ -38,6 +41,78 @@ fn Timeline.steady_through(self, day: Day) -> Day? {
   }
 
   (try @changes.get(@count_through(day))).day - 1
+}
+
+// The last day before the username changes, comes or goes, or none if it never does.
+fn Timeline.same_name_through(self, day: Day) -> Day? {
+  spec username = @standing_on(day)?.username
+  claim if result is some(last) {
+    day <= last < notices.end_of_calendar and @standing_on(last + 1)?.username != username
+  }
+
+  claim every later: Day {
+    if day <= later <= (result else later) { @standing_on(later)?.username == username }
+  }
+
+  var from = day
+  loop {
+    invariant day <= from and every later: Day {
+      if day <= later <= from { @standing_on(later)?.username == username }
+    }
+
+    last = try @steady_through(from)
+    from = last + 1
+    if @standing_on(from)?.username != @standing_on(day)?.username { return last }
+  }
+}
+
+// The name is theirs on each of its days, and not on the day before or the day after.
+spec fn Tenure.is_true(self, of: Timeline) -> Bool {
+  every day: Day {
+    if @period.covers(day) {
+      of.standing_on(day)?.username == @username
+    } else if day == @period.first - 1 or (@period.last is some(last) and day == last + 1) {
+      of.standing_on(day)?.username != @username
+    }
+  }
+}
+
+pub spec fn are_in_order(tenures: [Tenure]) -> Bool {
+  every at, tenure in tenures {
+    every before in 0..at { tenures[before].period.is_over(tenure.period.first) }
+  }
+}
+
+pub fn Timeline.tenures(self) -> List<Tenure> {
+  claim every day: Day {
+    if @standing_on(day) is not none {
+      any tenure in result { tenure.period.covers(day) }
+    }
+  }
+
+  claim every tenure in result { tenure.is_true(self) }
+  claim are_in_order(result)
+
+  var found = List<Tenure>(), first = notices.start_of_calendar
+  loop {
+    invariant every day: Day {
+      if day < first and @standing_on(day) is not none {
+        any tenure in found { tenure.period.covers(day) }
+      }
+    }
+
+    invariant every tenure in found { tenure.is_true(self) and tenure.period.is_over(first) }
+    invariant are_in_order(found)
+    invariant first == notices.start_of_calendar
+      or @standing_on(first - 1)?.username != @standing_on(first)?.username
+
+    last = @same_name_through(first)
+    if @standing_on(first) is some(has) {
+      found.push(Tenure { username: has.username, period: Period { first, last } })
+    }
+
+    first = (last else return found) + 1
+  }
 }
 
 fn earlier(a: Day?, b: Day?) -> Day? { min(a else return b, b else return a) }
