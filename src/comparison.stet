@@ -5,7 +5,7 @@ import ./notices { Day, Id, Notice, Period }
 import ./old_module { OldModule, Standing, Step, Username }
 import ./replay { Decision }
 import ./reuse { Register, Reservation }
-import ./rules { new_standing, old_standing }
+import ./rules { Runs, new_standing, old_standing }
 import ./timeline { Mismatch }
 
 // A run of days on each of which the two systems give a person the same two different things.
@@ -109,7 +109,11 @@ pub fn compare(arrivals: [Notice], policy: Policy) -> Comparison {
           and new_arrivals == arrivals
           and new_policy == policy
           and rules.lists_every_difference(result.differences, steps, decisions)
-          and every found in result.differences { rules.is_real(found, steps, decisions) }
+          and every found in result.differences {
+            rules.is_real(found, steps, decisions)
+              and rules.names_real_owner(found, steps)
+              and Runs { arrivals, policy, steps, decisions }.explains_name(found)
+          }
       }
     }
   }

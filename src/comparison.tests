@@ -1,4 +1,6 @@
-import ./samples { Drawn, Few, arrivals_of, hold, job, quiet_day, sent, short_policy, suspension }
+import ./samples {
+  Drawn, Few, Who, arrivals_of, hold, job, quiet_day, sent, short_policy, suspension,
+}
 
 fn effects(arrivals: [Notice]) -> List<(Id, Day, Day?, Effect)> {
   compare(arrivals, short_policy).differences
@@ -180,45 +182,49 @@ fn is_on_hold(person: Id, day: Int, arrivals: [Notice]) -> Bool {
   latest.any((_, content) => content is :hold(period) and day <= (period.last else day))
 }
 
-// A slow model of everything that reserves the name on the day. It looks at each earlier day.
-fn reservations(
-  username: Str,
+// A slow model of who is to be named if the old module gives the person the name on that day. It
+// looks at each earlier day.
+fn former_owner(
+  person: Id,
+  username: Username,
   day: Int,
   arrivals: [Notice],
   policy: Policy,
-  decisions: [Decision],
-) -> List<Reservation> {
-  var found = List<Reservation>()
-  for owner in ["ann", "bob", "cy"] {
-    mine = decisions.filter(made => made.person == owner)
-    for earlier in 0..day {
-      account = mine.last_where(made => made.day <= earlier)?.account else continue
-      if account.username != username { continue }
+) -> Reservation? {
+  steps = OldModule.run(arrivals, policy, quiet_day(arrivals))
+  decisions = replay.decide(arrivals, policy)
 
-      held = Reservation { username: account.username, former_owner: owner, reason: :records_hold }
+  // The one who had the name last comes first.
+  var seen = Set<Id>(), found = List<Reservation>()
+  for earlier in reverse 0..day {
+    for owner in ["ann", "bob", "cy"] {
+      had = steps.last_where(step => step.person == owner and step.day <= earlier)?.standing
+      if owner == person or seen.has(owner) or had?.username != username { continue }
+      seen.add(owner)
+
+      held = Reservation { username, former_owner: owner, reason: :records_hold }
       if is_on_hold(owner, day, arrivals) { found.push(held) }
 
-      is_last_day = mine.last_where(made => made.day <= earlier + 1)?.account is none
-      if is_last_day and day <= earlier + 1 + policy.waiting_days {
-        found.push(Reservation { ..held, reason: :waiting_period })
+      mine = decisions.filter(made => made.person == owner and made.day <= day)
+      if mine.last_where(made => made.day <= earlier)?.account is none { continue }
+      match mine.first_where(made => made.day > earlier and made.account is none) {
+        none => found.push(Reservation { ..held, reason: :still_owned })
+        some(deletion) => if day - deletion.day <= policy.waiting_days {
+          found.push(Reservation { ..held, reason: :waiting_period })
+        }
       }
     }
   }
 
-  found
+  found.first_where(cause => cause.reason == :records_hold)
+    else found.first_where(cause => cause.reason == :still_owned)
+    else found.first()
 }
 
-test "the old module is blamed for a name exactly if it was reserved on the day it was given" (
-  drawn: List<Drawn>,
-  retention_days: Few,
-  waiting_days: Few,
-) {
-  arrivals = arrivals_of(drawn)
-  policy = Policy { retention_days, waiting_days }
+fn expect_right_owners(arrivals: [Notice], policy: Policy) {
   steps = OldModule.run(arrivals, policy, quiet_day(arrivals))
-  decisions = replay.decide(arrivals, policy)
   for found in compare(arrivals, policy).differences {
-    var causes = List<Reservation>()
+    var expected: Reservation? = none
     if found.by_old is some(has) and found.by_new?.username != has.username {
       mine = steps.filter(step => step.person == found.person)
       var given: Int = found.period.first
@@ -226,15 +232,40 @@ test "the old module is blamed for a name exactly if it was reserved on the day 
         given -= 1
       }
 
-      causes = reservations(has.username, given, arrivals, policy, decisions)
-        .filter(cause => cause.former_owner != found.person)
+      expected = former_owner(found.person, has.username, given, arrivals, policy)
     }
 
-    match found.reservation {
-      some(blamed) => expect causes.has(blamed)
-      none => expect causes.is_empty()
+    expect found.reservation == expected
+  }
+}
+
+test "the old module is blamed for a name exactly if it was reserved on the day it was given" (
+  drawn: List<Drawn>,
+  retention_days: Few,
+  waiting_days: Few,
+) {
+  expect_right_owners(arrivals_of(drawn), Policy { retention_days, waiting_days })
+}
+
+// A contract of one day, which makes the old module give up the name whatever else there is.
+data Stint { person: Who, gap: Few, job_days: Few?, hold_days: Few? }
+
+test "the right owner is named when a name passes through many hands" (
+  stints: List<Stint>,
+  waiting_days: Few,
+) {
+  var arrivals = List<Notice>(), day = 0
+  for stint in stints {
+    day += stint.gap + waiting_days
+    person = stint.person.name
+    arrivals.push(sent(day, person, "C", job(day, day)))
+    arrivals.push(sent(day, person, "E", job(day, stint.job_days.map(days => day + 3 * days))))
+    if stint.hold_days is some(days) {
+      arrivals.push(sent(day, person, "H", hold(day + 2, day + 2 + 3 * days)))
     }
   }
+
+  expect_right_owners(arrivals, Policy { retention_days: 0, waiting_days })
 }
 
 test "a difference gives the old module's latest step by its first day" {

@@ -89,6 +89,7 @@ fn why(found: Difference) -> Text {
   if found.reservation is some(reserved) {
     parts.push(match reserved.reason {
       :records_hold => "{reserved.username} was on hold for {reserved.former_owner}"
+      :still_owned => "{reserved.username} still belonged to {reserved.former_owner}"
       :waiting_period => "{reserved.username} was waiting after {reserved.former_owner}"
     })
   }

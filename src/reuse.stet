@@ -10,7 +10,7 @@ import ./rules { account_on, version_on }
 
 // Why a name couldn't be given out.
 pub data Reservation { username: Username, former_owner: Id, reason: Reason }
-pub type Reason = waiting_period | records_hold
+pub type Reason = records_hold | still_owned | waiting_period
 
 data Event { person: Id, day: Day }
 data NameHistory { openings: List<Event> = [], deletions: List<Event> = [] }
@@ -84,6 +84,7 @@ pub fn Register.reservation(self, username: Username, applicant: Id, day: Day) -
       and reserved.former_owner != applicant
       and match reserved.reason {
         :records_hold => @holds_for(reserved.former_owner, username, day)
+        :still_owned => false
         :waiting_period => @waits_after(reserved.former_owner, username, day)
       }
     none => every owner: Id {

@@ -8,6 +8,7 @@ import ./notices { Day, Id, Notice, Period }
 import ./old_module { Standing, Step, Username }
 import ./records { Version }
 import ./replay { Decision }
+import ./reuse { Reason, Reservation }
 
 // What one of a person's records says, going by the notices that were received by the day.
 pub spec fn version_on(arrivals: [Notice], person: Id, record: Id, day: Int) -> Version? {
@@ -255,5 +256,131 @@ pub spec fn is_real(found: Difference, steps: [Step], decisions: [Decision]) -> 
       found.by_old == old_standing(steps, found.person, day)
         and found.by_new == new_standing(decisions, found.person, day)
     }
+  }
+}
+
+// Rule 7. A difference only says that somebody had a name if the old module gave it to them, and
+// did so before the difference began.
+pub spec fn names_real_owner(found: Difference, steps: [Step]) -> Bool {
+  if found.reservation is some(reserved) {
+    reserved.former_owner != found.person
+      and found.by_old?.username == reserved.username
+      and any step in steps {
+        step.person == reserved.former_owner
+          and step.standing?.username == reserved.username
+          and step.day < found.period.first
+      }
+  }
+}
+
+// All that a reused name is judged by.
+pub spec data Runs {
+  arrivals: List<Notice>,
+  policy: Policy,
+  steps: List<Step>,
+  decisions: List<Decision>,
+}
+
+// Names are the old module's, since those are the ones that people really had.
+pub spec fn Runs.has_name(self, person: Id, username: Username, day: Day) -> Bool {
+  old_standing(@steps, person, day)?.username == username
+}
+
+// The person got the name on the day `given`, and has had it ever since.
+pub spec fn Runs.is_given_on(self, person: Id, username: Username, given: Day, day: Day) -> Bool {
+  given <= day and every other: Day {
+    if given - 1 <= other <= day { @has_name(person, username, other) == (given <= other) }
+  }
+}
+
+// Of the days before `day`, this is the last on which the owner had the name.
+pub spec fn Runs.is_last_day(self, owner: Id, username: Username, last: Day, day: Day) -> Bool {
+  last < day and @has_name(owner, username, last) and every later: Day {
+    if last < later < day { not @has_name(owner, username, later) }
+  }
+}
+
+// The new rules give the owner an account on the first day, and don't delete it before `end`.
+pub spec fn Runs.has_account_between(self, owner: Id, first: Day, end: Int) -> Bool {
+  every day: Day {
+    if first <= day < end { account_on(@decisions, owner, day) is not none }
+  }
+}
+
+// The reason is true on the day, of the owner and the account that they had on the day `last`.
+pub spec fn Runs.is_true(self, reason: Reason, owner: Id, last: Day, day: Day) -> Bool {
+  match reason {
+    :records_hold => is_on_hold(@arrivals, owner, day)
+    :still_owned => @has_account_between(owner, last, day + 1)
+    :waiting_period => any deleted: Day {
+      last < deleted <= day <= deleted + @policy.waiting_days
+        and @has_account_between(owner, last, deleted)
+        and account_on(@decisions, owner, deleted) is none
+    }
+  }
+}
+
+pub spec fn strength(reason: Reason) -> Int {
+  match reason {
+    :records_hold => 3
+    :still_owned => 2
+    :waiting_period => 1
+  }
+}
+
+// No true reason of the owner's is stronger than this one, or as strong and from a later last day.
+// If there's no reason to compare with, they have none.
+pub spec fn Runs.has_nothing_above(
+  self,
+  owner: Id,
+  username: Username,
+  day: Day,
+  best: (Reason, Day)?,
+) -> Bool {
+  every last: Day {
+    every reason: Reason {
+      if @is_last_day(owner, username, last, day) and @is_true(reason, owner, last, day) {
+        best is some((best_reason, best_last))
+          and (strength(reason) < strength(best_reason)
+            or (reason == best_reason and last <= best_last))
+      }
+    }
+  }
+}
+
+// A former owner is named exactly if one has a reason on the day. It's the strongest reason, and of
+// those who have it, the one who had the name last.
+pub spec fn Runs.is_right(
+  self,
+  named: Reservation?,
+  person: Id,
+  username: Username,
+  day: Day,
+) -> Bool {
+  match named {
+    some(reserved) => reserved.username == username
+      and reserved.former_owner != person
+      and any last: Day {
+        @is_last_day(reserved.former_owner, username, last, day)
+          and @is_true(reserved.reason, reserved.former_owner, last, day)
+          and every other: Id {
+            other == person or @has_nothing_above(other, username, day, (reserved.reason, last))
+          }
+      }
+    none => every other: Id {
+      other == person or @has_nothing_above(other, username, day, none)
+    }
+  }
+}
+
+// A name is judged on the day that the old module gave it, unless the new rules give the same one.
+pub spec fn Runs.explains_name(self, found: Difference) -> Bool {
+  if found.by_old is some(has) and found.by_new?.username != has.username {
+    any given: Day {
+      @is_given_on(found.person, has.username, given, found.period.first)
+        and @is_right(found.reservation, found.person, has.username, given)
+    }
+  } else {
+    found.reservation is none
   }
 }
