@@ -5,7 +5,6 @@
 - **How long are retention and the waiting period?** The spec gives no figures. They are options, with defaults of 90 and 180 days, and both systems get the same ones.
 - **When does retention start if a leaver's notice is late, or the engagement is withdrawn?** On the day that the account was really closed, so that one mistaken notice can't delete a working account. If a late notice shows that the person worked beyond that day, it starts after their last day.
 - **What does a records hold cover?** A person: their account, and every username that they have had, even if the hold arrives after the deletion. It protects them from the day it's received, even if its first day is still to come. A name that somebody else already has isn't taken back.
-- **When has the old module reused a reserved name?** When it gives somebody a name on a day that the new rules have it waiting or on hold for somebody else. Who had the name, and when they lost it, go by the new rules too, though the old module may have named that person differently. A name that's simply still in use under the new rules, with no hold, is only an "other username". The alternative is to go by the names that the old module itself gave out. The days that are listed are the same either way.
 - **Which of two notices written on the same day is the newer?** The later arrival, so a withdrawn record can be reinstated at once. But if an offer and its withdrawal are written on one day, and the withdrawal arrives first, the account is opened. The alternatives are to let a withdrawal win a tie, or to have the staff office number its notices.
 - **Should a withdrawal that matches no record be reported?** It isn't, since it may have overtaken its record. So one with a mistyped id, such as e1 for E1, leaves the account active with no warning.
 - **Are the old module's proposals good enough to keep?** The spec keeps them, so they're unchanged. Every name with no Latin letters gets user, user2 and so on, "Smith, Jo" gets sjo, and nothing keeps back a name such as root.
@@ -17,6 +16,7 @@
 4. My account is never deleted while I'm engaged or due back, while my records are on hold, or before its retention is over.
 5. An out-of-date notice that arrives late never undoes a newer one, such as a withdrawal.
 6. The comparison lists every day on which the two systems treat an account differently, and no other day.
+7. The report only says that somebody had a name if the old module really gave it to them.
 
 ## Other rules
 - Each day is decided once, after all of its notices are in. Only an account's state at the end of a day is compared.
@@ -26,7 +26,7 @@
 - Somebody who returns after deletion gets a new account, with the first free proposal. Their own waiting period or hold doesn't keep a name from them.
 - If namesakes start on the same day, the one who was heard of first chooses first.
 - Two accounts with the same username and status count as the same, even if one was deleted and opened again. The days on which it was missing are listed.
-- A former owner is only named in a difference if the two systems don't give the person the same username. Of several reasons, a hold comes before a waiting period.
+- Somebody has a name from the old module on a day if they have it at the end of that day. So their last day with it is the day before its deletion, and an account that's opened and deleted within one day makes nobody a former owner.
 - `--each-day` puts a ' before a cell that a spreadsheet would run as a formula.
 - A file with any bad notice is refused whole. Ids are compared exactly, and one record can't be given two kinds.
 - The old module's faults are deliberate, since they are what's being compared. Don't mend them.

@@ -25,8 +25,18 @@ Build it with `stet build`, which needs Go 1.23 or later and a C compiler. That 
 | account missing | none | suspended or retained |
 | account left over | suspended or retained | none |
 | off for another reason | suspended or retained | the other of those two |
-| reserved name reused | has another name, which was waiting or on hold for somebody else on the day that it was given | the same status |
+| reserved name reused | has another name, which was reserved for a former owner on the day that it was given | the same status |
 | other username | has another name, for any other reason | the same status |
+
+A *former owner* is somebody else who had that name from the old module on an earlier day, since its names are the ones that people really had. They're judged by the new rules, on the day that the old module gave the name out. Their account is the one that the new rules gave them on their last day with that name, if any, whatever it's called there. A later account doesn't count.
+
+| Reason, strongest first | On that day |
+|-|-|
+| jsmith was on hold for ann | They're on hold |
+| jsmith still belonged to ann | Their account hasn't been deleted, whatever its status |
+| jsmith was waiting after ann | Their account was deleted that day, or within the waiting period before it |
+
+The report gives the strongest reason, and among equals the person who had the name last. A difference of status keeps its own label, with this reason after the old module's. **Nobody is named where both systems give the person the same username, so a reuse can go unreported there.**
 
 `--each-day` lists an "onward" run up to `--until`, or else up to the last day on which either system changes any account. The exit code is 0 for no differences, 1 for differences and 2 for an error.
 

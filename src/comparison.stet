@@ -133,8 +133,8 @@ fn compare_runs(
   claim every found in result.differences { rules.is_real(found, old steps, old decisions) }
 
   last_change = last_change_in(steps, decisions)
-  register = Register.of(arrivals, policy, decisions)
   histories = histories_of(arrivals, steps, decisions)
+  register = Register.of(arrivals, policy, histories)
   var differences = List<Difference>()
   for person, history in histories {
     invariant every found in differences { rules.is_real(found, old steps, old decisions) }
@@ -193,21 +193,9 @@ fn explain(history: History, person: Id, mismatch: Mismatch, register: Register)
     by_new: mismatch.by_new,
     old_cause: history.steps.last_where(step => step.day <= day)?.cause,
     reservation: if mismatch.by_old is some(has) and mismatch.by_new?.username != has.username {
-      register.reservation(has.username, person, day_given(history, has.username, day))
+      register.reservation(has.username, person, register.day_given(person, day))
     } else {
       none
     },
   }
-}
-
-// The day on which the old module gave the person the username that they have on this one.
-fn day_given(history: History, username: Username, day: Day) -> Day {
-  var given = day
-  for step in reverse history.steps {
-    if step.day > day { continue }
-    if step.standing?.username != username { break }
-    given = step.day
-  }
-
-  given
 }

@@ -1,36 +1,58 @@
-// Looks back over a finished run of the new rules, to say whether a name was reserved on some day.
+// Looks back over both finished runs, to say whose name the old module gave away.
 part proofs/reuse
 
 import ./accounts { Days, Policy }
+import ./histories { History }
 import ./notices { Day, Id, Notice }
 import ./old_module { Username }
 import ./records { Records }
-import ./replay { Decision }
-import ./rules { account_on, version_on }
+import ./rules { version_on }
+import ./timeline { Tenure }
 
-// Why a name couldn't be given out.
+// Why a name shouldn't have been given out.
 pub data Reservation { username: Username, former_owner: Id, reason: Reason }
-pub type Reason = records_hold | still_owned | waiting_period
 
-data Event { person: Id, day: Day }
-data NameHistory { openings: List<Event> = [], deletions: List<Event> = [] }
+pub table Reason | strength: Int {
+  records_hold   | 3
+  still_owned    | 2
+  waiting_period | 1
+}
+
+data Owner {
+  person: Id,
+  names: List<Tenure>,     // from the old module
+  accounts: List<Tenure>,  // under the new rules, whatever they're called there
+  holds_end: Day?,         // no hold of theirs goes past this day, and with none they have no holds
+}
 
 pub type Register {
   waiting_days: Days,
   arrivals: Map<Id, List<Notice>>,
-  names: Map<Username, NameHistory>,
+  people: Map<Id, Frozen<Owner>>,
+  owners: Map<Username, List<Frozen<Owner>>>,  // everybody whom the old module ever gave the name
 }
   claim every person, mine in @arrivals { mine.all(notice => notice.person == person) }
 
-pub fn Register.of(arrivals: [Notice], policy: Policy, decisions: [Decision]) -> Register {
-  proved require rules.are_in_order(decisions)
-  claim result.describes(arrivals, policy, decisions)
+pub fn Register.of(arrivals: [Notice], policy: Policy, histories: Map<Id, History>) -> Register {
+  grouped = by_person(arrivals)
+  var people = Map<Id, Frozen<Owner>>(), owners = Map<Username, List<Frozen<Owner>>>()
+  for person, history in histories {
+    owner = Frozen.of(Owner {
+      person,
+      names: history.by_old(person).tenures(),
+      accounts: history.by_new(person).tenures(),
+      holds_end: end_of_holds(grouped[person]),
+    })
 
-  Register {
-    waiting_days: policy.waiting_days,
-    arrivals: by_person(arrivals),
-    names: name_histories(decisions),
+    for had in owner.names {
+      edit listed = owners.get_or_insert(had.username, [])
+      if listed.last()?.person != person { listed.push(owner) }
+    }
+
+    people[person] = owner
   }
+
+  Register { waiting_days: policy.waiting_days, arrivals: grouped, people, owners }
 }
 
 fn by_person(arrivals: [Notice]) -> Map<Id, List<Notice>> {
@@ -46,67 +68,63 @@ fn by_person(arrivals: [Notice]) -> Map<Id, List<Notice>> {
   grouped
 }
 
-fn name_histories(decisions: [Decision]) -> Map<Username, NameHistory> {
-  proved require rules.are_in_order(decisions)
-  claim has_every_owner(result, decisions) and has_every_deletion(result, decisions)
-
-  var names = Map<Username, NameHistory>(), usernames = Map<Id, Username>()
-  for at, made in decisions {
-    invariant are_latest(usernames, decisions[..at])
-    invariant has_every_owner(names, decisions[..at])
-    invariant has_every_deletion(names, decisions[..at])
-
-    proof next_decision(decisions, at)
-    proof next_owner(decisions, at)
-    prove account_on(decisions[..at], made.person, made.day - 1)?.username
-      == usernames.get(made.person)
-
-    event = Event { person: made.person, day: made.day }
-    if made.account is some(account) {
-      if usernames.get(made.person) != account.username {
-        usernames[made.person] = account.username
-        names.get_or_insert(account.username, NameHistory {}).openings.push(event)
-      }
-    } else {
-      username = usernames.swap_remove(made.person) else panic("only an account can be deleted")
-      names[username].deletions.push(event)
-    }
-  }
-
-  names
+fn end_of_holds(mine: [Notice]) -> Day? {
+  mine
+    .filter_map(notice => {
+      :hold(period) = notice.content else return none
+      some(period.last else notices.end_of_calendar)
+    })
+    .max()
 }
 
-// What kept the name from the applicant on that day. A hold counts whether or not its owner's
-// account had been deleted.
+// The day on which the old module gave the person the username that they have on this one.
+pub fn Register.day_given(self, person: Id, day: Day) -> Day {
+  had = @people[person].names.first_where(had => had.period.covers(day)) else panic("they have one")
+  had.period.first
+}
+
+// The strongest reason not to give the applicant the name on that day. Of several former owners who
+// have that reason, it's the one who had the name last.
 pub fn Register.reservation(self, username: Username, applicant: Id, day: Day) -> Reservation? {
-  claim match result {
-    some(reserved) => reserved.username == username
-      and reserved.former_owner != applicant
-      and match reserved.reason {
-        :records_hold => @holds_for(reserved.former_owner, username, day)
-        :still_owned => false
-        :waiting_period => @waits_after(reserved.former_owner, username, day)
-      }
-    none => every owner: Id {
-      owner == applicant
-        or not (@holds_for(owner, username, day) or @waits_after(owner, username, day))
+  owners = try @owners.get(username)
+  var best: (Size, Reason, Day)? = none
+  for at, owner in owners {
+    last = owner.last_day_with(username, before: day) else continue
+    reason = @reason(owner, last, day) else continue
+    if owner.person == applicant { continue }
+    if best is some((_, rival, rival_last))
+        and (reason.strength, last) <= (rival.strength, rival_last) {
+      continue
     }
+
+    best = (at, reason, last)
   }
 
-  history = try @names.get(username)
-  for opening in history.openings {
-    if opening.person != applicant and opening.day < day and @was_held(opening.person, day) {
-      return Reservation { username, former_owner: opening.person, reason: :records_hold }
-    }
+  (at, reason, _) = try best
+  Reservation { username, former_owner: owners[at].person, reason }
+}
+
+fn Owner.last_day_with(self, username: Username, before: Day) -> Day? {
+  had = try @names.last_where(had => had.period.first < before and had.username == username)
+  min(had.period.last else before, before - 1)
+}
+
+// The owner's strongest reason on the day, if they last had the name on the day `last`.
+fn Register.reason(self, owner: Owner, last: Day, day: Day) -> Reason? {
+  // Reading a person's records is slow, and most have no hold that could still be running.
+  if owner.holds_end is some(end) and day <= end and @was_held(owner.person, day) {
+    return :records_hold
   }
 
-  for deletion in history.deletions {
-    if deletion.person != applicant and deletion.day <= day <= deletion.day + @waiting_days {
-      return Reservation { username, former_owner: deletion.person, reason: :waiting_period }
-    }
+  account = try owner.accounts.first_where(account => account.period.covers(last))
+  deleted = (account.period.last else return :still_owned) + 1
+  if day < deleted {
+    :still_owned
+  } else if day <= deleted + @waiting_days {
+    :waiting_period
+  } else {
+    none
   }
-
-  none
 }
 
 fn Register.was_held(self, person: Id, day: Day) -> Bool {

@@ -1,16 +1,20 @@
+import ./old_module { OldModule }
 import ./samples { hold, job, sent, short_policy }
+import ./replay
 
 // This account is deleted on day 15, and its name waits through day 35.
 const leaver = sent(0, "a", "E", job(0, 4))
 
 fn reason_on(day: Day, applicant: Id, arrivals: [Notice]) -> Reason? {
-  register = Register.of(arrivals, short_policy, replay.decide(arrivals, short_policy))
-  register.reservation("jsmith", applicant, day)?.reason
+  steps = OldModule.run(arrivals, short_policy, notices.end_of_calendar)
+  people = histories.histories_of(arrivals, steps, replay.decide(arrivals, short_policy))
+  Register.of(arrivals, short_policy, people).reservation("jsmith", applicant, day)?.reason
 }
 
 test "a name waits from the day of deletion to the end of the waiting period" {
   expect reason_on(each(15, 35), "z", [leaver]) == :waiting_period
-  expect reason_on(each(14, 36), "z", [leaver]) is none
+  expect reason_on(14, "z", [leaver]) == :still_owned
+  expect reason_on(36, "z", [leaver]) is none
 }
 
 test "a hold counts from the day it's received, until it's over or its withdrawal is received" {

@@ -158,47 +158,6 @@ pub spec fn gets_free_username(
   }
 }
 
-// The owner had this name before the day, and is on hold.
-pub spec fn is_held_for(
-  arrivals: [Notice],
-  decisions: [Decision],
-  owner: Id,
-  username: Username,
-  day: Day,
-) -> Bool {
-  had_name_before(decisions, owner, username, day) and is_on_hold(arrivals, owner, day)
-}
-
-pub spec fn had_name_before(
-  decisions: [Decision],
-  owner: Id,
-  username: Username,
-  day: Day,
-) -> Bool {
-  any earlier: Day {
-    earlier < day and account_on(decisions, owner, earlier)?.username == username
-  }
-}
-
-// The owner's account with this name was deleted on the day, or within the waiting period before.
-pub spec fn is_waiting_after(
-  policy: Policy,
-  decisions: [Decision],
-  owner: Id,
-  username: Username,
-  day: Day,
-) -> Bool {
-  any deleted: Day {
-    deleted <= day <= deleted + policy.waiting_days
-      and loses_name_on(decisions, owner, username, deleted)
-  }
-}
-
-pub spec fn loses_name_on(decisions: [Decision], owner: Id, username: Username, day: Day) -> Bool {
-  account_on(decisions, owner, day - 1)?.username == username
-    and account_on(decisions, owner, day) is none
-}
-
 // Rule 4. An account is deleted on the first day that it has been retained for the whole retention,
 // no engagement reaches into that time or beyond, and its owner isn't on hold. It's never sooner.
 pub spec fn is_deleted_on_time(
