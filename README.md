@@ -67,19 +67,19 @@ These hold of all the decisions that `decide` and `compare` work from, for any n
 4. An account is deleted on the first day that it has been retained for the whole retention, every engagement has been over for that long, and every hold is over. It's never deleted sooner.
 5. A notice affects only its own person's record, and never replaces one that was written later.
 6. Both systems are given the same notices and policy. The runs of days that are found cover every day on which the two give somebody a different status or username, and no other day, and say what each gives.
+7. A difference only names a former owner whom the old module really gave that name, on an earlier day. Where the two systems don't give the person the same username, it names one exactly when one had a reason on the day that the old module gave the name out. The reason is true and the strongest, and of those who have it, the one named had the name last.
 
 These are proved of one function each. Passing their answers along is only tested.
 - Cutting the runs off for `--until` keeps every day up to and including that one, and no later day.
 - The last change, where `--each-day` ends an "onward" run, is the latest of either system's.
-- A label fits the two statuses, as in the table above. A reserved name is only given as a reason if it's the one that the old module gave.
-- Asked about a name and a day, the register in src/reuse.stet names a former owner exactly if the new rules have that name waiting or on hold for somebody else that day, and the owner and reason that it gives are true.
+- A label fits the two statuses, as in the table above.
 - The name that's sent to Go for proposals is from an engagement that covers the day.
 
 The proofs start from notices that have been read, and stop before printing. They're about runs that finish: they don't rule out a panic or an endless loop, and a run ends with an error if Go proposes no free name.
 
 ## What's only tested
 - That runs finish, that an account gets the first free name, and that namesakes choose in turn. These are compared, day by day, with a slow model on generated notices.
-- That no day is listed twice, the order of the list, the old module's reason for each difference, and finding the day on which it gave out a name.
+- That no day is listed twice, the order of the list, and the old module's reason for each difference.
 - That full names with the same first proposal get the same later ones, which the search for the first free name relies on.
 - Reading the options and their defaults, reading CSV, and printing.
 - The invented careers, the Go module, and passing values to and from it.

@@ -128,16 +128,22 @@ fn compare_runs(
   take steps: List<Step>,
   take decisions: List<Decision>,
 ) -> Comparison {
-  proved require rules.are_in_order(decisions)
+  spec runs = Runs { arrivals, policy, steps: old steps, decisions: old decisions }
+  proved require Runs { arrivals, policy, steps, decisions }.never_rename()
   claim rules.lists_every_difference(result.differences, old steps, old decisions)
   claim every found in result.differences { rules.is_real(found, old steps, old decisions) }
+  claim every found in result.differences { runs.explains_name(found) }
+  claim every found in result.differences { rules.names_real_owner(found, old steps) } by {
+    rules.owner_is_real(runs, found)
+  }
 
   last_change = last_change_in(steps, decisions)
   histories = histories_of(arrivals, steps, decisions)
-  register = Register.of(arrivals, policy, histories)
+  register = Register.of(arrivals, policy, histories, proof_only(runs))
   var differences = List<Difference>()
   for person, history in histories {
     invariant every found in differences { rules.is_real(found, old steps, old decisions) }
+    invariant every found in differences { runs.explains_name(found) }
     invariant every done: Id {
       every day: Day {
         if not _rest.has(done)
@@ -171,6 +177,12 @@ fn differences_in(history: History, person: Id, register: Register) -> List<Diff
     found.person == person and rules.is_real(found, history.steps, history.decisions)
   }
 
+  claim every found in result {
+    if rules.is_real(found, register.runs.steps, register.runs.decisions) {
+      register.runs.explains_name(found)
+    }
+  }
+
   claim every day: Day {
     if old_standing(history.steps, person, day) != new_standing(history.decisions, person, day) {
       any found in result { found.period.covers(day) }
@@ -184,6 +196,9 @@ fn differences_in(history: History, person: Id, register: Register) -> List<Diff
 fn explain(history: History, person: Id, mismatch: Mismatch, register: Register) -> Difference {
   // Nobody is named as a former owner unless it's of the username that the old module gave.
   claim if result.reservation is some(reserved) { result.by_old?.username == reserved.username }
+  claim if mismatch.by_old == old_standing(register.runs.steps, person, mismatch.period.first) {
+    register.runs.explains_name(result)
+  }
 
   day = mismatch.period.first
   Difference {

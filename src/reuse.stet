@@ -2,11 +2,11 @@
 part proofs/reuse
 
 import ./accounts { Days, Policy }
-import ./histories { History }
+import ./histories { History, are_histories_of }
 import ./notices { Day, Id, Notice }
 import ./old_module { Username }
 import ./records { Records }
-import ./rules { version_on }
+import ./rules { Runs, account_on, version_on }
 import ./timeline { Tenure }
 
 // Why a name shouldn't have been given out.
@@ -30,13 +30,30 @@ pub type Register {
   arrivals: Map<Id, List<Notice>>,
   people: Map<Id, Frozen<Owner>>,
   owners: Map<Username, List<Frozen<Owner>>>,  // everybody whom the old module ever gave the name
+  pub readonly runs: ProofOnly<Runs>,
 }
   claim every person, mine in @arrivals { mine.all(notice => notice.person == person) }
+  claim @waiting_days == @runs.policy.waiting_days and are_grouped(@arrivals, @runs.arrivals)
+  claim @runs.never_rename()
+  claim are_described(@people, @owners, @runs)
+  claim every person: Id { is_listed(@owners, person, @runs) }
 
-pub fn Register.of(arrivals: [Notice], policy: Policy, histories: Map<Id, History>) -> Register {
+pub fn Register.of(
+  arrivals: [Notice],
+  policy: Policy,
+  histories: Map<Id, History>,
+  runs: ProofOnly<Runs>,
+) -> Register {
+  proved require runs.arrivals == arrivals and runs.policy == policy and runs.never_rename()
+  proved require are_histories_of(histories, runs.steps, runs.decisions)
+  claim identical(result.runs, runs)
+
   grouped = by_person(arrivals)
   var people = Map<Id, Frozen<Owner>>(), owners = Map<Username, List<Frozen<Owner>>>()
   for person, history in histories {
+    invariant are_described(people, owners, runs)
+    invariant every done: Id { _rest.has(done) or is_listed(owners, done, runs) }
+
     owner = Frozen.of(Owner {
       person,
       names: history.by_old(person).tenures(),
@@ -44,15 +61,27 @@ pub fn Register.of(arrivals: [Notice], policy: Policy, histories: Map<Id, Histor
       holds_end: end_of_holds(grouped[person]),
     })
 
-    for had in owner.names {
-      edit listed = owners.get_or_insert(had.username, [])
-      if listed.last()?.person != person { listed.push(owner) }
-    }
-
+    prove owner.has_true_names(runs)
+    prove owner.has_true_accounts(runs)
+    prove owner.has_true_holds(runs)
+    list_under_names(edit owners, owner)
     people[person] = owner
   }
 
-  Register { waiting_days: policy.waiting_days, arrivals: grouped, people, owners }
+  Register { waiting_days: policy.waiting_days, arrivals: grouped, people, owners, runs }
+}
+
+fn list_under_names(edit owners: Map<Username, List<Frozen<Owner>>>, owner: Frozen<Owner>) {
+  claim adds_only(old owners, owners, owner)
+  claim every had in owner.names { lists(owners, had.username, owner.person) }
+
+  for at, had in owner.names {
+    invariant adds_only(old owners, owners, owner)
+    invariant every done in owner.names[..at] { lists(owners, done.username, owner.person) }
+
+    edit listed = owners.get_or_insert(had.username, [])
+    if listed.last()?.person != owner.person { listed.push(owner) }
+  }
 }
 
 fn by_person(arrivals: [Notice]) -> Map<Id, List<Notice>> {
@@ -69,6 +98,12 @@ fn by_person(arrivals: [Notice]) -> Map<Id, List<Notice>> {
 }
 
 fn end_of_holds(mine: [Notice]) -> Day? {
+  claim every notice in mine {
+    if notice.content is :hold(period) {
+      result is some(end) and (period.last else notices.end_of_calendar) <= end
+    }
+  }
+
   mine
     .filter_map(notice => {
       :hold(period) = notice.content else return none
@@ -79,6 +114,10 @@ fn end_of_holds(mine: [Notice]) -> Day? {
 
 // The day on which the old module gave the person the username that they have on this one.
 pub fn Register.day_given(self, person: Id, day: Day) -> Day {
+  claim every username: Username {
+    if @runs.has_name(person, username, day) { @runs.is_given_on(person, username, result, day) }
+  }
+
   had = @people[person].names.first_where(had => had.period.covers(day)) else panic("they have one")
   had.period.first
 }
@@ -86,10 +125,24 @@ pub fn Register.day_given(self, person: Id, day: Day) -> Day {
 // The strongest reason not to give the applicant the name on that day. Of several former owners who
 // have that reason, it's the one who had the name last.
 pub fn Register.reservation(self, username: Username, applicant: Id, day: Day) -> Reservation? {
+  claim @runs.is_right(result, applicant, username, day)
+
   owners = try @owners.get(username)
   var best: (Size, Reason, Day)? = none
   for at, owner in owners {
-    last = owner.last_day_with(username, before: day) else continue
+    invariant if best is some((found, reason, last)) {
+      found < at
+        and owners[found].person != applicant
+        and @runs.is_last_day(owners[found].person, username, last, day)
+        and @runs.is_true(reason, owners[found].person, last, day)
+    }
+
+    invariant every done in owners[..at] {
+      done.person == applicant
+        or @runs.has_nothing_above(done.person, username, day, best.map(it => (it.1, it.2)))
+    }
+
+    last = @last_day_with(owner, username, before: day) else continue
     reason = @reason(owner, last, day) else continue
     if owner.person == applicant { continue }
     if best is some((_, rival, rival_last))
@@ -104,13 +157,32 @@ pub fn Register.reservation(self, username: Username, applicant: Id, day: Day) -
   Reservation { username, former_owner: owners[at].person, reason }
 }
 
-fn Owner.last_day_with(self, username: Username, before: Day) -> Day? {
-  had = try @names.last_where(had => had.period.first < before and had.username == username)
+fn Register.last_day_with(self, owner: Owner, username: Username, before: Day) -> Day? {
+  proved require owner.has_true_names(@runs)
+  claim if result is some(last) {
+    last < before and @runs.has_name(owner.person, username, last)
+  }
+
+  claim every day: Day {
+    if day < before and @runs.has_name(owner.person, username, day) {
+      result is some(last) and day <= last
+    }
+  }
+
+  had = try owner.names.last_where(had => had.period.first < before and had.username == username)
   min(had.period.last else before, before - 1)
 }
 
 // The owner's strongest reason on the day, if they last had the name on the day `last`.
 fn Register.reason(self, owner: Owner, last: Day, day: Day) -> Reason? {
+  proved require last < day and owner.has_true_accounts(@runs) and owner.has_true_holds(@runs)
+  claim if result is some(reason) { @runs.is_true(reason, owner.person, last, day) }
+  claim every other: Reason {
+    if @runs.is_true(other, owner.person, last, day) {
+      result is some(reason) and rules.strength(other) <= rules.strength(reason)
+    }
+  }
+
   // Reading a person's records is slow, and most have no hold that could still be running.
   if owner.holds_end is some(end) and day <= end and @was_held(owner.person, day) {
     return :records_hold
@@ -128,7 +200,7 @@ fn Register.reason(self, owner: Owner, last: Day, day: Day) -> Reason? {
 }
 
 fn Register.was_held(self, person: Id, day: Day) -> Bool {
-  claim result == rules.is_on_hold(@arrivals[person], person, day)
+  claim result == rules.is_on_hold(@runs.arrivals, person, day)
 
   var known = Records.new()
   for at, notice in @arrivals[person] {

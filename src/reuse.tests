@@ -7,8 +7,11 @@ const leaver = sent(0, "a", "E", job(0, 4))
 
 fn reason_on(day: Day, applicant: Id, arrivals: [Notice]) -> Reason? {
   steps = OldModule.run(arrivals, short_policy, notices.end_of_calendar)
-  people = histories.histories_of(arrivals, steps, replay.decide(arrivals, short_policy))
-  Register.of(arrivals, short_policy, people).reservation("jsmith", applicant, day)?.reason
+  decisions = replay.decide(arrivals, short_policy)
+  spec runs = Runs { arrivals, policy: short_policy, steps, decisions }
+  people = histories.histories_of(arrivals, steps, decisions)
+  Register.of(arrivals, short_policy, people, proof_only(runs))
+    .reservation("jsmith", applicant, day)?.reason
 }
 
 test "a name waits from the day of deletion to the end of the waiting period" {

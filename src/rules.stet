@@ -1,6 +1,6 @@
 // The rules of NOTES.md, in terms of the notices that come in and the decisions that go out.
-// `replay.decide`, `comparison.compare` and `reuse.Register` are proved to keep them. None of this
-// runs, and it reads the dates for itself, so that it shares no slip with the code.
+// `replay.decide` and `comparison.compare` are proved to keep them. None of this runs, and it reads
+// the dates for itself, so that it shares no slip with the code.
 import ./accounts { Policy }
 import ./comparison { Difference }
 import ./directory { Account }
@@ -182,6 +182,10 @@ pub spec fn is_retained_between(decisions: [Decision], person: Id, from: Int, en
 
 // What each system gives a person at the end of the day.
 pub spec fn old_standing(steps: [Step], person: Id, day: Day) -> Standing? {
+  claim result is none or any step in steps {
+    step.person == person and step.day <= day and step.standing == result
+  }
+
   last = steps.last() else return none
   if last.person == person and last.day <= day { return last.standing }
   old_standing(steps[..steps.size - 1], person, day)
@@ -238,6 +242,18 @@ pub spec data Runs {
   policy: Policy,
   steps: List<Step>,
   decisions: List<Decision>,
+}
+
+// The new rules never change an account's name, as rule 2 says.
+pub spec fn Runs.never_rename(self) -> Bool {
+  every person: Id {
+    every day: Day {
+      if account_on(@decisions, person, day - 1) is some(before)
+          and account_on(@decisions, person, day) is some(now) {
+        now.username == before.username
+      }
+    }
+  }
 }
 
 // Names are the old module's, since those are the ones that people really had.
@@ -342,4 +358,9 @@ pub spec fn Runs.explains_name(self, found: Difference) -> Bool {
   } else {
     found.reservation is none
   }
+}
+
+pub proof fn owner_is_real(runs: Runs, found: Difference) {
+  require runs.explains_name(found)
+  claim names_real_owner(found, runs.steps)
 }

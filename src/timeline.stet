@@ -66,13 +66,16 @@ fn Timeline.same_name_through(self, day: Day) -> Day? {
   }
 }
 
-// The name is theirs on each of its days, and not on the day before or the day after.
+// It's the day before the first, or the day after the last.
+pub spec fn Tenure.borders(self, day: Day) -> Bool {
+  day == @period.first - 1 or (@period.last is some(last) and day == last + 1)
+}
+
+// The name is theirs on each of its days, and not on those that border it.
 spec fn Tenure.is_true(self, of: Timeline) -> Bool {
-  every day: Day {
-    if @period.covers(day) {
-      of.standing_on(day)?.username == @username
-    } else if day == @period.first - 1 or (@period.last is some(last) and day == last + 1) {
-      of.standing_on(day)?.username != @username
+  @period.last != notices.end_of_calendar and every day: Day {
+    if @period.covers(day) or @borders(day) {
+      (of.standing_on(day)?.username == @username) == @period.covers(day)
     }
   }
 }
