@@ -340,3 +340,72 @@ test "input that can't be read ends the command with 2" with scenarios {
     expect run_command("decide contractor.csv --waiting-days -1").exit_code == 2
   })
 }
+
+test "a withdrawal with a mistyped record id is warned of" with scenarios {
+  input = header + """
+    2026-01-05,2026-01-05,jo,E1,engagement,2026-02-02,,Jo Smith
+    2026-01-12,2026-01-12,jo,e1,withdrawal,,,
+    """
+  with_tool(() => {
+    expect run_command("decide -", input: input) == CommandResult {
+      stdout: """
+        DAY         PERSON  USERNAME  ACCOUNT
+        2026-02-02  jo      jsmith    active (new)
+
+        """,
+      stderr: "joiners: warning: line 3: the withdrawal of e1 for jo cancels nothing\n",
+    }
+  })
+}
+
+test "a withdrawal that overtakes an offer of the same day is warned of" with scenarios {
+  command = each("compare -", "compare - --until 2025-01-01")
+  input = header + """
+    2026-01-05,2026-01-05,jo,E1,withdrawal,,,
+    2026-01-06,2026-01-05,jo,E1,engagement,2026-02-02,,Jo Smith
+    """
+  with_tool(() => {
+    expect run_command(command, input: input) == CommandResult {
+      stdout: "No differences for 1 person.\n",
+      stderr: "joiners: warning: line 2: the withdrawal of E1 for jo cancels nothing\n",
+    }
+  })
+}
+
+test "a withdrawal of an older notice isn't warned of, whenever that arrives" with scenarios {
+  input = header + """
+    2026-01-07,2026-01-07,jo,E1,withdrawal,,,
+    2026-01-09,2026-01-05,jo,E1,engagement,2026-02-02,,Jo Smith
+    2026-01-12,2026-01-12,al,E1,engagement,2026-02-02,,Al Wu
+    2026-01-12,2026-01-12,al,E1,withdrawal,,,
+    2026-01-12,2026-01-12,al,E1,engagement,2026-02-09,,Al Wu
+    """
+  with_tool(() => {
+    expect run_command("decide -", input: input) == CommandResult {
+      stdout: """
+        DAY         PERSON  USERNAME  ACCOUNT
+        2026-02-09  al      awu       active (new)
+
+        """,
+    }
+  })
+}
+
+test "warnings count the file's lines as errors do, and a refused file has none" with scenarios {
+  input = header + """
+    2026-01-09,2026-01-09,jo,E1,engagement,2026-02-02,,"Jo
+    Smith"
+
+    2026-01-08,2026-01-08,=a'l,E1,withdrawal,,,
+    2026-01-07,2026-01-07,jo,S1,withdrawal,,,
+    """
+  with_tool(() => {
+    expect run_command("decide -", input: input).stderr == """
+      joiners: warning: line 5: the withdrawal of E1 for =a'l cancels nothing
+      joiners: warning: line 6: the withdrawal of S1 for jo cancels nothing
+
+      """
+    expect run_command("decide -", input: "{input}\n2026-01-01,2026-01-01,p,H,hold,,,")
+      == CommandResult { exit_code: 2, stderr: "joiners: line 7: it needs a first day\n" }
+  })
+}
