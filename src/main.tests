@@ -409,3 +409,50 @@ test "warnings count the file's lines as errors do, and a refused file has none"
       == CommandResult { exit_code: 2, stderr: "joiners: line 7: it needs a first day\n" }
   })
 }
+
+// With so few ids and days, rows often share a record, and tie on either date.
+data DrawnRow { is_al: Bool, record: DrawnRecord, is_withdrawal: Bool, written: Two, delay: Two }
+type DrawnRecord = engagement | suspension | hold
+type Two = Int where 0 <= it <= 2
+
+fn DrawnRow.person(self) -> Str {
+  if @is_al { "al" } else { "jo" }
+}
+
+fn DrawnRow.line(self) -> Text {
+  rest = if @is_withdrawal { "withdrawal,,," } else { "{@record.name},2026-02-01,,Jo Smith" }
+  "2026-01-1{@written + @delay},2026-01-1{@written},{@person()},{@record.name},{rest}\n"
+}
+
+// A slow model. It puts the rows in order of arrival, and then of writing, and looks back from each
+// withdrawal.
+fn warnings_for(rows: [DrawnRow]) -> Text {
+  oldest_first = List
+    .filled_by(rows.size, at => at)
+    .sorted_by(at => rows[at].written + rows[at].delay)
+    .sorted_by(at => rows[at].written)
+  var warnings = ""
+  for at, row in rows {
+    older = oldest_first[..oldest_first.find(at) else panic("every row is there")]
+    has_record = older.map(other => rows[other]).any(other => {
+      not other.is_withdrawal and other.is_al == row.is_al and other.record == row.record
+    })
+
+    if row.is_withdrawal and not has_record {
+      warnings.add("joiners: warning: line {at + 2}: the withdrawal of {row.record.name} ")
+      warnings.add("for {row.person()} cancels nothing\n")
+    }
+  }
+
+  warnings
+}
+
+test "every withdrawal that cancels nothing is warned of, and no other" (rows: List<DrawnRow>)
+    with scenarios {
+  input = header + rows.map(row => row.line()).join("")
+  with_tool(() => {
+    for command in ["decide -", "compare -", "compare - --each-day --until 2026-01-01"] {
+      expect run_command(command, input: input).stderr == warnings_for(rows)
+    }
+  })
+}
