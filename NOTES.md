@@ -6,7 +6,6 @@
 - **When does retention start if a leaver's notice is late, or the engagement is withdrawn?** On the day that the account was really closed, so that one mistaken notice can't delete a working account. If a late notice shows that the person worked beyond that day, it starts after their last day.
 - **What does a records hold cover?** A person: their account, and every username that they have had, even if the hold arrives after the deletion. It protects them from the day it's received, even if its first day is still to come. A name that somebody else already has isn't taken back.
 - **Which of two notices written on the same day is the newer?** The later arrival, so a withdrawn record can be reinstated at once. But if an offer and its withdrawal are written on one day, and the withdrawal arrives first, the account is opened. The alternatives are to let a withdrawal win a tie, or to have the staff office number its notices.
-- **Should a withdrawal that matches no record be reported?** It isn't, since it may have overtaken its record. So one with a mistyped id, such as e1 for E1, leaves the account active with no warning.
 - **Are the old module's proposals good enough to keep?** The spec keeps them, so they're unchanged. Every name with no Latin letters gets user, user2 and so on, "Smith, Jo" gets sjo, and nothing keeps back a name such as root.
 
 ## Rules that must always hold
@@ -17,6 +16,7 @@
 5. An out-of-date notice that arrives late never undoes a newer one, such as a withdrawal.
 6. The comparison lists every day on which the two systems treat an account differently, and no other day.
 7. The report only says that somebody had a name if the old module really gave it to them.
+8. Every withdrawal that cancels nothing is warned of, and no other.
 
 ## Other rules
 - Each day is decided once, after all of its notices are in. Only an account's state at the end of a day is compared.

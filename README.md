@@ -59,6 +59,14 @@ A file of notices is CSV, in any order of days. `-` reads standard input.
 | first, last | The record's days, both included. Leave `last` empty if it has no end |
 | name | The person's full name, on an engagement |
 
+Notices that are received on one day arrive in the file's order.
+
+`decide` and `compare` warn of each withdrawal for which the whole file has no older engagement, suspension or hold with that person and record id. Older means written on an earlier day, or written on the same day and arriving earlier. The warnings go to standard error, in the file's order:
+
+    joiners: warning: line 3: the withdrawal of e1 for jo cancels nothing
+
+They change no account, and neither standard output nor the exit code. `--until` hides none, and a refused file gives only its error.
+
 ## What's proved
 These hold of all the decisions that `decide` and `compare` work from, for any notices and policy, for every person on every day, and whatever usernames Go proposes. A day is judged by the notices received by then. src/rules.stet states them, with the numbers that they have in NOTES.md.
 1. An account is active exactly when an engagement covers the day and no suspension applies. It's suspended exactly when both do. Otherwise it's retained, or there's none.
@@ -73,6 +81,7 @@ These are proved of one function each. Passing their answers along is only teste
 - Cutting the runs off for `--until` keeps every day up to and including that one, and no later day.
 - The last change, where `--each-day` ends an "onward" run, is the latest of either system's.
 - A label fits the two statuses, as in the table above.
+- Given a file's notices, src/withdrawals.stet finds every withdrawal that cancels nothing and no other notice, each once and in the file's order. That's rule 8 of NOTES.md. The warnings' line numbers and printing are only tested.
 - The name that's sent to Go for proposals is from an engagement that covers the day.
 
 The proofs start from notices that have been read, and stop before printing. They're about runs that finish: they don't rule out a panic or an endless loop, and a run ends with an error if Go proposes no free name.

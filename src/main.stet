@@ -48,7 +48,9 @@ NotUtf8 is Shown {
 
 fn read_notices(file: cli.FileOrDash) -> List<Notice> {
   bytes = io.reader_or_stdin(file.path()).read_all()
-  notice_file.parse(bytes.utf8() else fail NotUtf8 {})
+  contents = notice_file.parse(bytes.utf8() else fail NotUtf8 {})
+  for warning in contents.warnings { io.print_error("joiners: warning: {warning}") }
+  contents.arrivals
 }
 
 // As with diff, the exit code is 1 if there are differences.

@@ -2,6 +2,7 @@
 import csv
 import time
 import ./notices { Content, Id, Notice, Period, date_of }
+import ./withdrawals
 
 type Kind = engagement | suspension | hold | withdrawal
 
@@ -31,6 +32,20 @@ pub data BadNotice { line: Int, problem: Problem }
 
 BadNotice is Shown {
   fn text(self) -> Text { "line {@line}: {@problem.message}" }
+}
+
+// A withdrawal that cancels nothing. It's among the arrivals all the same.
+pub data Warning { line: Int, person: Id, record: Id }
+
+pub Warning is Shown {
+  fn text(self) -> Text {
+    "line {@line}: the withdrawal of {@record} for {@person} cancels nothing"
+  }
+}
+
+pub data Contents {
+  arrivals: List<Notice>,   // in order of arrival, and those of one day in the file's order
+  warnings: List<Warning>,  // in the file's order
 }
 
 fn Row.period(self) -> Period {
@@ -63,8 +78,7 @@ fn Row.notice(self) -> Notice {
   }
 }
 
-// Returns the notices in order of arrival. Those of one day keep the file's order.
-pub fn parse(text: Str) -> List<Notice> {
+pub fn parse(text: Str) -> Contents {
   var rows = csv.named_reader(text, ',')
   for column in csv.column_names<Row>() {
     if not rows.names.has(column) {
@@ -72,10 +86,11 @@ pub fn parse(text: Str) -> List<Notice> {
     }
   }
 
-  var arrivals = List<Notice>(), kinds = Map<(Id, Id), Kind>()
+  var listed = List<Notice>(), lines = List<Int>(), kinds = Map<(Id, Id), Kind>()
   while rows.next() {
     row = rows.decode<Row>()
-    arrivals.push(row.notice() catch problem { fail BadNotice { line: rows.line, problem } })
+    listed.push(row.notice() catch problem { fail BadNotice { line: rows.line, problem } })
+    lines.push(rows.line)
 
     // Otherwise a suspension that reused an engagement's id would silently replace it.
     if row.kind != :withdrawal
@@ -84,8 +99,9 @@ pub fn parse(text: Str) -> List<Notice> {
     }
   }
 
-  arrivals.sort_by(notice => notice.received)
-  arrivals
+  warnings = withdrawals.cancelling_nothing(listed)
+    .map(at => Warning { line: lines[at], person: listed[at].person, record: listed[at].record })
+  Contents { arrivals: listed.sorted_by(notice => notice.received), warnings }
 }
 
 fn Row.of(notice: Notice) -> Row {

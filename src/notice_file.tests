@@ -10,7 +10,7 @@ test "each kind of notice is read, in order of arrival" {
       1970-01-03,1970-01-03,p1,E1,engagement,1970-01-04,,"Smith, Jo"
       1970-01-01,1970-01-01,p2,S1,hold,1970-01-01,1970-01-02,
       """
-  )
+  ).arrivals
   expect arrivals.map(notice => notice.content) == [
     :hold(Period { first: 0, last: 1 }),
     :suspension(Period { first: 4, last: 4 }),
@@ -51,10 +51,10 @@ test "a bad cell or a missing column is refused" {
 
   expect parse(header.replace("last", "end")) fails csv.RecordError { column: "last", .. }
   expect parse("") fails csv.RecordError { column: "received", .. }
-  expect parse(header).is_empty()
+  expect parse(header).arrivals.is_empty()
 }
 
 test "what's written reads back the same" (drawn: List<Drawn>) {
   arrivals = arrivals_of(drawn)
-  expect parse(format(arrivals)) == arrivals
+  expect parse(format(arrivals)).arrivals == arrivals
 }

@@ -1,6 +1,7 @@
 // The rules of NOTES.md, in terms of the notices that come in and the decisions that go out.
-// `replay.decide` and `comparison.compare` are proved to keep them. None of this runs, and it reads
-// the dates for itself, so that it shares no slip with the code.
+// `replay.decide`, `comparison.compare` and `withdrawals.cancelling_nothing` are proved to keep
+// them. None of this runs, and it reads the dates for itself, so that it shares no slip with the
+// code.
 import ./accounts { Policy }
 import ./comparison { Difference }
 import ./directory { Account }
@@ -363,4 +364,22 @@ pub spec fn Runs.explains_name(self, found: Difference) -> Bool {
 pub proof fn owner_is_real(runs: Runs, found: Difference) {
   require runs.explains_name(found)
   claim names_real_owner(found, runs.steps)
+}
+
+// Rule 8. The notice is a withdrawal, and the whole file has no older engagement, suspension or
+// hold with that person and record id. `listed` is in the file's order.
+pub spec fn cancels_nothing(listed: [Notice], at: Int) -> Bool {
+  listed[at].content is :withdrawal and not any other, notice in listed {
+    notice.content is :engagement(_, _) | :suspension(_) | :hold(_)
+      and notice.person == listed[at].person
+      and notice.record == listed[at].record
+      and is_older(listed, other, at)
+  }
+}
+
+// Notices that are received on one day arrive in the file's order.
+pub spec fn is_older(listed: [Notice], at: Int, than: Int) -> Bool {
+  (one, other) = (listed[at], listed[than])
+  arrives_first = one.received < other.received or (one.received == other.received and at < than)
+  one.written < other.written or (one.written == other.written and arrives_first)
 }

@@ -45,3 +45,14 @@ awk 'BEGIN {
 }' > greek.csv
 expect_exit 0 timeout 40 "$PROGRAM" compare greek.csv
 expect_text out 'No differences for 5,000 people.'
+
+# Warnings change neither the output nor the exit code, even if nobody reads them to the end.
+awk 'BEGIN {
+  print "received,written,person,record,kind,first,last,name"
+  for (n = 1; n <= 50000; n++) print "2026-01-01,2026-01-01,p" n ",E,withdrawal,,,"
+}' > withdrawals.csv
+expect_exit 0 "$PROGRAM" compare withdrawals.csv
+expect_text err 'line 50001: the withdrawal of E for p50000 cancels nothing'
+{ "$PROGRAM" compare withdrawals.csv 2>&1 > out && echo 'exit 0' >> out; } | head -n 1 > err
+expect_text out 'No differences for 50,000 people.'
+expect_text out 'exit 0'
