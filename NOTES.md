@@ -1,12 +1,7 @@
 # Notes
 
 ## Open questions about the spec
-- **Is a day judged by what was known then, or with hindsight?** By what was known: a decision uses only the notices received by that day, since nobody can switch on yesterday's account. So a late notice takes effect on the day it arrives.
-- **How long are retention and the waiting period?** The spec gives no figures. They are options, with defaults of 90 and 180 days, and both systems get the same ones.
-- **When does retention start if a leaver's notice is late, or the engagement is withdrawn?** On the day that the account was really closed, so that one mistaken notice can't delete a working account. If a late notice shows that the person worked beyond that day, it starts after their last day.
-- **What does a records hold cover?** A person: their account, and every username that they have had, even if the hold arrives after the deletion. It protects them from the day it's received, even if its first day is still to come. A name that somebody else already has isn't taken back.
-- **Which of two notices written on the same day is the newer?** The later arrival, so a withdrawn record can be reinstated at once. But if an offer and its withdrawal are written on one day, and the withdrawal arrives first, the account is opened. The alternatives are to let a withdrawal win a tie, or to have the staff office number its notices.
-- **Are the old module's proposals good enough to keep?** The spec keeps them, so they're unchanged. Every name with no Latin letters gets user, user2 and so on, "Smith, Jo" gets sjo, and nothing keeps back a name such as root.
+None.
 
 ## Rules that must always hold
 1. My account is active exactly when an engagement covers the day and no suspension applies.
@@ -19,6 +14,12 @@
 8. Every withdrawal that cancels nothing is warned of, and no other.
 
 ## Other rules
+- A day is judged by what was known then. A decision uses only the notices received by that day, so a late notice takes effect on the day it arrives.
+- Retention and the waiting period are options, with defaults of 90 and 180 days. Both systems get the same ones.
+- A late notice never shortens retention, and nor does a withdrawal. It starts on the day that the account was really closed, or after the person's last day if a late notice shows that they worked beyond that.
+- A hold covers a person's account and every name that they have had, even if it arrives after the deletion. It protects them from the day it's received, even if its first day is still to come. A name that somebody else already has isn't taken back.
+- Of two notices about one record that are written on one day, the later arrival wins.
+- The old module's name proposals are used as they are. Every name with no Latin letters gets user, user2 and so on, "Smith, Jo" gets sjo, and nothing keeps back a name such as root.
 - Each day is decided once, after all of its notices are in. Only an account's state at the end of a day is compared.
 - An account is opened on the first day that an engagement covers, and not before. If a suspension applies, it's opened as suspended. An engagement that's already over when its notice arrives opens nothing.
 - A new account is named from an engagement that covers its first day. Of several, it's the one that was heard of first.

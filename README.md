@@ -59,7 +59,7 @@ A file of notices is CSV, in any order of days. `-` reads standard input.
 | first, last | The record's days, both included. Leave `last` empty if it has no end |
 | name | The person's full name, on an engagement |
 
-Notices that are received on one day arrive in the file's order.
+Of a record's notices, the one that was written last counts. Notices have no time of day, so **of two that are written on one day, the later arrival wins**, and those received on one day arrive in the file's order. So if an offer and its withdrawal are written on one day and the withdrawal arrives first, the account is opened. That's warned of, as below, unless the record has an older notice for the withdrawal to cancel.
 
 `decide` and `compare` warn of each withdrawal for which the whole file has no older engagement, suspension or hold with that person and record id. Older means written on an earlier day, or written on the same day and arriving earlier. The warnings go to standard error, in the file's order:
 
@@ -100,4 +100,4 @@ The proofs start from notices that have been read, and stop before printing. The
 ## Speed
 15,000 invented careers take about half a second to compare, and 100,000, which share 480 names, take about 10 seconds.
 
-The old module tries every earlier namesake's username for each newcomer, so its time grows with the square of the number who compete for one. All names with no Latin letters compete for `user`: 15,000 of those take half a second in `decide`, but about 17 seconds in `compare`. The new rules only go through the names that are reserved. Their time does grow with the square of one person's records, and 20,000 of those take about 3 seconds.
+The old module tries every earlier namesake's username for each newcomer, so its time grows with the square of the number who compete for one. All names with no Latin letters compete for `user`: 15,000 of those take half a second in `decide`, but about 17 seconds in `compare`. The new rules only go through the names that are reserved. Their time does grow with the square of one person's records, and 20,000 of those take about 3 seconds. Looking for former owners grows with the square of the number who have had one name, and 15,000 in turn take 2 to 4 seconds.
