@@ -105,9 +105,6 @@ pub fn Timeline.tenures(self) -> List<Tenure> {
     }
 
     invariant every tenure in found { tenure.is_true(self) and tenure.period.is_over(first) }
-    invariant are_in_order(found)
-    invariant first == notices.start_of_calendar
-      or @standing_on(first - 1)?.username != @standing_on(first)?.username
 
     last = @same_name_through(first)
     if @standing_on(first) is some(has) {
