@@ -18,11 +18,12 @@ pub table Reason | strength: Int {
   waiting_period | 1
 }
 
+// What's needed to judge a person as the former owner of any name that they've had.
 data Owner {
   person: Id,
   names: List<Tenure>,     // from the old module
   accounts: List<Tenure>,  // under the new rules, whatever they're called there
-  holds_end: Day?,         // no hold of theirs goes past this day, and with none they have no holds
+  holds_end: Day?,         // no hold of theirs goes past this day. It's none if they never had one
 }
 
 pub type Register {
@@ -30,7 +31,7 @@ pub type Register {
   arrivals: Map<Id, List<Notice>>,
   people: Map<Id, Frozen<Owner>>,
   owners: Map<Username, List<Frozen<Owner>>>,  // everybody whom the old module ever gave the name
-  pub readonly runs: ProofOnly<Runs>,
+  pub readonly runs: ProofOnly<Runs>,          // what the other fields are proved to describe
 }
   claim every person, mine in @arrivals { mine.all(notice => notice.person == person) }
   claim @waiting_days == @runs.policy.waiting_days and are_grouped(@arrivals, @runs.arrivals)
@@ -118,7 +119,8 @@ pub fn Register.day_given(self, person: Id, day: Day) -> Day {
     if @runs.has_name(person, username, day) { @runs.is_given_on(person, username, result, day) }
   }
 
-  had = @people[person].names.first_where(had => had.period.covers(day)) else panic("they have one")
+  had = @people[person].names.first_where(had => had.period.covers(day))
+    else panic("the old module gives them a username on that day")
   had.period.first
 }
 
