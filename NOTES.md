@@ -12,6 +12,9 @@ None.
 6. The comparison lists every day on which the two systems treat an account differently, and no other day.
 7. The report only says that somebody had a name if the old module really gave it to them.
 8. Every withdrawal that cancels nothing is warned of, and no other.
+9. The changeover never renames an account. If I have one on the eve, I keep it and its username until the new rules delete it.
+10. From the changeover on, every rule here still holds, counting the names that the old module gave and deleted. The days before it are the old module's, faults and all.
+11. The plan lists every account that changes on the day of the changeover, once, and no other.
 
 ## Other rules
 - A day is judged by what was known then. A decision uses only the notices received by that day, so a late notice takes effect on the day it arrives.
@@ -24,10 +27,13 @@ None.
 - An account is opened on the first day that an engagement covers, and not before. If a suspension applies, it's opened as suspended. An engagement that's already over when its notice arrives opens nothing.
 - A new account is named from an engagement that covers its first day. Of several, it's the one that was heard of first.
 - An account keeps its username even if its owner's name changes.
-- Somebody who returns after deletion gets a new account, with the first free proposal. Their own waiting period or hold doesn't keep a name from them.
-- If namesakes start on the same day, the one who was heard of first chooses first.
+- Somebody who returns after deletion gets a new account, with the first free proposal. Only on the day of a changeover do they get their last username, if it's free for them, even if their own name has changed. Their own waiting period or hold doesn't keep a name from them.
+- If namesakes start on the same day, the one who was heard of first chooses first. At a changeover, last usernames are settled before that, and one that's free for several who want it goes to whoever had it last.
 - Two accounts with the same username and status count as the same, even if one was deleted and opened again. The days on which it was missing are listed.
 - Somebody has a name from the old module on a day if they have it at the end of that day. So their last day with it is the day before its deletion, and an account that's opened and deleted within one day makes nobody a former owner.
+- A changeover also goes by the ends of days. So an account that the old module opened and deleted within one day reserves no name and is nobody's last, and one that it reopened and closed within a day has an unbroken run of retained days.
+- If the old module deletes somebody's account and opens another on the same day, those are two accounts. The first one's name is reserved from that day, and its retained days don't count for the second.
+- An inherited account that's retained on the eve counts as closed from the first day of that run of retained days. One that was wrongly left active or suspended is closed on the day of the changeover.
 - `--each-day` puts a ' before a cell that a spreadsheet would run as a formula.
 - A file with any bad notice is refused whole. Ids are compared exactly, and one record can't be given two kinds.
 - The old module's faults are deliberate, since they are what's being compared. Don't mend them.
