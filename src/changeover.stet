@@ -1,0 +1,60 @@
+// The day on which the new rules take over, and the real history that they start from.
+import ./accounts { Policy }
+import ./notices { Day, Id, Notice }
+import ./old_module { OldModule, Step }
+import ./rules { old_standing }
+
+pub type Changeover {
+  pub readonly day: Day,
+  pub readonly past: List<Step>,  // of the old module's earlier steps, each person's last of a day
+}
+  claim every step in @past { step.day < @day }
+  claim are_in_order(@past)
+
+// Steps come in order of day, with at most one for a person on a day.
+pub spec fn are_in_order(steps: [Step]) -> Bool {
+  every at, step in steps {
+    every earlier in 0..at {
+      steps[earlier].day < step.day
+        or (steps[earlier].day == step.day and steps[earlier].person != step.person)
+    }
+  }
+}
+
+// With no changeover, the new rules have always been in charge.
+pub const from_nothing = Changeover { day: notices.start_of_calendar, past: [] }
+
+// Runs the old module through the eve of the day.
+pub fn Changeover.new(arrivals: [Notice], policy: Policy, day: Day) -> Changeover {
+  claim result.day == day
+
+  eve = Day.of(day - 1) else return from_nothing
+  Changeover.of(OldModule.run(arrivals, policy, eve), day)
+}
+
+// The steps may go on past the eve.
+pub fn Changeover.of(steps: [Step], day: Day) -> Changeover {
+  require every at in 1..steps.size { steps[at - 1].day <= steps[at].day }
+  claim result.day == day
+
+  // The steps that are kept leave every account as it stood at the end of each earlier day.
+  claim every person: Id {
+    every earlier: Day {
+      if earlier < day {
+        old_standing(result.past, person, earlier) == old_standing(steps, person, earlier)
+      }
+    }
+  }
+
+  var last_of_day = Map<(Id, Day), Size>()
+  for at, step in steps {
+    if step.day < day { last_of_day[(step.person, step.day)] = at }
+  }
+
+  var past = List<Step>()
+  for at, step in steps {
+    if step.day < day and last_of_day[(step.person, step.day)] == at { past.push(step) }
+  }
+
+  Changeover { day, past }
+}
