@@ -1,7 +1,7 @@
 // The new rules: each account is decided from its owner's dated records.
 import ./accounts { Policy, Status }
 import ./notices { Day, Id, Notice }
-import ./old_module { OldModule, Username }
+import ./old_module { OldModule, Standing, Username }
 import ./proposals { Proposals }
 import ./records { Records, Version, sooner }
 
@@ -10,6 +10,13 @@ pub data Account {
   opened: Day,
   status: Status,
   since: Day,  // when it got this status
+}
+
+fn Account.set_status(edit self, status: Status, day: Day) {
+  if @status != status {
+    @status = status
+    @since = day
+  }
 }
 
 data Deletion { person: Id, day: Day }
@@ -93,6 +100,22 @@ pub fn Directory.receive(edit self, notice: Notice) {
   @people.get_or_insert(notice.person, Records.new()).receive(notice)
 }
 
+// Gives the person what the old module left them with at the end of the day, right or wrong.
+pub fn Directory.inherit(edit self, person: Id, day: Day, standing: Standing?) {
+  // The old module never renames an account, but it can delete one and open another in a day.
+  if @accounts.get(person) is some(had) and had.username != standing?.username {
+    @delete(person, day)
+  }
+
+  Standing { username, status } = standing else return
+  if edit @accounts.get(person) is some(account) {
+    account.set_status(status, day)
+  } else {
+    if @holders.has(username) { panic("the old module gives a name to one person at a time") }
+    @open(person, username, status, day)
+  }
+}
+
 pub fn Directory.is_active(self, person: Id) -> Bool {
   @accounts.get(person) is some(account) and account.status == :active
 }
@@ -160,23 +183,27 @@ pub fn Directory.review(edit self, person: Id, day: Day) {
 
   status = status_on(@people[person], day)
   if edit @accounts.get(person) is some(account) {
-    if account.status != status {
-      account.status = status
-      account.since = day
-    }
-
-    if is_due_for_deletion(account, @people[person], day, @policy) {
-      _ = @holders.swap_remove(account.username)
-      @proposals.mark_unused(account.username)
-      @deletions.get_or_insert(account.username, []).push(Deletion { person, day })
-      _ = @accounts.swap_remove(person)
-    }
+    account.set_status(status, day)
+    if is_due_for_deletion(account, @people[person], day, @policy) { @delete(person, day) }
   } else if @people[person].engaged_as(day) is some(full_name) {
     username = @choose_username(person, full_name, day)
-    @holders[username] = person
-    @proposals.mark_used(username)
-    @accounts[person] = Account { username, opened: day, status, since: day }
+    @open(person, username, status, day)
   }
+}
+
+fn Directory.open(edit self, person: Id, username: Username, status: Status, day: Day) {
+  proved require not @holders.has(username)
+
+  @holders[username] = person
+  @proposals.mark_used(username)
+  @accounts[person] = Account { username, opened: day, status, since: day }
+}
+
+fn Directory.delete(edit self, person: Id, day: Day) {
+  account = @accounts.swap_remove(person) else panic("they have an account")
+  _ = @holders.swap_remove(account.username)
+  @proposals.mark_unused(account.username)
+  @deletions.get_or_insert(account.username, []).push(Deletion { person, day })
 }
 
 // After a review, the next day on which another could change anything, unless a notice comes first.
@@ -238,6 +265,7 @@ fn Directory.choose_username(edit self, person: Id, full_name: Str, day: Day) ->
   for _ in 0..=@holders.size + @deletions.size {
     username = @proposals.ask(stem, full_name)
     if @is_free(username, person, day) { return username }
+    if @holders.has(username) { @proposals.mark_used(username) }
   }
 
   fail NoFreeName { person }

@@ -5,10 +5,11 @@ import system
 import time
 import ./accounts { Days, Policy }
 import ./careers
+import ./changeover { Changeover }
 import ./comparison
 import ./notice_file
-import ./notices { Notice }
-import ./replay
+import ./notices { Day, Notice }
+import ./replay { Decision }
 import ./report
 
 const default_seed = 1
@@ -21,14 +22,18 @@ data Options {
 }
 
 type Command =
-  | compare(Compare)              // list the days on which the old module and the new rules differ
-  | decide(file: cli.FileOrDash)  // list what the new rules do to each account
-  | invent(Invent)                // print the notices of invented careers
+  | compare(Compare)  // list the days on which the old module and the new rules differ
+  | decide(file: cli.FileOrDash, Decide)  // list what the new rules do to each account
+  | invent(Invent)  // print the notices of invented careers
 
 data Compare {
   file: cli.FileOrDash?,  // notices as CSV, or - for standard input. With none, it invents careers
   until: time.Date?,  // leave out the days after this one
   each_day: Bool,  // print CSV with a row for each day, instead of a line for each run of days
+}
+
+data Decide {
+  changeover: time.Date?,  // take over the old module's accounts on this day
 }
 
 data Invent {
@@ -38,6 +43,7 @@ data Invent {
 
 Options is cli.Cli { command as "COMMAND" }
 Compare is cli.Cli { file as "FILE", until as "--until DATE" }
+Decide is cli.Cli { changeover as "--changeover DATE" }
 Invent is cli.Cli
 
 data NotUtf8 {}
@@ -51,6 +57,16 @@ fn read_notices(file: cli.FileOrDash) -> List<Notice> {
   contents = notice_file.parse(bytes.utf8() else fail NotUtf8 {})
   for warning in contents.warnings { io.print_error("joiners: warning: {warning}") }
   contents.arrivals
+}
+
+// With no changeover, the new rules decide every day.
+fn first_day(changeover: time.Date?) -> Day {
+  changeover?.day_number() else notices.start_of_calendar
+}
+
+fn decide_from(day: Day, file: cli.FileOrDash, policy: Policy) -> List<Decision> {
+  arrivals = read_notices(file)
+  replay.decide(arrivals, policy, Changeover(arrivals, policy, day))
 }
 
 // As with diff, the exit code is 1 if there are differences.
@@ -76,8 +92,9 @@ fn run(options: Options) -> u8 {
   policy = Policy { retention_days: options.retention_days, waiting_days: options.waiting_days }
   match options.command {
     :compare(compare) => run_compare(compare, policy)
-    :decide(file) => {
-      io.write_stdout(report.decision_table(replay.decide(read_notices(file), policy)))
+    :decide(file, decide) => {
+      day = first_day(decide.changeover)
+      io.write_stdout(report.decision_table(decide_from(day, file, policy), from: day))
       0
     }
     :invent(invent) => {

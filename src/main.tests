@@ -456,3 +456,80 @@ test "every withdrawal that cancels nothing is warned of, and no other" (rows: L
     }
   })
 }
+
+// Runs the command with a changeover, a retention of 10 days and a waiting period of 5.
+fn expect_changeover(command: Str, date: Str, rows: Str, output: Str, exit_code: u8 = 0) {
+  options = "--changeover {date} --retention-days 10 --waiting-days 5"
+  with_tool(() => {
+    expect run_command("{command} - {options}", input: header + rows)
+      == CommandResult { exit_code, stdout: "{output}\n" }
+  })
+}
+
+// By March, the old module has the first five of these people wrong.
+const eight_people = """
+  2026-01-01,2026-01-01,ann,C1,engagement,2026-01-01,2026-01-10,Jo Smith
+  2026-01-05,2026-01-05,ann,E1,engagement,2026-01-05,,Jo Smith
+  2026-02-01,2026-02-01,bob,E1,engagement,2026-02-01,,Jo Smith
+  2026-01-01,2026-01-01,cy,C1,engagement,2026-01-01,2026-02-24,Cy Wu
+  2026-02-10,2026-02-10,cy,E1,engagement,2026-02-10,,Cy Wu
+  2026-01-01,2026-01-01,di,E1,engagement,2026-01-01,2026-01-20,Di Khan
+  2026-01-15,2026-01-15,di,S1,suspension,2026-01-15,2026-01-25,
+  2026-01-01,2026-01-01,ed,E1,engagement,2026-01-01,,Ed Berg
+  2026-02-01,2026-02-01,ed,S1,suspension,2026-02-01,2026-02-10,
+  2026-02-05,2026-02-05,ed,S2,suspension,2026-02-05,2026-03-04,
+  2026-01-01,2026-01-01,flo,E1,engagement,2026-01-01,2026-02-18,Flo Patel
+  2026-01-01,2026-01-01,gus,E1,engagement,2026-01-01,2026-02-23,Gus Quinn
+  2026-02-20,2026-02-20,abe,E1,engagement,2026-03-01,,Abe Varga
+  """
+
+test "decide lists only the changes from the changeover on" with scenarios {
+  expect_changeover("decide", "2026-03-01", eight_people, """
+    DAY         PERSON  USERNAME  ACCOUNT
+    2026-03-01  ann     jsmith2   active (new)
+    2026-03-01  cy      cwu       active
+    2026-03-01  di      dkhan     retained
+    2026-03-01  ed      eberg     suspended
+    2026-03-01  flo     fpatel    deleted
+    2026-03-01  abe     avarga    active (new)
+    2026-03-05  ed      eberg     active
+    2026-03-06  gus     gquinn    deleted
+    2026-03-11  di      dkhan     deleted
+    """)
+}
+
+test "a name that the old module deleted waits, and is held, like any other" with scenarios {
+  expect_changeover(
+    "decide",
+    "2026-03-01",
+    """
+      2026-01-01,2026-01-01,ann,E1,engagement,2026-01-01,2026-01-10,Jo Smith
+      2026-01-01,2026-01-01,bob,E1,engagement,2026-01-01,2026-02-15,Jo Smith
+      2026-02-10,2026-02-10,ann,H1,hold,2026-02-10,2026-03-09,
+      2026-03-03,2026-03-03,cat,E1,engagement,2026-03-03,,Jo Smith
+      2026-03-04,2026-03-04,dan,E1,engagement,2026-03-04,,Jo Smith
+      2026-03-10,2026-03-10,eve,E1,engagement,2026-03-10,,Jo Smith
+      """,
+    """
+      DAY         PERSON  USERNAME  ACCOUNT
+      2026-03-03  cat     jsmith3   active (new)
+      2026-03-04  dan     jsmith2   active (new)
+      2026-03-10  eve     jsmith    active (new)
+      """,
+  )
+}
+
+const two_due_back = """
+  2026-01-01,2026-01-01,ann,E1,engagement,2026-01-01,2026-01-10,Jo Smith
+  2026-01-05,2026-01-05,ann,E2,engagement,2026-03-20,,Jo Smith
+  2026-02-01,2026-02-01,bob,E1,engagement,2026-02-01,2026-02-24,Jo Smith
+  2026-02-20,2026-02-20,bob,E2,engagement,2026-04-01,,Jo Smith
+  """
+
+test "a changeover opens nothing for somebody who is only due back" with scenarios {
+  expect_changeover("decide", "2026-03-01", two_due_back, """
+    DAY         PERSON  USERNAME  ACCOUNT
+    2026-03-20  ann     jsmith2   active (new)
+    2026-04-01  bob     jsmith    active
+    """)
+}

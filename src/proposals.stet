@@ -31,12 +31,13 @@ pub fn Proposals.ask(edit self, stem: Username, full_name: Str) -> Username {
   username
 }
 
+// An inherited name has no place until Go proposes it.
 pub fn Proposals.mark_used(edit self, username: Username) {
-  place = @places[username]
+  place = @places.get(username) else return
   _ = @series[place.stem].unused.remove(place.position)
 }
 
 pub fn Proposals.mark_unused(edit self, username: Username) {
-  place = @places[username]
+  place = @places.get(username) else return
   _ = @series[place.stem].unused.put(place.position, username)
 }

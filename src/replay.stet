@@ -4,9 +4,10 @@ part proofs/replay
 
 import ./accounts { Policy }
 import ./agenda { Agenda, Appointment }
+import ./changeover { Changeover, from_nothing }
 import ./directory { Account, Directory }
 import ./notices { Day, Id, Notice }
-import ./old_module { Username }
+import ./old_module { Step, Username }
 import ./records
 import ./rules { account_on, version_on }
 
@@ -15,13 +16,19 @@ pub data Decision { day: Day, person: Id, account: Account? }
 
 type Replay {
   directory: Directory,
+  first_day: Day,  // the first that the new rules decide
   agenda: Agenda = Agenda.new(),
   decisions: List<Decision> = [],
   heard: ProofOnly<List<Notice>> = proof_only([]),
 }
 
 // Returns every change to an account, in order of day, with at most one for a person on a day.
-pub fn decide(arrivals: [Notice], policy: Policy) -> List<Decision> {
+// Those before the changeover are the old module's.
+pub fn decide(
+  arrivals: [Notice],
+  policy: Policy,
+  changeover: Changeover = from_nothing,
+) -> List<Decision> {
   require notices.are_in_arrival_order(arrivals)
   claim if succeeds { rules.are_in_order(result) }
   claim if succeeds {
@@ -36,9 +43,13 @@ pub fn decide(arrivals: [Notice], policy: Policy) -> List<Decision> {
     }
   }
 
-  var replay = Replay { directory: Directory.new(policy) }
-  for at, notice in arrivals {
-    invariant replay.is_sound() and replay.heard == arrivals[..at]
+  var replay = Replay { directory: Directory.new(policy), first_day: changeover.day }
+  known = arrivals.partition_point(notice => notice.received <= changeover.day)
+  for notice in arrivals[..known] { replay.receive(notice) }
+  for step in changeover.past { replay.inherit(step) }
+
+  for at, notice in arrivals[known..] {
+    invariant replay.is_sound() and replay.heard == arrivals[..known + at]
 
     // No day is decided until all of its notices are in.
     invariant replay.last_decided() < replay.last_heard()
@@ -65,9 +76,17 @@ fn Replay.receive(edit self, notice: Notice) {
   claim identical(@decisions, old @decisions)
 
   @directory.receive(notice)
-  @agenda.add(notice.person, notice.received)
+  @agenda.add(notice.person, max(notice.received, @first_day))
   proof one_more_notice(@heard, notice)
   @heard = proof_only(@heard + [notice])
+}
+
+fn Replay.inherit(edit self, step: Step) {
+  Step { day, person, standing, .. } = step
+  before: Account? = copy @directory.accounts.get(person)
+  @directory.inherit(person, day, standing)
+  account: read Account? = @directory.accounts.get(person)
+  if account != before { @decisions.push(Decision { day, person, account }) }
 }
 
 fn Replay.review_before(edit self, end: Int) {

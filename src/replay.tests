@@ -1,10 +1,13 @@
 import ./accounts { Status }
 import ./notices { Content }
 import ./old_module { OldModule }
-import ./samples { Drawn, DrawnName, Few, arrivals_of, job, quiet_day, sent, short_policy }
+import ./samples {
+  Drawn, DrawnName, Few, Offset, arrivals_of, hold, job, last_arrival, quiet_day, sent,
+  short_policy,
+}
 
 // A slow model, written from SPEC.md and NOTES.md. It works out every day from all of the notices,
-// and calls nothing of the program's.
+// and calls nothing of the program's but the old module.
 
 // What each of a person's records says, as far as is known on the day, in the order that the
 // records were first heard of.
@@ -87,19 +90,39 @@ fn Model.step(edit self, person: Id, day: Int, arrivals: [Notice]) {
   }
 }
 
-test "every account on every day is as the model has it" (
-  drawn: List<Drawn>,
-  retention_days: Few,
-  waiting_days: Few,
-) {
-  arrivals = arrivals_of(drawn)
-  policy = Policy { retention_days, waiting_days }
-  decisions = decide(arrivals, policy)
+// Before the changeover, the person has whatever the old module leaves them with that day.
+fn Model.follow(edit self, person: Id, day: Int, steps: [Step]) {
+  real = steps.last_where(step => step.person == person and step.day <= day)?.standing
+  if @accounts.get(person) is some(had) and real?.username != had.username {
+    @tenures.push(Tenure { username: had.username, person, last_day: day })
+    _ = @accounts.swap_remove(person)
+  }
+
+  has = real else return
+  edit account = @accounts.get_or_insert(person, ModelAccount {
+    username: has.username,
+    opened: day,
+    status: has.status,
+    last_engaged: day - 1,
+  })
+
+  account.status = has.status
+  if has.status != :retained { account.last_engaged = day }
+}
+
+fn expect_as_modeled(arrivals: [Notice], policy: Policy, changeover: Day) {
+  decisions = decide(arrivals, policy, Changeover(arrivals, policy, changeover))
+  steps = OldModule.run(arrivals, policy, notices.end_of_calendar)
   people = Set.of(arrivals.map(notice => notice.person))
   var model = Model { policy }
-  for day in 0..=quiet_day(arrivals) {
+  for day in 0..=max(quiet_day(arrivals), changeover + 30) {
     for person in people {
-      model.step(person, day, arrivals)
+      if day < changeover {
+        model.follow(person, day, steps)
+      } else {
+        model.step(person, day, arrivals)
+      }
+
       expect decisions.count(made => made.person == person and made.day == day) <= 1
       actual = decisions.last_where(made => made.person == person and made.day <= day)?.account
       expect actual.map(has => ("{has.username}", Int(has.opened), has.status))
@@ -108,6 +131,75 @@ test "every account on every day is as the model has it" (
   }
 
   expect decisions.map(made => made.day).is_sorted()
+}
+
+test "every account on every day is as the model has it" (
+  drawn: List<Drawn>,
+  retention_days: Few,
+  waiting_days: Few,
+) {
+  policy = Policy { retention_days, waiting_days }
+  expect_as_modeled(arrivals_of(drawn), policy, notices.start_of_calendar)
+}
+
+test "every account is as the model has it, before and after a changeover" (
+  earlier: List<Drawn>,
+  later: List<Drawn>,
+  offset: Offset,
+  retention_days: Few,
+  waiting_days: Few,
+) {
+  policy = Policy { retention_days, waiting_days }
+  expect_as_modeled(arrivals_of(earlier + later), policy, last_arrival(earlier) + offset)
+}
+
+// What the new rules change, if they take over on the day.
+fn changes_from(day: Day, arrivals: [Notice], policy: Policy = short_policy) -> List<Text> {
+  decide(arrivals, policy, Changeover(arrivals, policy, day))
+    .filter(made => made.day >= day)
+    .map(made => match made.account {
+      some(has) => "{made.day} {made.person} {has.username} {has.status.name}"
+      none => "{made.day} {made.person} deleted"
+    })
+}
+
+test "a run of retained days isn't broken by a reopening that's undone that day" {
+  // On day 8, the old module opens the account for an offer, and closes it for a late notice.
+  arrivals = [
+    sent(0, "a", "E", job(0, 4)),
+    sent(8, "a", "F", job(8, none)),
+    sent(8, "a", "E", job(0, 3)),
+    sent(9, "a", "F", :withdrawal),
+  ]
+  expect changes_from(10, arrivals) == ["15 a deleted"]
+}
+
+test "an account that's replaced within a day leaves a reserved name, and no retained days" {
+  // On day 15, the old module deletes jsmith, and opens and closes jsmith2.
+  arrivals = [
+    sent(0, "a", "E", job(0, 4)),
+    sent(15, "a", "F", job(15, none)),
+    sent(15, "a", "E", job(0, 3)),
+    sent(16, "a", "F", :withdrawal),
+    sent(35, "b", "E", job(35, none)),
+    sent(36, "c", "E", job(36, none)),
+  ]
+  expect changes_from(20, arrivals) == ["25 a deleted", "35 b jsmith3 active", "36 c jsmith active"]
+}
+
+test "an account that the old module opens and deletes within a day reserves no name" {
+  arrivals = [
+    sent(5, "b", "E", job(6, none)),
+    sent(5, "a", "F", job(5, none)),
+    sent(5, "a", "E", job(0, 3)),
+  ]
+  expect changes_from(6, arrivals, Policy { retention_days: 0, waiting_days: 20 })
+    == ["6 b jsmith active", "6 a jsmith2 active"]
+}
+
+test "a notice that's received on the day of the changeover counts on that day" {
+  arrivals = [sent(0, "a", "E", job(0, 4)), sent(15, "a", "H", hold(15, 16))]
+  expect changes_from(15, arrivals) == ["17 a deleted"]
 }
 
 test "Go is asked once for each account, and once more for each new name" (drawn: List<Drawn>) {

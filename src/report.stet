@@ -3,11 +3,11 @@ import csv
 import io
 import unicode
 import ./comparison { Comparison, Difference, Effect }
-import ./notices { date_of }
+import ./notices { Day, date_of }
 import ./old_module { Standing }
 import ./replay { Decision }
 
-pub fn decision_table(decisions: [Decision]) -> Text {
+pub fn decision_table(decisions: [Decision], from: Day) -> Text {
   var rows: List<List<Text>> = [["DAY", "PERSON", "USERNAME", "ACCOUNT"]]
   var usernames = Map<Text, Text>()  // Each person's latest, to say which account was deleted.
   for decision in decisions {
@@ -17,6 +17,7 @@ pub fn decision_table(decisions: [Decision]) -> Text {
       outcome = "{account.status.name}{if account.opened == decision.day { " (new)" } else { "" }}"
     }
 
+    if decision.day < from { continue }
     rows.push(["{date_of(decision.day)}", decision.person, usernames[decision.person], outcome])
   }
 

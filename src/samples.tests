@@ -69,5 +69,7 @@ pub fn arrivals_of(drawn: [Drawn]) -> List<Notice> {
   arrivals
 }
 
+pub fn last_arrival(drawn: [Drawn]) -> Day { arrivals_of(drawn).last()?.received else 0 }
+
 // Nothing changes after this day, under a policy of a few days.
 pub fn quiet_day(arrivals: [Notice]) -> Day { (arrivals.last()?.received else 0) + 30 }
