@@ -1,7 +1,7 @@
 // The day on which the new rules take over, and the real history that they start from.
 import ./accounts { Policy }
 import ./notices { Day, Id, Notice }
-import ./old_module { OldModule, Step }
+import ./old_module { OldModule, Step, Username }
 import ./rules { old_standing }
 
 pub type Changeover {
@@ -57,4 +57,16 @@ pub fn Changeover.of(steps: [Step], day: Day) -> Changeover {
   }
 
   Changeover { day, past }
+}
+
+// Each person's last username. Of several with the same one, whoever had it last comes first.
+pub fn Changeover.last_usernames(self) -> Map<Id, Username> {
+  var found = Map<Id, Username>()
+  for step in reverse @past {
+    if step.standing is some(had) and not found.has(step.person) {
+      found[step.person] = had.username
+    }
+  }
+
+  found
 }

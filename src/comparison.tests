@@ -1,5 +1,6 @@
 import ./samples {
-  Drawn, Few, Who, arrivals_of, hold, job, quiet_day, sent, short_policy, suspension,
+  Drawn, Few, Stint, arrivals_in_turn, arrivals_of, hold, job, quiet_day, sent, short_policy,
+  suspension,
 }
 
 fn effects(arrivals: [Notice]) -> List<(Id, Day, Day?, Effect)> {
@@ -247,24 +248,11 @@ test "the old module is blamed for a name exactly if it was reserved on the day 
   expect_right_owners(arrivals_of(drawn), Policy { retention_days, waiting_days })
 }
 
-// A contract of one day, which makes the old module give up the name whatever else there is.
-data Stint { person: Who, gap: Few, job_days: Few?, hold_days: Few? }
-
 test "the right owner is named when a name passes through many hands" (
   stints: List<Stint>,
   waiting_days: Few,
 ) {
-  var arrivals = List<Notice>(), day = 0
-  for stint in stints {
-    day += stint.gap + waiting_days
-    person = stint.person.name
-    arrivals.push(sent(day, person, "C", job(day, day)))
-    arrivals.push(sent(day, person, "E", job(day, stint.job_days.map(days => day + 3 * days))))
-    if stint.hold_days is some(days) {
-      arrivals.push(sent(day, person, "H", hold(day + 2, day + 2 + 3 * days)))
-    }
-  }
-
+  arrivals = arrivals_in_turn(stints, waiting_days)
   expect_right_owners(arrivals, Policy { retention_days: 0, waiting_days })
 }
 

@@ -25,7 +25,8 @@ pub type Directory {
   pub readonly policy: Policy,
   pub readonly people: Map<Id, Records> = Map(),
   pub readonly accounts: Map<Id, Account> = Map(),
-  holders: Map<Username, Id> = Map(),
+  holders: Map<Username, Id> = Map(),   // who has each name, or has been promised it
+  promises: Map<Id, Username> = Map(),  // for accounts that are about to be opened
   // These are never forgotten, since a hold can arrive at any time.
   deletions: Map<Username, List<Deletion>> = Map(),
   proposals: Proposals = Proposals.new(),
@@ -116,6 +117,18 @@ pub fn Directory.inherit(edit self, person: Id, day: Day, standing: Standing?) {
   }
 }
 
+// Keeps the name for the person, if it's free for them and the day's review will open an account.
+pub fn Directory.offer(edit self, person: Id, username: Username, day: Day) {
+  claim identical(self, Directory { ..old self, holders: @holders, promises: @promises })
+
+  if not @accounts.has(person)
+      and @people[person].is_engaged(day)
+      and @is_free(username, person, day) {
+    @holders[username] = person
+    @promises[person] = username
+  }
+}
+
 pub fn Directory.is_active(self, person: Id) -> Bool {
   @accounts.get(person) is some(account) and account.status == :active
 }
@@ -192,7 +205,7 @@ pub fn Directory.review(edit self, person: Id, day: Day) {
 }
 
 fn Directory.open(edit self, person: Id, username: Username, status: Status, day: Day) {
-  proved require not @holders.has(username)
+  proved require not @is_taken(username, person)
 
   @holders[username] = person
   @proposals.mark_used(username)
@@ -249,13 +262,18 @@ fn is_due_for_deletion(account: Account, known: Records, day: Day, policy: Polic
     and not known.is_held(day)
 }
 
-// Takes the Go module's first proposal that's free. One must be, unless it repeats itself.
+// Takes the name that the person was promised, or else the Go module's first proposal that's free.
+// One must be, unless it repeats itself.
 fn Directory.choose_username(edit self, person: Id, full_name: Str, day: Day) -> Username {
   claim if succeeds {
-    not @holders.has(result) and @is_released(result, person, day)
+    not @is_taken(result, person) and @is_released(result, person, day)
   }
 
-  claim identical(self, Directory { ..old self, proposals: @proposals })
+  claim identical(self, Directory { ..old self, proposals: @proposals, promises: @promises })
+
+  if @promises.swap_remove(person) is some(username) and @is_free(username, person, day) {
+    return username
+  }
 
   stem = OldModule.propose_username(full_name, 0)
   if @proposals.first_unused(stem, name => @is_free(name, person, day)) is some(username) {
@@ -271,11 +289,15 @@ fn Directory.choose_username(edit self, person: Id, full_name: Str, day: Day) ->
   fail NoFreeName { person }
 }
 
+fn Directory.is_taken(self, username: Username, applicant: Id) -> Bool {
+  @holders.get(username) is some(holder) and holder != applicant
+}
+
 // A name is never reserved against its own former owner.
 fn Directory.is_free(self, username: Username, applicant: Id, day: Day) -> Bool {
-  claim result == (not @holders.has(username) and @is_released(username, applicant, day))
+  claim result == (not @is_taken(username, applicant) and @is_released(username, applicant, day))
 
-  if @holders.has(username) { return false }
+  if @is_taken(username, applicant) { return false }
   deletions = @deletions.get(username) else return true
   deletions.all(deletion => {
     deletion.person == applicant

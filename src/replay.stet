@@ -47,6 +47,9 @@ pub fn decide(
   known = arrivals.partition_point(notice => notice.received <= changeover.day)
   for notice in arrivals[..known] { replay.receive(notice) }
   for step in changeover.past { replay.inherit(step) }
+  for person, username in changeover.last_usernames() {
+    replay.directory.offer(person, username, changeover.day)
+  }
 
   for at, notice in arrivals[known..] {
     invariant replay.is_sound() and replay.heard == arrivals[..known + at]

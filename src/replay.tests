@@ -2,8 +2,8 @@ import ./accounts { Status }
 import ./notices { Content }
 import ./old_module { OldModule }
 import ./samples {
-  Drawn, DrawnName, Few, Offset, arrivals_of, hold, job, last_arrival, quiet_day, sent,
-  short_policy,
+  Drawn, DrawnName, Few, Offset, Stint, arrivals_in_turn, arrivals_of, hold, job, last_arrival,
+  quiet_day, sent, short_policy,
 }
 
 // A slow model, written from SPEC.md and NOTES.md. It works out every day from all of the notices,
@@ -110,12 +110,36 @@ fn Model.follow(edit self, person: Id, day: Int, steps: [Step]) {
   if has.status != :retained { account.last_engaged = day }
 }
 
+// On the day of the changeover, and before anything else, people get their last usernames back.
+fn Model.restore(edit self, day: Int, arrivals: [Notice]) {
+  wanted = @tenures.filter(had => {
+    not @accounts.has(had.person)
+      and not @tenures.any(other => other.person == had.person and other.last_day > had.last_day)
+      and spans(known_on(day, had.person, arrivals), "job").any(span => span.0 <= day <= span.1)
+      and @is_free(had.username, had.person, day, arrivals)
+  })
+
+  for had in wanted {
+    if wanted.any(rival => rival.username == had.username and rival.last_day > had.last_day) {
+      continue
+    }
+
+    @accounts[had.person] = ModelAccount {
+      username: had.username,
+      opened: day,
+      status: :active,
+      last_engaged: day,
+    }
+  }
+}
+
 fn expect_as_modeled(arrivals: [Notice], policy: Policy, changeover: Day) {
   decisions = decide(arrivals, policy, Changeover(arrivals, policy, changeover))
   steps = OldModule.run(arrivals, policy, notices.end_of_calendar)
   people = Set.of(arrivals.map(notice => notice.person))
   var model = Model { policy }
   for day in 0..=max(quiet_day(arrivals), changeover + 30) {
+    if day == changeover { model.restore(day, arrivals) }
     for person in people {
       if day < changeover {
         model.follow(person, day, steps)
@@ -151,6 +175,16 @@ test "every account is as the model has it, before and after a changeover" (
 ) {
   policy = Policy { retention_days, waiting_days }
   expect_as_modeled(arrivals_of(earlier + later), policy, last_arrival(earlier) + offset)
+}
+
+test "a changeover is as the model has it when a name has passed through many hands" (
+  stints: List<Stint>,
+  offset: Offset,
+  waiting_days: Few,
+) {
+  arrivals = arrivals_in_turn(stints, waiting_days)
+  changeover = (arrivals.last()?.received else 0) + 4 + offset
+  expect_as_modeled(arrivals, Policy { retention_days: 0, waiting_days }, changeover)
 }
 
 // What the new rules change, if they take over on the day.
@@ -200,6 +234,40 @@ test "an account that the old module opens and deletes within a day reserves no 
 test "a notice that's received on the day of the changeover counts on that day" {
   arrivals = [sent(0, "a", "E", job(0, 4)), sent(15, "a", "H", hold(15, 16))]
   expect changes_from(15, arrivals) == ["17 a deleted"]
+}
+
+// The old module deletes this account 11 days after it's opened, though its owner stays on.
+fn locked_out(person: Id, day: Day, full_name: Str = "Jo Smith") -> List<Notice> {
+  [sent(day, person, "C", job(day, day, full_name)), sent(day, person, "E", job(day, none))]
+}
+
+test "a last username comes back ahead of the first proposal, and of an earlier username" {
+  arrivals = locked_out("a", 0) + locked_out("a", 20, "Jo Jones")
+  expect changes_from(each(32, 90), arrivals).map(change => change[3..]) == ["a jjones active"]
+}
+
+test "a last username only comes back on the day of the changeover" {
+  arrivals = [sent(0, "a", "E", job(0, 4, "Jo Jones")), sent(20, "a", "F", job(20, none))]
+  expect changes_from(20, arrivals) == ["20 a jjones active"]
+  expect changes_from(19, arrivals) == ["20 a jsmith active"]
+}
+
+test "a last username comes back only once" {
+  arrivals = [
+    sent(0, "a", "E", job(0, 4, "Jo Jones")),
+    sent(20, "a", "F", job(20, 20)),
+    sent(40, "a", "G", job(40, none)),
+  ]
+  expect changes_from(20, arrivals)
+    == ["20 a jjones active", "21 a jjones retained", "31 a deleted", "40 a jsmith active"]
+}
+
+test "a name goes to an earlier owner if the last doesn't want it, or can't have it" {
+  both = locked_out("a", 0) + locked_out("b", 40)
+  expect changes_from(90, both) == ["90 a jsmith2 active", "90 b jsmith active"]
+  expect changes_from(90, both + [sent(60, "b", "E", :withdrawal)]) == ["90 a jsmith active"]
+  expect changes_from(90, both + [sent(60, "a", "H", hold(60, none))])
+    == ["90 a jsmith active", "90 b jsmith2 active"]
 }
 
 test "Go is asked once for each account, and once more for each new name" (drawn: List<Drawn>) {

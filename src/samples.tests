@@ -73,3 +73,21 @@ pub fn last_arrival(drawn: [Drawn]) -> Day { arrivals_of(drawn).last()?.received
 
 // Nothing changes after this day, under a policy of a few days.
 pub fn quiet_day(arrivals: [Notice]) -> Day { (arrivals.last()?.received else 0) + 30 }
+
+// A contract of one day, which makes the old module give up the name whatever else there is.
+pub data Stint { person: Who, gap: Few, job_days: Few?, hold_days: Few? }
+
+pub fn arrivals_in_turn(stints: [Stint], waiting_days: Few) -> List<Notice> {
+  var arrivals = List<Notice>(), day = 0
+  for stint in stints {
+    day += stint.gap + waiting_days
+    person = stint.person.name
+    arrivals.push(sent(day, person, "C", job(day, day)))
+    arrivals.push(sent(day, person, "E", job(day, stint.job_days.map(days => day + 3 * days))))
+    if stint.hold_days is some(days) {
+      arrivals.push(sent(day, person, "H", hold(day + 2, day + 2 + 3 * days)))
+    }
+  }
+
+  arrivals
+}
