@@ -1,5 +1,6 @@
 // Runs the same notices through the old module and the new rules, and says where they part.
 import ./accounts { Policy, Status }
+import ./changeover { Changeover }
 import ./histories { History, histories_of }
 import ./notices { Day, Id, Notice, Period }
 import ./old_module { OldModule, Standing, Step, Username }
@@ -98,16 +99,22 @@ pub fn Comparison.cut_off(edit self, last_day: Day) {
   }
 }
 
-pub fn compare(arrivals: [Notice], policy: Policy) -> Comparison {
+// The new rules take over on `first_day`, while the old module carries on as if they hadn't.
+pub fn compare(
+  arrivals: [Notice],
+  policy: Policy,
+  first_day: Day = notices.start_of_calendar,
+) -> Comparison {
   // Both systems get the same notices and policy, and the answer is about what they returned.
   claim if succeeds {
     any OldModule.run(old_arrivals, old_policy, last_day) returned steps {
-      any replay.decide(new_arrivals, new_policy) returned decisions {
+      any replay.decide(new_arrivals, new_policy, changeover) returned decisions {
         old_arrivals == arrivals
           and old_policy == policy
           and last_day == notices.end_of_calendar
           and new_arrivals == arrivals
           and new_policy == policy
+          and changeover.day == first_day
           and rules.lists_every_difference(result.differences, steps, decisions)
           and every found in result.differences {
             rules.is_real(found, steps, decisions)
@@ -119,7 +126,8 @@ pub fn compare(arrivals: [Notice], policy: Policy) -> Comparison {
   }
 
   steps = OldModule.run(arrivals, policy, notices.end_of_calendar)
-  compare_runs(arrivals, policy, steps, replay.decide(arrivals, policy))
+  decisions = replay.decide(arrivals, policy, Changeover.of(steps, first_day))
+  compare_runs(arrivals, policy, steps, decisions)
 }
 
 fn compare_runs(

@@ -47,16 +47,17 @@ test "statuses have an effect exactly when they differ" (by_old: Status?, by_new
   expect (status_effect(by_old, by_new) is none) == (by_old == by_new)
 }
 
-test "each day on which the two differ is listed once, and no other day is" (
-  drawn: List<Drawn>,
-  retention_days: Few,
-  waiting_days: Few,
-) {
-  arrivals = arrivals_of(drawn)
-  policy = Policy { retention_days, waiting_days }
+// The new rules start from nothing, or take over halfway through the notices, or after the last.
+fn first_days(arrivals: [Notice]) -> List<Day> {
+  last = arrivals.last()?.received else 0
+  [notices.start_of_calendar, last / 2, last + 3]
+}
+
+fn expect_right_days(arrivals: [Notice], policy: Policy, first_day: Day) {
   steps = OldModule.run(arrivals, policy, quiet_day(arrivals))
-  decisions = replay.decide(arrivals, policy)
-  differences = compare(arrivals, policy).differences
+  decisions = replay.decide(arrivals, policy, Changeover(arrivals, policy, first_day))
+  differences = compare(arrivals, policy, first_day).differences
+  expect differences.all(found => first_day <= found.period.first)
   for day in -1..=quiet_day(arrivals) {
     for person in ["ann", "bob", "cy"] {
       by_old = steps.last_where(step => step.person == person and step.day <= day)?.standing
@@ -67,6 +68,17 @@ test "each day on which the two differ is listed once, and no other day is" (
       expect listed.map(found => (found.by_old, found.by_new))
         == if by_old == by_new { [] } else { [(by_old, by_new)] }
     }
+  }
+}
+
+test "each day on which the two differ is listed once, and no other day is" (
+  drawn: List<Drawn>,
+  retention_days: Few,
+  waiting_days: Few,
+) {
+  arrivals = arrivals_of(drawn)
+  for first_day in first_days(arrivals) {
+    expect_right_days(arrivals, Policy { retention_days, waiting_days }, first_day)
   }
 }
 
@@ -191,9 +203,10 @@ fn former_owner(
   day: Int,
   arrivals: [Notice],
   policy: Policy,
+  first_day: Day,
 ) -> Reservation? {
   steps = OldModule.run(arrivals, policy, quiet_day(arrivals))
-  decisions = replay.decide(arrivals, policy)
+  decisions = replay.decide(arrivals, policy, Changeover(arrivals, policy, first_day))
 
   // The one who had the name last comes first.
   var seen = Set<Id>(), found = List<Reservation>()
@@ -222,9 +235,9 @@ fn former_owner(
     else found.first()
 }
 
-fn expect_right_owners(arrivals: [Notice], policy: Policy) {
+fn expect_right_owners(arrivals: [Notice], policy: Policy, first_day: Day) {
   steps = OldModule.run(arrivals, policy, quiet_day(arrivals))
-  for found in compare(arrivals, policy).differences {
+  for found in compare(arrivals, policy, first_day).differences {
     var expected: Reservation? = none
     if found.by_old is some(has) and found.by_new?.username != has.username {
       mine = steps.filter(step => step.person == found.person)
@@ -233,7 +246,7 @@ fn expect_right_owners(arrivals: [Notice], policy: Policy) {
         given -= 1
       }
 
-      expected = former_owner(found.person, has.username, given, arrivals, policy)
+      expected = former_owner(found.person, has.username, given, arrivals, policy, first_day)
     }
 
     expect found.reservation == expected
@@ -245,7 +258,10 @@ test "the old module is blamed for a name exactly if it was reserved on the day 
   retention_days: Few,
   waiting_days: Few,
 ) {
-  expect_right_owners(arrivals_of(drawn), Policy { retention_days, waiting_days })
+  arrivals = arrivals_of(drawn)
+  for first_day in first_days(arrivals) {
+    expect_right_owners(arrivals, Policy { retention_days, waiting_days }, first_day)
+  }
 }
 
 test "the right owner is named when a name passes through many hands" (
@@ -253,7 +269,25 @@ test "the right owner is named when a name passes through many hands" (
   waiting_days: Few,
 ) {
   arrivals = arrivals_in_turn(stints, waiting_days)
-  expect_right_owners(arrivals, Policy { retention_days: 0, waiting_days })
+  for first_day in first_days(arrivals) {
+    expect_right_owners(arrivals, Policy { retention_days: 0, waiting_days }, first_day)
+  }
+}
+
+test "before a changeover, a former owner's account is the old module's" {
+  // On day 11 the old module deletes a's jsmith, and may open jsmith2. Later it leaves b's open.
+  arrivals = [
+    sent(0, "a", "C", job(0, 0)),
+    sent(0, "a", "E", job(0, none)),
+    sent(11, "a", "F", each(job(11, none), :withdrawal)),
+    sent(40, "b", "C", job(40, 45)),
+    sent(41, "b", "S", suspension(41, 47)),
+  ]
+  for (first_day, reason) in [(0, some(reuse.Reason.still_owned)), (50, none)] {
+    found = compare(arrivals, short_policy, first_day).differences.last()
+    expect found?.by_old?.username == "jsmith" and found?.by_new is none
+    expect found?.reservation?.reason == reason
+  }
 }
 
 test "a difference gives the old module's latest step by its first day" {

@@ -28,6 +28,7 @@ type Command =
 
 data Compare {
   file: cli.FileOrDash?,  // notices as CSV, or - for standard input. With none, it invents careers
+  changeover: time.Date?,  // take over the old module's accounts on this day
   until: time.Date?,  // leave out the days after this one
   each_day: Bool,  // print CSV with a row for each day, instead of a line for each run of days
 }
@@ -42,7 +43,11 @@ data Invent {
 }
 
 Options is cli.Cli { command as "COMMAND" }
-Compare is cli.Cli { file as "FILE", until as "--until DATE" }
+
+Compare is cli.Cli {
+  file as "FILE", changeover as "--changeover DATE", until as "--until DATE"
+}
+
 Decide is cli.Cli { changeover as "--changeover DATE" }
 Invent is cli.Cli
 
@@ -76,7 +81,7 @@ fn run_compare(options: Compare, policy: Policy) -> u8 {
     none => careers.invent(careers.Story.all.size, default_seed)
   }
 
-  var compared = comparison.compare(arrivals, policy)
+  var compared = comparison.compare(arrivals, policy, first_day(options.changeover))
   if options.until is some(date) { compared.cut_off(date.day_number()) }
 
   if options.each_day {

@@ -533,3 +533,44 @@ test "a changeover opens nothing for somebody who is only due back" with scenari
     2026-04-01  bob     jsmith    active
     """)
 }
+
+test "compare sets the old module against a changeover, and lists no earlier day" with scenarios {
+  expect_changeover(
+    "compare",
+    "2026-03-01",
+    eight_people,
+    """
+      PERSON  FROM        TO          OLD           NEW              DIFFERENCE         WHY
+      ann     2026-03-01  onward      no account    jsmith2 active   locked out         old: retention ran out
+      cy      2026-03-01  2026-03-06  cwu retained  cwu active       locked out         old: C1 ended
+      cy      2026-03-07  onward      no account    cwu active       locked out         old: retention ran out
+      di      2026-03-01  2026-03-10  dkhan active  dkhan retained   left open          old: S1 ended
+      di      2026-03-11  onward      dkhan active  no account       left open          old: S1 ended
+      ed      2026-03-01  2026-03-04  eberg active  eberg suspended  suspension missed  old: S1 ended
+
+      Treated differently: 4 of 8 people
+      2  locked out
+      1  suspension missed
+      1  left open
+      """,
+    exit_code: 1,
+  )
+}
+
+test "compare's other options work with a changeover" with scenarios {
+  command = "compare contractor.csv --changeover 2026-05-01"
+  with_tool(() => {
+    expect run_command("{command} --until 2026-04-30")
+      == CommandResult { stdout: "No differences for 1 person.\n" }
+    expect run_command("{command} --until 2026-05-01 --each-day").stdout.lines()[1..]
+      == ["2026-05-01,jo,jsmith retained,jsmith active,locked out,old: C1 ended"]
+  })
+}
+
+test "a changeover before the first notice changes no answer" with scenarios {
+  command = each("decide contractor.csv", "compare contractor.csv --each-day", "compare")
+  date = each("0000-01-01", "0000-01-02", "2000-01-01")
+  with_tool(() => {
+    expect run_command("{command} --changeover {date}") == run_command(command)
+  })
+}
