@@ -82,10 +82,5 @@ pub fn History.by_new(self, person: Id) -> Timeline {
     new_timeline_agrees(result.changes, @decisions, person, day)
   }
 
-  changes = @decisions.map(decision => Change {
-    day: decision.day,
-    standing: decision.account.map(has => Standing { username: has.username, status: has.status }),
-  })
-
-  Timeline { changes }
+  Timeline { changes: @decisions.map(made => Change { day: made.day, standing: made.standing() }) }
 }

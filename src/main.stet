@@ -9,7 +9,8 @@ import ./changeover { Changeover }
 import ./comparison
 import ./notice_file
 import ./notices { Day, Notice }
-import ./replay { Decision }
+import ./plan
+import ./replay
 import ./report
 
 const default_seed = 1
@@ -24,6 +25,7 @@ data Options {
 type Command =
   | compare(Compare)  // list the days on which the old module and the new rules differ
   | decide(file: cli.FileOrDash, Decide)  // list what the new rules do to each account
+  | plan(file: cli.FileOrDash, Plan)  // list the accounts to change on the day of a changeover
   | invent(Invent)  // print the notices of invented careers
 
 data Compare {
@@ -35,6 +37,10 @@ data Compare {
 
 data Decide {
   changeover: time.Date?,  // take over the old module's accounts on this day
+}
+
+data Plan {
+  changeover: time.Date,  // take over the old module's accounts on this day
 }
 
 data Invent {
@@ -49,6 +55,7 @@ Compare is cli.Cli {
 }
 
 Decide is cli.Cli { changeover as "--changeover DATE" }
+Plan is cli.Cli { changeover as "--changeover DATE" }
 Invent is cli.Cli
 
 data NotUtf8 {}
@@ -67,11 +74,6 @@ fn read_notices(file: cli.FileOrDash) -> List<Notice> {
 // With no changeover, the new rules decide every day.
 fn first_day(changeover: time.Date?) -> Day {
   changeover?.day_number() else notices.start_of_calendar
-}
-
-fn decide_from(day: Day, file: cli.FileOrDash, policy: Policy) -> List<Decision> {
-  arrivals = read_notices(file)
-  replay.decide(arrivals, policy, Changeover(arrivals, policy, day))
 }
 
 // As with diff, the exit code is 1 if there are differences.
@@ -98,8 +100,16 @@ fn run(options: Options) -> u8 {
   match options.command {
     :compare(compare) => run_compare(compare, policy)
     :decide(file, decide) => {
-      day = first_day(decide.changeover)
-      io.write_stdout(report.decision_table(decide_from(day, file, policy), from: day))
+      arrivals = read_notices(file)
+      changeover = Changeover(arrivals, policy, first_day(decide.changeover))
+      decisions = replay.decide(arrivals, policy, changeover)
+      io.write_stdout(report.decision_table(decisions, from: changeover.day))
+      0
+    }
+    :plan(file, Plan { changeover: date }) => {
+      arrivals = read_notices(file)
+      changeover = Changeover(arrivals, policy, date.day_number())
+      io.write_stdout(report.plan_table(plan.draw_up(arrivals, policy, changeover)))
       0
     }
     :invent(invent) => {

@@ -574,3 +574,109 @@ test "a changeover before the first notice changes no answer" with scenarios {
     expect run_command("{command} --changeover {date}") == run_command(command)
   })
 }
+
+test "plan lists what to change, by action and then by person" with scenarios {
+  expect_changeover("plan", "2026-03-01", eight_people, """
+    ACTION    PERSON  BEFORE           AFTER            NOTE
+    close     di      dkhan active     dkhan retained
+    suspend   ed      eberg active     eberg suspended
+    activate  cy      cwu retained     cwu active
+    open      abe     no account       avarga active
+    open      ann     no account       jsmith2 active   formerly jsmith
+    delete    flo     fpatel retained  no account
+
+    Accounts to change: 6
+    """)
+}
+
+test "a name goes back to whoever had it last, before anybody takes a proposal" with scenarios {
+  expect_changeover(
+    "plan",
+    "2026-04-01",
+    """
+      2026-01-01,2026-01-01,cat,E1,engagement,2026-04-01,,Jo Smith
+      2026-01-01,2026-01-01,ann,C1,engagement,2026-01-01,2026-01-10,Jo Smith
+      2026-01-05,2026-01-05,ann,E1,engagement,2026-01-05,,Jo Smith
+      2026-02-01,2026-02-01,bob,C1,engagement,2026-02-01,2026-02-10,Jo Smith
+      2026-02-05,2026-02-05,bob,E1,engagement,2026-02-05,,Jo Smith
+      2026-03-25,2026-03-25,bob,S1,suspension,2026-03-25,,
+      """,
+    """
+      ACTION  PERSON  BEFORE      AFTER             NOTE
+      open    ann     no account  jsmith3 active    formerly jsmith
+      open    bob     no account  jsmith suspended
+      open    cat     no account  jsmith2 active
+
+      Accounts to change: 3
+      """,
+  )
+}
+
+test "a last username comes back only if it's free for that person" with scenarios {
+  expect_changeover(
+    "plan",
+    "2026-03-01",
+    """
+      2026-01-01,2026-01-01,al,E1,engagement,2026-01-01,2026-01-05,Al Wu
+      2026-01-02,2026-01-02,amy,C1,engagement,2026-01-02,2026-02-15,Amy Wu
+      2026-01-05,2026-01-05,amy,E1,engagement,2026-01-05,,Amy Wu
+      2026-01-01,2026-01-01,ann,C1,engagement,2026-01-01,2026-01-10,Jo Smith
+      2026-01-05,2026-01-05,ann,E1,engagement,2026-01-05,,Jo Smith
+      2026-02-01,2026-02-01,bob,E1,engagement,2026-02-01,2026-02-05,Jo Smith
+      2026-02-25,2026-02-25,bob,H1,hold,2026-02-25,,
+      """,
+    """
+      ACTION  PERSON  BEFORE      AFTER           NOTE
+      open    amy     no account  awu2 active
+      open    ann     no account  jsmith2 active  formerly jsmith
+
+      Accounts to change: 2
+      """,
+  )
+}
+
+test "a plan with no rows says so" with scenarios {
+  (date, rows) =
+    each(("2026-03-01", two_due_back), ("2026-03-01", ""), ("0000-01-01", eight_people))
+  expect_changeover("plan", date, rows, "Nothing to change.")
+}
+
+test "a changeover may be on the last day of the calendar" with scenarios {
+  expect_changeover("plan", "9999-12-31", eight_people, """
+    ACTION  PERSON  BEFORE        AFTER           NOTE
+    close   di      dkhan active  dkhan retained
+    open    ann     no account    jsmith2 active  formerly jsmith
+    open    cy      no account    cwu active
+
+    Accounts to change: 3
+    """)
+}
+
+test "plan needs a changeover, and a changeover needs a date" with scenarios {
+  command = each(
+    "plan contractor.csv",
+    "plan contractor.csv --changeover",
+    "plan contractor.csv --changeover 2026-02-30",
+    "decide contractor.csv --changeover soon",
+    "compare contractor.csv --changeover 10000-01-01",
+  )
+  with_tool(() => {
+    refused = run_command(command)
+    expect refused.exit_code == 2 and refused.stdout == ""
+    expect refused.stderr.contains("--changeover")
+  })
+}
+
+test "plan gives the same warnings and errors as decide" with scenarios {
+  (file, row) = each(
+    ("-", "2026-01-01,2026-01-01,p,E,withdrawal,,,"),
+    ("-", "2026-01-01,2026-01-01,p,H,hold,,,"),
+    ("missing.csv", ""),
+  )
+  with_tool(() => {
+    planned = run_command("plan {file} --changeover 2025-01-01", input: header + row)
+    decided = run_command("decide {file}", input: header + row)
+    expect planned.stderr != ""
+    expect (planned.exit_code, planned.stderr) == (decided.exit_code, decided.stderr)
+  })
+}

@@ -7,12 +7,16 @@ import ./agenda { Agenda, Appointment }
 import ./changeover { Changeover, from_nothing }
 import ./directory { Account, Directory }
 import ./notices { Day, Id, Notice }
-import ./old_module { Step, Username }
+import ./old_module { Standing, Step, Username }
 import ./records
 import ./rules { account_on, version_on }
 
 // What a person has from this day on. With no account, theirs was deleted.
 pub data Decision { day: Day, person: Id, account: Account? }
+
+pub fn Decision.standing(self) -> Standing? {
+  @account.map(has => Standing { username: has.username, status: has.status })
+}
 
 type Replay {
   directory: Directory,

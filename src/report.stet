@@ -5,6 +5,7 @@ import unicode
 import ./comparison { Comparison, Difference, Effect }
 import ./notices { Day, date_of }
 import ./old_module { Standing }
+import ./plan
 import ./replay { Decision }
 
 pub fn decision_table(decisions: [Decision], from: Day) -> Text {
@@ -22,6 +23,18 @@ pub fn decision_table(decisions: [Decision], from: Day) -> Text {
   }
 
   unicode.format_table(rows, [])
+}
+
+pub fn plan_table(items: [plan.Item]) -> Text {
+  if items.is_empty() { return "Nothing to change.\n" }
+
+  var rows: List<List<Text>> = [["ACTION", "PERSON", "BEFORE", "AFTER", "NOTE"]]
+  for item in items {
+    note: Text = if item.formerly is some(username) { "formerly {username}" } else { "" }
+    rows.push([item.action().name, item.person, describe(item.before), describe(item.after), note])
+  }
+
+  unicode.format_table(rows, []) + "\nAccounts to change: {items.size}\n"
 }
 
 // One line for each run of days, and then the totals.
