@@ -37,6 +37,14 @@ expect_text out 'of 15,000 people'
 expect_text out '3000  locked out'
 expect_exit 0 "$PROGRAM" decide many.csv
 
+# The plan is about just the people whom decide lists on the day.
+expect_exit 0 "$PROGRAM" decide many.csv --changeover 2027-01-01
+awk '$1 == "2027-01-01" { print $2 }' out | sort > decided
+expect_exit 0 "$PROGRAM" plan many.csv --changeover 2027-01-01
+expect_text out 'Accounts to change'
+awk '/^[a-z]/ { print $2 }' out | sort | cmp - decided
+expect_exit 0 "$PROGRAM" compare many.csv --changeover 2027-01-01 --until 2026-12-31
+
 # Names with no Latin letters all compete for "user". This takes a second or two.
 awk 'BEGIN {
   print "received,written,person,record,kind,first,last,name"
@@ -45,6 +53,11 @@ awk 'BEGIN {
 }' > greek.csv
 expect_exit 0 timeout 40 "$PROGRAM" compare greek.csv
 expect_text out 'No differences for 5,000 people.'
+
+# Newcomers get past all of those names, once they're inherited.
+sed '1d; s/2026-/2027-/g; s/,p/,q/' greek.csv | cat greek.csv - > newcomers.csv
+expect_exit 0 timeout 40 "$PROGRAM" plan newcomers.csv --changeover 2027-01-01
+expect_text out 'open    q5000   no account  user10000 active'
 
 # Warnings change neither the output nor the exit code, even if nobody reads them to the end.
 awk 'BEGIN {
