@@ -115,9 +115,11 @@ pub fn compare(
           and new_arrivals == arrivals
           and new_policy == policy
           and changeover.day == first_day
+          and rules.follows_until(first_day, steps, decisions)
           and rules.lists_every_difference(result.differences, steps, decisions)
           and every found in result.differences {
             rules.is_real(found, steps, decisions)
+              and first_day <= found.period.first
               and rules.names_real_owner(found, steps)
               and Runs { arrivals, policy, steps, decisions }.explains_name(found)
           }
@@ -137,7 +139,6 @@ fn compare_runs(
   take decisions: List<Decision>,
 ) -> Comparison {
   spec runs = Runs { arrivals, policy, steps: old steps, decisions: old decisions }
-  proved require Runs { arrivals, policy, steps, decisions }.never_rename()
   claim rules.lists_every_difference(result.differences, old steps, old decisions)
   claim every found in result.differences { rules.is_real(found, old steps, old decisions) }
   claim every found in result.differences { runs.explains_name(found) }

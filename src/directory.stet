@@ -103,6 +103,28 @@ pub fn Directory.receive(edit self, notice: Notice) {
 
 // Gives the person what the old module left them with at the end of the day, right or wrong.
 pub fn Directory.inherit(edit self, person: Id, day: Day, standing: Standing?) {
+  spec before = (old @accounts).get(person)
+  claim match @accounts.get(person) {
+    some(now) => standing == Standing { username: now.username, status: now.status }
+      and if before is some(had) and had.username == now.username and had.status == now.status {
+        now == had
+      } else {
+        now.since == day
+      }
+    none => standing is none
+  }
+
+  // A name that they lose is reserved like any other.
+  claim if before is some(had) and had.username != standing?.username {
+    @deletions_of(had.username).has(Deletion { person, day })
+  }
+
+  claim every other: Id {
+    other == person or @accounts.get(other) == (old @accounts).get(other)
+  }
+
+  claim identical(@people, old @people)
+
   // The old module never renames an account, but it can delete one and open another in a day.
   if @accounts.get(person) is some(had) and had.username != standing?.username {
     @delete(person, day)

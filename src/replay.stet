@@ -24,6 +24,7 @@ type Replay {
   agenda: Agenda = Agenda.new(),
   decisions: List<Decision> = [],
   heard: ProofOnly<List<Notice>> = proof_only([]),
+  inherited: ProofOnly<List<Step>> = proof_only([]),
 }
 
 // Returns every change to an account, in order of day, with at most one for a person on a day.
@@ -35,31 +36,29 @@ pub fn decide(
 ) -> List<Decision> {
   require notices.are_in_arrival_order(arrivals)
   claim if succeeds { rules.are_in_order(result) }
+  claim if succeeds { rules.follows_until(changeover.day, changeover.past, result) }
   claim if succeeds {
     every person: Id {
       every day: Day {
-        rules.has_right_status(arrivals, result, person, day)
-          and rules.keeps_account(arrivals, result, person, day)
-          and rules.has_own_username(result, person, day)
-          and rules.gets_free_username(arrivals, policy, result, person, day)
-          and rules.is_deleted_on_time(arrivals, policy, result, person, day)
+        if changeover.day <= day {
+          rules.has_right_status(arrivals, result, person, day)
+            and rules.keeps_account(arrivals, result, person, day)
+            and rules.has_own_username(result, person, day)
+            and rules.gets_free_username(arrivals, policy, result, person, day)
+            and rules.is_deleted_on_time(arrivals, policy, result, person, day)
+        }
       }
     }
   }
 
-  var replay = Replay { directory: Directory.new(policy), first_day: changeover.day }
   known = arrivals.partition_point(notice => notice.received <= changeover.day)
-  for notice in arrivals[..known] { replay.receive(notice) }
-  for step in changeover.past { replay.inherit(step) }
-  for person, username in changeover.last_usernames() {
-    replay.directory.offer(person, username, changeover.day)
-  }
-
+  var replay = Replay.take_over(arrivals[..known], policy, changeover)
   for at, notice in arrivals[known..] {
     invariant replay.is_sound() and replay.heard == arrivals[..known + at]
+    invariant replay.first_day == changeover.day and replay.inherited == changeover.past
 
     // No day is decided until all of its notices are in.
-    invariant replay.last_decided() < replay.last_heard()
+    invariant replay.last_decided() < max(replay.last_heard(), changeover.day)
 
     replay.review_before(notice.received)
     replay.receive(notice)
@@ -69,8 +68,43 @@ pub fn decide(
   replay.decisions
 }
 
+// Gets ready to decide everybody on the day of the changeover, given the notices received by then.
+fn Replay.take_over(known: [Notice], policy: Policy, changeover: Changeover) -> Replay {
+  proved require notices.are_in_arrival_order(known)
+  proved require every notice in known { notice.received <= changeover.day }
+  claim result.is_sound() and result.last_decided() < changeover.day
+  claim result.heard == known and result.directory.policy == policy
+  claim result.first_day == changeover.day and result.inherited == changeover.past
+
+  var replay = Replay { directory: Directory.new(policy), first_day: changeover.day }
+  for at, notice in known {
+    invariant replay.is_sound() and replay.heard == known[..at]
+    invariant replay.decisions.is_empty() and replay.inherited.is_empty()
+
+    replay.receive(notice)
+  }
+
+  for at, step in changeover.past {
+    invariant replay.is_sound() and replay.inherited == changeover.past[..at]
+    invariant every made in replay.decisions {
+      any done in changeover.past[..at] { done.person == made.person and done.day == made.day }
+    }
+
+    replay.inherit(step)
+  }
+
+  for person, username in changeover.last_usernames() {
+    invariant replay.is_sound()
+
+    replay.directory.offer(person, username, changeover.day)
+  }
+
+  replay
+}
+
 fn Replay.receive(edit self, notice: Notice) {
   proved require @is_sound() and @is_ready_for(notice.received)
+  claim @keeps_the_past()
   claim @mirrors_history()
   claim @looks_only_ahead()
   claim @knows_since_when()
@@ -89,11 +123,42 @@ fn Replay.receive(edit self, notice: Notice) {
 }
 
 fn Replay.inherit(edit self, step: Step) {
+  require @directory.people.has(step.person)
+  proved require @is_sound() and step.day < @first_day and @last_heard() <= @first_day
+  proved require every made in @decisions {
+    made.day < step.day or (made.day == step.day and made.person != step.person)
+  }
+
+  claim @keeps_the_past()
+  claim @mirrors_history()
+  claim @looks_only_ahead()
+  claim @knows_since_when()
+  claim @remembers_owners()
+  claim @has_unique_names()
+  claim @gave_only_free_names()
+  claim @directory.policy == old @directory.policy
+  claim @is_right_until_reviewed()
+  claim @inherited == old @inherited + [step]
+
   Step { day, person, standing, .. } = step
   before: Account? = copy @directory.accounts.get(person)
+  prove account_on(@decisions, person, day - 1) == before by {
+    undecided_day(@decisions, person, day)
+  }
+
   @directory.inherit(person, day, standing)
   account: read Account? = @directory.accounts.get(person)
-  if account != before { @decisions.push(Decision { day, person, account }) }
+  if account != before {
+    proof one_more_decision(@decisions, Decision { day, person, account })
+    @decisions.push(Decision { day, person, account })
+  }
+
+  @agenda.add(person, @first_day)
+  @inherited = proof_only(@inherited + [step])
+  prove @mirrors_history()
+  prove every other, has in @directory.accounts {
+    (old @directory.accounts).get(other) == has or (other == person and account != before)
+  }
 }
 
 fn Replay.review_before(edit self, end: Int) {
@@ -109,6 +174,7 @@ fn Replay.review_before(edit self, end: Int) {
 // Keeps the earliest appointment. Returns false if there's none before `end`.
 fn Replay.review_next(edit self, end: Int) -> Bool {
   proved require @is_sound() and @last_heard() <= end and @last_decided() < end
+  claim if succeeds { @keeps_the_past() }
   claim if succeeds { @mirrors_history() }
   claim if succeeds { @looks_only_ahead() }
   claim if succeeds { @knows_since_when() }
@@ -163,7 +229,7 @@ fn Replay.review_next(edit self, end: Int) -> Bool {
 
   prove every other: Id {
     every other_day: Day {
-      if other != person or other_day != day {
+      if @first_day <= other_day and (other != person or other_day != day) {
         rules.gets_free_username(@heard, @directory.policy, @decisions, other, other_day)
       }
     }

@@ -35,7 +35,6 @@ pub type Register {
 }
   claim every person, mine in @arrivals { mine.all(notice => notice.person == person) }
   claim @waiting_days == @runs.policy.waiting_days and are_grouped(@arrivals, @runs.arrivals)
-  claim @runs.never_rename()
   claim are_described(@people, @owners, @runs)
   claim every person: Id { is_listed(@owners, person, @runs) }
 
@@ -45,7 +44,7 @@ pub fn Register.of(
   histories: Map<Id, History>,
   runs: ProofOnly<Runs>,
 ) -> Register {
-  proved require runs.arrivals == arrivals and runs.policy == policy and runs.never_rename()
+  proved require runs.arrivals == arrivals and runs.policy == policy
   proved require are_histories_of(histories, runs.steps, runs.decisions)
   claim identical(result.runs, runs)
 
@@ -192,6 +191,9 @@ fn Register.reason(self, owner: Owner, last: Day, day: Day) -> Reason? {
 
   account = try owner.accounts.first_where(account => account.period.covers(last))
   deleted = (account.period.last else return :still_owned) + 1
+  prove @runs.has_account_between(owner.person, last, deleted)
+  prove account_on(@runs.decisions, owner.person, last)?.username == account.username
+  prove account_on(@runs.decisions, owner.person, deleted)?.username != account.username
   if day < deleted {
     :still_owned
   } else if day <= deleted + @waiting_days {

@@ -1,7 +1,7 @@
 // The rules of NOTES.md, in terms of the notices that come in and the decisions that go out.
-// `replay.decide`, `comparison.compare` and `withdrawals.cancelling_nothing` are proved to keep
-// them. None of this runs, and it reads the dates for itself, so that it shares no slip with the
-// code.
+// `replay.decide`, `comparison.compare`, `plan.draw_up` and `withdrawals.cancelling_nothing` are
+// proved to keep them. None of this runs, and it reads the dates for itself, so that it shares no
+// slip with the code.
 import ./accounts { Policy }
 import ./comparison { Difference }
 import ./directory { Account }
@@ -177,8 +177,13 @@ pub spec fn is_deleted_on_time(
   }
 }
 
+// It has to be one account, since the old module can replace one with another within a day.
 pub spec fn is_retained_between(decisions: [Decision], person: Id, from: Int, end: Int) -> Bool {
-  every day in from..end { account_on(decisions, person, day)?.status == :retained }
+  every day in from..end {
+    account_on(decisions, person, day) is some(account)
+      and account.status == :retained
+      and account_on(decisions, person, end - 1)?.username == account.username
+  }
 }
 
 // What each system gives a person at the end of the day.
@@ -195,6 +200,18 @@ pub spec fn old_standing(steps: [Step], person: Id, day: Day) -> Standing? {
 pub spec fn new_standing(decisions: [Decision], person: Id, day: Day) -> Standing? {
   account = account_on(decisions, person, day) else return none
   Standing { username: account.username, status: account.status }
+}
+
+// Rule 9. Until the changeover, every account is the old module's. Rule 2 then carries the eve's
+// accounts on, and rules 3 and 4 look back over these days as over any others.
+pub spec fn follows_until(first_day: Day, steps: [Step], decisions: [Decision]) -> Bool {
+  every person: Id {
+    every day: Day {
+      if day < first_day {
+        new_standing(decisions, person, day) == old_standing(steps, person, day)
+      }
+    }
+  }
 }
 
 // Rule 6, first part. Every day on which the two treat somebody differently is listed for them.
@@ -245,18 +262,6 @@ pub spec data Runs {
   decisions: List<Decision>,
 }
 
-// The new rules never change an account's name, as rule 2 says.
-pub spec fn Runs.never_rename(self) -> Bool {
-  every person: Id {
-    every day: Day {
-      if account_on(@decisions, person, day - 1) is some(before)
-          and account_on(@decisions, person, day) is some(now) {
-        now.username == before.username
-      }
-    }
-  }
-}
-
 // Names are the old module's, since those are the ones that people really had.
 pub spec fn Runs.has_name(self, person: Id, username: Username, day: Day) -> Bool {
   old_standing(@steps, person, day)?.username == username
@@ -277,9 +282,13 @@ pub spec fn Runs.is_last_day(self, owner: Id, username: Username, last: Day, day
 }
 
 // The new rules give the owner an account on the first day, and don't delete it before `end`.
+// Another username means another account, as neither system renames one.
 pub spec fn Runs.has_account_between(self, owner: Id, first: Day, end: Int) -> Bool {
   every day: Day {
-    if first <= day < end { account_on(@decisions, owner, day) is not none }
+    if first <= day < end {
+      account_on(@decisions, owner, day) is some(account)
+        and account_on(@decisions, owner, first)?.username == account.username
+    }
   }
 }
 
@@ -291,7 +300,8 @@ pub spec fn Runs.is_true(self, reason: Reason, owner: Id, last: Day, day: Day) -
     :waiting_period => any deleted: Day {
       last < deleted <= day <= deleted + @policy.waiting_days
         and @has_account_between(owner, last, deleted)
-        and account_on(@decisions, owner, deleted) is none
+        and account_on(@decisions, owner, deleted)?.username
+          != account_on(@decisions, owner, last)?.username
     }
   }
 }

@@ -3,6 +3,7 @@ part of replay
 
 spec fn Replay.is_sound(self) -> Bool {
   @mirrors_history()
+    and @keeps_the_past()
     and @looks_only_ahead()
     and @knows_since_when()
     and @is_right_until_reviewed()
@@ -31,12 +32,17 @@ spec fn Replay.mirrors_history(self) -> Bool {
   }
 }
 
+spec fn Replay.keeps_the_past(self) -> Bool {
+  rules.follows_until(@first_day, @inherited, @decisions)
+}
+
 // No appointment is in the past, or on a day that has already been decided for its person.
 spec fn Replay.looks_only_ahead(self) -> Bool {
   every person: Id {
     every day: Day {
       if @agenda.has(person, day) {
         @last_heard() <= day
+          and @first_day <= day
           and @last_decided() <= day
           and @directory.people.has(person)
           and account_on(@decisions, person, day - 1) == @directory.accounts.get(person)
@@ -46,13 +52,17 @@ spec fn Replay.looks_only_ahead(self) -> Bool {
   } and rules.are_in_order(@decisions)
 }
 
+spec fn stands_as(found: Account?, account: Account) -> Bool {
+  found is some(had) and had.username == account.username and had.status == account.status
+}
+
 // Each account has had its status ever since the day that it says, and no longer.
 spec fn Replay.knows_since_when(self) -> Bool {
   every person, account in @directory.accounts {
     account.since <= @last_decided()
-      and account_on(@decisions, person, account.since - 1)?.status != account.status
+      and not stands_as(account_on(@decisions, person, account.since - 1), account)
       and every day: Int {
-        day < account.since or account_on(@decisions, person, day)?.status == account.status
+        day < account.since or stands_as(account_on(@decisions, person, day), account)
       }
   }
 }
@@ -67,7 +77,9 @@ spec fn Replay.is_right(self, person: Id, day: Day) -> Bool {
 spec fn Replay.is_right_until_reviewed(self) -> Bool {
   every person: Id {
     every day: Day {
-      @is_right(person, day) or any due: Day { due <= day and @agenda.has(person, due) }
+      day < @first_day
+        or @is_right(person, day)
+        or any due: Day { due <= day and @agenda.has(person, due) }
     }
   }
 }
@@ -85,14 +97,17 @@ spec fn Replay.remembers_owners(self) -> Bool {
 
 spec fn Replay.has_unique_names(self) -> Bool {
   every person: Id {
-    every day: Day { rules.has_own_username(@decisions, person, day) }
+    every day: Day {
+      day < @first_day or rules.has_own_username(@decisions, person, day)
+    }
   }
 }
 
 spec fn Replay.gave_only_free_names(self) -> Bool {
   every person: Id {
     every day: Day {
-      rules.gets_free_username(@heard, @directory.policy, @decisions, person, day)
+      day < @first_day
+        or rules.gets_free_username(@heard, @directory.policy, @decisions, person, day)
     }
   }
 }
@@ -134,6 +149,11 @@ proof fn one_more_decision(decisions: [Decision], made: Decision) {
   }
 }
 
+proof fn undecided_day(decisions: [Decision], person: Id, day: Day) {
+  require every made in decisions { made.person != person or made.day != day }
+  claim account_on(decisions, person, day) == account_on(decisions, person, day - 1)
+}
+
 // A person's Records answer as the notices do.
 proof fn records_agree(replay: Replay, person: Id, day: Day) {
   require replay.mirrors_history(), replay.last_heard() <= day, replay.directory.people.has(person)
@@ -167,7 +187,7 @@ proof fn retained_run(replay: Replay, decisions: [Decision], person: Id, day: Da
     == (from == day or (account.status == :retained and account.since <= from))
 
   // If it was closed too recently, the day before that shows it.
-  prove account_on(decisions, person, account.since - 1)?.status != account.status
+  prove not stands_as(account_on(decisions, person, account.since - 1), account)
 }
 
 // A name that the directory releases is one that the notices and decisions say is free.

@@ -23,8 +23,11 @@ spec fn Owner.has_true_accounts(self, runs: Runs) -> Bool {
       == any account in @accounts { account.period.covers(day) }
   }
     and every account in @accounts {
-      if account.period.last is some(last) {
-        last < notices.end_of_calendar and account_on(runs.decisions, @person, last + 1) is none
+      account.period.last != notices.end_of_calendar and every day: Day {
+        if account.period.covers(day) or account.borders(day) {
+          (account_on(runs.decisions, @person, day)?.username == account.username)
+            == account.period.covers(day)
+        }
       }
     }
 }
