@@ -4,6 +4,7 @@ import ./changeover { Changeover }
 import ./notices { Id, Notice }
 import ./old_module { Standing, Username }
 import ./replay { Decision }
+import ./rules { new_standing }
 
 pub data Item {
   person: Id,
@@ -23,17 +24,51 @@ table action_for(before: Status?, after: Status?) -> Action {
   _    | some(:active)    => :activate
 }
 
-pub fn Item.action(self) -> Action { action_for(@before?.status, @after?.status) }
+pub fn Item.action(self) -> Action {
+  claim match result {
+    :close => @before is not none and @after?.status == :retained
+    :suspend => @before is not none and @after?.status == :suspended
+    :activate => @before is not none and @after?.status == :active
+    :open => @before is none and @after is not none
+    :delete => @after is none
+  }
+
+  action_for(@before?.status, @after?.status)
+}
 
 // Returns the items by action, and then by person.
 pub fn draw_up(arrivals: [Notice], policy: Policy, changeover: Changeover) -> List<Item> {
+  claim if succeeds {
+    any replay.decide(given, used, start) returned decisions {
+      given == arrivals
+        and used == policy
+        and start == changeover
+        and rules.lists_each_change(result, decisions, changeover.day)
+    }
+  }
+
   items_in(replay.decide(arrivals, policy, changeover), changeover)
 }
 
 fn items_in(decisions: [Decision], changeover: Changeover) -> List<Item> {
+  proved require rules.are_in_order(decisions)
+  claim rules.lists_each_change(result, decisions, changeover.day)
+
   last_usernames = changeover.last_usernames()
   var on_eve = Map<Id, Standing?>(), items = List<Item>()
-  for made in decisions {
+  for at, made in decisions {
+    invariant rules.lists_each_change(items, decisions[..at], changeover.day)
+    invariant every person: Id {
+      (on_eve.get(person) else none) == new_standing(decisions[..at], person, changeover.day - 1)
+    }
+
+    prove if made.day <= changeover.day {
+      new_standing(decisions[..at], made.person, changeover.day)
+        == new_standing(decisions[..at], made.person, changeover.day - 1)
+    } by {
+      rules.undecided_day(decisions[..at], made.person, changeover.day)
+    }
+
     after = made.standing()
     if made.day < changeover.day { on_eve[made.person] = after }
 

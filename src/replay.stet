@@ -143,7 +143,7 @@ fn Replay.inherit(edit self, step: Step) {
   Step { day, person, standing, .. } = step
   before: Account? = copy @directory.accounts.get(person)
   prove account_on(@decisions, person, day - 1) == before by {
-    undecided_day(@decisions, person, day)
+    rules.undecided_day(@decisions, person, day)
   }
 
   @directory.inherit(person, day, standing)

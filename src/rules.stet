@@ -7,6 +7,7 @@ import ./comparison { Difference }
 import ./directory { Account }
 import ./notices { Day, Id, Notice, Period }
 import ./old_module { Standing, Step, Username }
+import ./plan
 import ./records { Version }
 import ./replay { Decision }
 import ./reuse { Reason, Reservation }
@@ -89,6 +90,11 @@ pub spec fn account_on(decisions: [Decision], person: Id, day: Int) -> Account? 
   last = decisions.last() else return none
   if last.person == person and last.day <= day { return last.account }
   account_on(decisions[..decisions.size - 1], person, day)
+}
+
+pub proof fn undecided_day(decisions: [Decision], person: Id, day: Day) {
+  require every made in decisions { made.person != person or made.day != day }
+  claim account_on(decisions, person, day) == account_on(decisions, person, day - 1)
 }
 
 // Decisions come in order of day, with at most one for a person on a day.
@@ -197,7 +203,7 @@ pub spec fn old_standing(steps: [Step], person: Id, day: Day) -> Standing? {
   old_standing(steps[..steps.size - 1], person, day)
 }
 
-pub spec fn new_standing(decisions: [Decision], person: Id, day: Day) -> Standing? {
+pub spec fn new_standing(decisions: [Decision], person: Id, day: Int) -> Standing? {
   account = account_on(decisions, person, day) else return none
   Standing { username: account.username, status: account.status }
 }
@@ -392,4 +398,17 @@ pub spec fn is_older(listed: [Notice], at: Int, than: Int) -> Bool {
   (one, other) = (listed[at], listed[than])
   arrives_first = one.received < other.received or (one.received == other.received and at < than)
   one.written < other.written or (one.written == other.written and arrives_first)
+}
+
+// Rule 11. Somebody whose account differs from the eve's is listed once, with what they had and
+// what they get, and nobody else is listed.
+pub spec fn lists_each_change(items: [plan.Item], decisions: [Decision], day: Day) -> Bool {
+  every person: Id {
+    items.count(item => item.person == person)
+      == Int(new_standing(decisions, person, day - 1) != new_standing(decisions, person, day))
+  }
+    and every item in items {
+      item.before == new_standing(decisions, item.person, day - 1)
+        and item.after == new_standing(decisions, item.person, day)
+    }
 }

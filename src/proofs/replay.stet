@@ -149,11 +149,6 @@ proof fn one_more_decision(decisions: [Decision], made: Decision) {
   }
 }
 
-proof fn undecided_day(decisions: [Decision], person: Id, day: Day) {
-  require every made in decisions { made.person != person or made.day != day }
-  claim account_on(decisions, person, day) == account_on(decisions, person, day - 1)
-}
-
 // A person's Records answer as the notices do.
 proof fn records_agree(replay: Replay, person: Id, day: Day) {
   require replay.mirrors_history(), replay.last_heard() <= day, replay.directory.people.has(person)
