@@ -51,6 +51,18 @@ pub fn decide(
     }
   }
 
+  claim every person: Id {
+    every eve: Day {
+      every day: Day {
+        if succeeds and eve == changeover.day - 1 and eve <= day {
+          rules.is_never_renamed(changeover.past, result, person, eve, day)
+        }
+      }
+    }
+  } by {
+    name_lasts(arrivals, changeover.past, result, person, eve, day)
+  }
+
   known = arrivals.partition_point(notice => notice.received <= changeover.day)
   var replay = Replay.take_over(arrivals[..known], policy, changeover)
   for at, notice in arrivals[known..] {

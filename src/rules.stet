@@ -208,14 +208,29 @@ pub spec fn new_standing(decisions: [Decision], person: Id, day: Int) -> Standin
   Standing { username: account.username, status: account.status }
 }
 
-// Rule 9. Until the changeover, every account is the old module's. Rule 2 then carries the eve's
-// accounts on, and rules 3 and 4 look back over these days as over any others.
+// Rule 10. Until the changeover, every account is the old module's. The other rules look back over
+// those days as over any others.
 pub spec fn follows_until(first_day: Day, steps: [Step], decisions: [Decision]) -> Bool {
   every person: Id {
     every day: Day {
       if day < first_day {
         new_standing(decisions, person, day) == old_standing(steps, person, day)
       }
+    }
+  }
+}
+
+// Rule 9. Whoever had a username on the eve still has it, unless their account has been deleted.
+pub spec fn is_never_renamed(
+  steps: [Step],
+  decisions: [Decision],
+  person: Id,
+  eve: Day,
+  day: Day,
+) -> Bool {
+  if old_standing(steps, person, eve) is some(had) {
+    account_on(decisions, person, day)?.username == had.username or any deleted: Day {
+      eve < deleted <= day and account_on(decisions, person, deleted) is none
     }
   }
 }

@@ -199,3 +199,23 @@ proof fn name_was_free(replay: Replay, person: Id, username: Username, day: Day)
     }
   }
 }
+
+proof fn name_lasts(
+  arrivals: [Notice],
+  past: [Step],
+  decisions: [Decision],
+  person: Id,
+  eve: Day,
+  day: Day,
+) {
+  require eve <= day
+  require rules.new_standing(decisions, person, eve) == rules.old_standing(past, person, eve)
+  require every later: Day {
+    later <= eve or rules.keeps_account(arrivals, decisions, person, later)
+  }
+
+  claim rules.is_never_renamed(past, decisions, person, eve, day)
+  decreases day - eve
+
+  if eve < day { name_lasts(arrivals, past, decisions, person, eve, day - 1) }
+}
