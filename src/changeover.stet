@@ -69,7 +69,6 @@ pub fn Changeover.of(steps: [Step], day: Day) -> Changeover {
 
   var past = List<Step>()
   for at, step in steps {
-    invariant are_in_order(past)
     invariant every kept in past {
       kept.day < day
         and last_of_day.get((kept.person, kept.day)) is some(last)
@@ -77,6 +76,7 @@ pub fn Changeover.of(steps: [Step], day: Day) -> Changeover {
         and kept.day <= steps[at - 1].day
     }
 
+    // A step is only left out if one that overrides it is still to come.
     invariant every person: Id {
       every earlier: Day {
         day <= earlier

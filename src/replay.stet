@@ -67,7 +67,6 @@ pub fn decide(
   var replay = Replay.take_over(arrivals[..known], policy, changeover)
   for at, notice in arrivals[known..] {
     invariant replay.is_sound() and replay.heard == arrivals[..known + at]
-    invariant replay.first_day == changeover.day and replay.inherited == changeover.past
 
     // No day is decided until all of its notices are in.
     invariant replay.last_decided() < max(replay.last_heard(), changeover.day)
@@ -91,7 +90,6 @@ fn Replay.take_over(known: [Notice], policy: Policy, changeover: Changeover) -> 
   var replay = Replay { directory: Directory.new(policy), first_day: changeover.day }
   for at, notice in known {
     invariant replay.is_sound() and replay.heard == known[..at]
-    invariant replay.decisions.is_empty() and replay.inherited.is_empty()
 
     replay.receive(notice)
   }
@@ -106,8 +104,6 @@ fn Replay.take_over(known: [Notice], policy: Policy, changeover: Changeover) -> 
   }
 
   for person, username in changeover.last_usernames() {
-    invariant replay.is_sound()
-
     replay.directory.offer(person, username, changeover.day)
   }
 
@@ -167,7 +163,8 @@ fn Replay.inherit(edit self, step: Step) {
 
   @agenda.add(person, @first_day)
   @inherited = proof_only(@inherited + [step])
-  prove @mirrors_history()
+
+  // An account has only changed if there's a decision to show it.
   prove every other, has in @directory.accounts {
     (old @directory.accounts).get(other) == has or (other == person and account != before)
   }

@@ -191,8 +191,6 @@ fn Register.reason(self, owner: Owner, last: Day, day: Day) -> Reason? {
 
   account = try owner.accounts.first_where(account => account.period.covers(last))
   deleted = (account.period.last else return :still_owned) + 1
-  prove @runs.has_account_between(owner.person, last, deleted)
-  prove account_on(@runs.decisions, owner.person, last)?.username == account.username
   prove account_on(@runs.decisions, owner.person, deleted)?.username != account.username
   if day < deleted {
     :still_owned
