@@ -10,6 +10,7 @@ Build it with `stet build`, which needs Go 1.23 or later and a C compiler. That 
     tmp/main invent --careers 500 --seed 7 > tmp/notices.csv
     tmp/main compare tmp/notices.csv --retention-days 30 --waiting-days 365
     tmp/main decide tmp/notices.csv                   # what the new rules do, and when
+    tmp/main plan tmp/notices.csv --changeover 2027-01-01    # what to change, to switch that day
 
 `compare` prints a line for each run of days, both ends included, and then how many people had each kind of difference:
 
@@ -42,6 +43,28 @@ The report gives the strongest reason, and among equals the person who had the n
 
 An account is *active*, *suspended*, or *retained*, which means closed but kept. It's retained for 90 days, or longer if its owner is due back or on hold, and then deleted. Its username is reserved for the 180 days after that, and during any hold. NOTES.md has the finer rules.
 
+## Taking over on a date
+By themselves, the new rules start from no accounts. With `--changeover DATE`, the old module is in charge through the *eve*, the day before DATE, and its accounts at the end of each of those days are the real history. The new rules decide everybody on DATE, in the order that they were first heard of, from every notice received so far.
+- Every account that exists on the eve is inherited, with its username.
+- One that's retained counts as closed from the first day of that run of retained days. One that was wrongly left active or suspended is closed on DATE.
+- A name whose account the old module deleted is reserved like any other.
+- Somebody who is engaged on DATE, and whose account was deleted, gets a new one with their last username, if that's free for them. If it's free for several who want it, whoever had it last gets it. After that, every other new account gets the first free proposal.
+
+`decide` then lists only the changes from DATE on. `compare` sets the old module, carrying on as if nothing had happened, against the changeover, so it lists no earlier day. In judging former owners, the new rules' accounts before DATE are the old module's.
+
+`plan` needs the option. It lists each person whose account at the end of DATE differs from the eve's, or prints `Nothing to change.`, and exits with 0.
+
+    ACTION    PERSON  BEFORE           AFTER            NOTE
+    close     di      dkhan active     dkhan retained
+    suspend   ed      eberg active     eberg suspended
+    activate  cy      cwu retained     cwu active
+    open      ann     no account       jsmith2 active   formerly jsmith
+    delete    flo     fpatel retained  no account
+
+    Accounts to change: 5
+
+Rows come in that order of action, and then by person. A new account is `open` even if it's suspended, and one that goes is `delete` whatever its status was. NOTE gives the person's last username, if the new account has another.
+
 ## Notices
 A file of notices is CSV, in any order of days. `-` reads standard input.
 
@@ -61,14 +84,14 @@ A file of notices is CSV, in any order of days. `-` reads standard input.
 
 Of a record's notices, the one that was written last counts. Notices have no time of day, so **of two that are written on one day, the later arrival wins**, and those received on one day arrive in the file's order. So if an offer and its withdrawal are written on one day and the withdrawal arrives first, the account is opened. That's warned of, as below, unless the record has an older notice for the withdrawal to cancel.
 
-`decide` and `compare` warn of each withdrawal for which the whole file has no older engagement, suspension or hold with that person and record id. Older means written on an earlier day, or written on the same day and arriving earlier. The warnings go to standard error, in the file's order:
+`decide`, `compare` and `plan` warn of each withdrawal for which the whole file has no older engagement, suspension or hold with that person and record id. Older means written on an earlier day, or written on the same day and arriving earlier. The warnings go to standard error, in the file's order:
 
     joiners: warning: line 3: the withdrawal of e1 for jo cancels nothing
 
 They change no account, and neither standard output nor the exit code. `--until` hides none, and a refused file gives only its error.
 
 ## What's proved
-These hold of all the decisions that `decide` and `compare` work from, for any notices and policy, for every person on every day, and whatever usernames Go proposes. A day is judged by the notices received by then. src/rules.stet states them, with the numbers that they have in NOTES.md.
+These hold of all the decisions that `decide`, `compare` and `plan` work from, for any notices and policy, for every person on every day, and whatever usernames Go proposes. A day is judged by the notices received by then. With a changeover, 1 to 4 hold from its day on. src/rules.stet states them, with the numbers that they have in NOTES.md.
 1. An account is active exactly when an engagement covers the day and no suspension applies. It's suspended exactly when both do. Otherwise it's retained, or there's none.
 2. Somebody who has an account keeps that same account and username until it's deleted, so a returning person gets a retained one back. A new one is opened only for somebody who is engaged and has none.
 3. No two people have the same username on a day, and nobody is given one while it's waiting or on hold for somebody else who had it.
@@ -77,10 +100,15 @@ These hold of all the decisions that `decide` and `compare` work from, for any n
 6. Both systems are given the same notices and policy. The runs of days that are found cover every day on which the two give somebody a different status or username, and no other day, and say what each gives.
 7. A difference only names a former owner whom the old module really gave that name, on an earlier day. Where the two systems don't give the person the same username, it names one exactly when one had a reason on the day that the old module gave the name out. The reason is true and the strongest, and of those who have it, the one named had the name last.
 
+So do rules 9 to 11, for a changeover on any day.
+- Whoever has an account on the eve keeps it and its username until the new rules delete it.
+- On each earlier day, everybody has the username and status that the old module left them with. So 3 counts the names that it gave and deleted, 4 counts the days that it retained that account, and `compare` lists no earlier day.
+- The plan lists everybody whose username or status at the end of the day differs from the eve's, once, with what they had and what they get. It lists nobody else.
+
 These are proved of one function each. Passing their answers along is only tested.
 - Cutting the runs off for `--until` keeps every day up to and including that one, and no later day.
 - The last change, where `--each-day` ends an "onward" run, is the latest of either system's.
-- A label fits the two statuses, as in the table above.
+- A label fits the two statuses, as in the table above, and a plan's action fits its row.
 - Given a file's notices, src/withdrawals.stet finds every withdrawal that cancels nothing and no other notice, each once and in the file's order. That's rule 8 of NOTES.md. The warnings' line numbers and printing are only tested.
 - The name that's sent to Go for proposals is from an engagement that covers the day.
 
@@ -88,6 +116,7 @@ The proofs start from notices that have been read, and stop before printing. The
 
 ## What's only tested
 - That runs finish, that an account gets the first free name, and that namesakes choose in turn. These are compared, day by day, with a slow model on generated notices.
+- Who gets their last username back at a changeover, the order of the plan, and its notes. These have slow models too.
 - That no day is listed twice, the order of the list, and the old module's reason for each difference.
 - That full names with the same first proposal get the same later ones, which the search for the first free name relies on.
 - Reading the options and their defaults, reading CSV, and printing.
@@ -95,9 +124,12 @@ The proofs start from notices that have been read, and stop before printing. The
 
 ## What's checked at run time
 - That notices are in order of arrival when they're decided.
-- The form of each username that Go returns, and the order of its steps for each person.
+- The form of each username that Go returns, and the order of its steps.
+- That before a changeover, the old module only has accounts for people who have been heard of, and never gives out a name that somebody has.
 
 ## Speed
 15,000 invented careers take about half a second to compare, and 100,000, which share 480 names, take about 10 seconds.
 
 The old module tries every earlier namesake's username for each newcomer, so its time grows with the square of the number who compete for one. All names with no Latin letters compete for `user`: 15,000 of those take half a second in `decide`, but about 17 seconds in `compare`. The new rules only go through the names that are reserved. Their time does grow with the square of one person's records, and 20,000 of those take about 3 seconds. Looking for former owners grows with the square of the number who have had one name, and 15,000 in turn take 2 to 4 seconds.
+
+With a changeover, `decide` and `plan` run the old module too, so those 100,000 careers take them 8 or 9 seconds, where `decide` otherwise takes 4. Settling last usernames can grow with the square of the number who want the same one back: 15,000 take about 15 seconds if it's free for none of them.
