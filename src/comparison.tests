@@ -203,11 +203,9 @@ fn former_owner(
   day: Int,
   arrivals: [Notice],
   policy: Policy,
-  first_day: Day,
+  steps: [Step],
+  decisions: [Decision],
 ) -> Reservation? {
-  steps = OldModule.run(arrivals, policy, quiet_day(arrivals))
-  decisions = replay.decide(arrivals, policy, Changeover(arrivals, policy, first_day))
-
   // The one who had the name last comes first.
   var seen = Set<Id>(), found = List<Reservation>()
   for earlier in reverse 0..day {
@@ -237,6 +235,7 @@ fn former_owner(
 
 fn expect_right_owners(arrivals: [Notice], policy: Policy, first_day: Day) {
   steps = OldModule.run(arrivals, policy, quiet_day(arrivals))
+  decisions = replay.decide(arrivals, policy, Changeover(arrivals, policy, first_day))
   for found in compare(arrivals, policy, first_day).differences {
     var expected: Reservation? = none
     if found.by_old is some(has) and found.by_new?.username != has.username {
@@ -246,7 +245,7 @@ fn expect_right_owners(arrivals: [Notice], policy: Policy, first_day: Day) {
         given -= 1
       }
 
-      expected = former_owner(found.person, has.username, given, arrivals, policy, first_day)
+      expected = former_owner(found.person, has.username, given, arrivals, policy, steps, decisions)
     }
 
     expect found.reservation == expected
