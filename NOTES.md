@@ -1,7 +1,9 @@
 # Notes
 
 ## Open questions about the spec
-None.
+- **What does a returner get if their last username is now somebody else's?** The ticket "Give returners their own username back" says that they always get it. But once its waiting period is over it can be given away, and rule 3 then protects the other person. Rule 3 wins, so the returner gets the first free proposal. Always giving it back would mean reserving names for ever, which the ticket rules out.
+- **Who gets a username that two returners want on the same day?** The ticket doesn't say. It goes to whoever had it last, as on the day of a changeover.
+- **Does a returner who can't have their last username still choose before a newcomer?** The ticket says that a returner's username is settled first, so they do, except on the day of a changeover, which it leaves as it was.
 
 ## Rules that must always hold
 1. My account is active exactly when an engagement covers the day and no suspension applies.
@@ -15,6 +17,8 @@ None.
 9. The changeover never renames an account. If I have one on the eve, I keep it and its username until the new rules delete it.
 10. From the changeover on, every rule here still holds, counting the names that the old module gave and deleted. The days before it are the old module's, faults and all.
 11. The plan lists every account that changes on the day of the changeover, once, and no other.
+12. If I come back after my account was deleted, my new account has my last username, unless rule 3 keeps it for somebody else, or somebody who had it after me gets it back that day.
+13. Which username I get never changes the days on which my account is opened, suspended, closed or deleted.
 
 ## Other rules
 - A day is judged by what was known then. A decision uses only the notices received by that day, so a late notice takes effect on the day it arrives.
@@ -25,10 +29,10 @@ None.
 - The old module's name proposals are used as they are. Every name with no Latin letters gets user, user2 and so on, "Smith, Jo" gets sjo, and nothing keeps back a name such as root.
 - Each day is decided once, after all of its notices are in. Only an account's state at the end of a day is compared.
 - An account is opened on the first day that an engagement covers, and not before. If a suspension applies, it's opened as suspended. An engagement that's already over when its notice arrives opens nothing.
-- A new account is named from an engagement that covers its first day. Of several, it's the one that was heard of first.
+- Proposals are for the name on an engagement that covers the account's first day. Of several, it's the one that was heard of first.
 - An account keeps its username even if its owner's name changes.
-- Somebody who returns after deletion gets a new account, with the first free proposal. Only on the day of a changeover do they get their last username, if it's free for them, even if their own name has changed. Their own waiting period or hold doesn't keep a name from them.
-- If namesakes start on the same day, the one who was heard of first chooses first. At a changeover, last usernames are settled before that, and one that's free for several who want it goes to whoever had it last.
+- Somebody who returns after deletion gets a new account. Their last username is that of their most recently deleted account, whichever system gave it, however long ago, and even if their own name has changed. If they can't have it, they get the first free proposal, and not an earlier username. Their own waiting period or hold doesn't keep a name from them, and being due back doesn't reserve it.
+- Of those who start on one day, returners get their last usernames first. Then returners who couldn't have theirs take proposals, and then newcomers do, each in the order that they were first heard of. On the day of a changeover, those last two groups take their turns together.
 - Two accounts with the same username and status count as the same, even if one was deleted and opened again. The days on which it was missing are listed.
 - Somebody has a name from the old module on a day if they have it at the end of that day. So their last day with it is the day before its deletion, and an account that's opened and deleted within one day makes nobody a former owner.
 - A changeover also goes by the ends of days. So an account that the old module opened and deleted within one day reserves no name and is nobody's last, and one that it reopened and closed within a day has an unbroken run of retained days.
