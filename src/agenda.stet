@@ -40,6 +40,20 @@ pub fn Agenda.add(edit self, person: Id, day: Day) {
   _ = @queue.put((day, rank), person)
 }
 
+// The day of the earliest appointment.
+pub fn Agenda.next_day(self) -> Day? { (try @queue.first()).key.0 }
+
+// Who has each appointment up to and including the day, in their order.
+pub fn Agenda.people_through(self, day: Day) -> List<Id> {
+  var people = List<Id>()
+  for entry in @queue.iter() {
+    if entry.key.0 > day { break }
+    people.push(entry.value)
+  }
+
+  people
+}
+
 // Removes and returns the earliest appointment, unless there's none before `end`.
 pub fn Agenda.take_before(edit self, end: Int) -> Appointment? {
   claim if result is some(taken) { taken.day < end and (old self).has(taken.person, taken.day) }

@@ -11,6 +11,8 @@ test "appointments come once each, by day, and then by who was heard of first" {
   agenda.add("al", 3)
   agenda.add("zoe", 5)
   agenda.add("al", 5)
+  expect agenda.next_day() == 3 and agenda.people_through(5) == ["al", "zoe", "al"]
   expect take_all(edit agenda, 9) == [(3, "al"), (5, "zoe"), (5, "al")]
   expect take_all(edit agenda, 10) == [(9, "zoe")]
+  expect agenda.next_day() is none
 }

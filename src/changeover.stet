@@ -93,7 +93,7 @@ pub fn Changeover.of(steps: [Step], day: Day) -> Changeover {
   Changeover { day, past }
 }
 
-// Each person's last username. Of several with the same one, whoever had it last comes first.
+// The last username that each person had from the old module.
 pub fn Changeover.last_usernames(self) -> Map<Id, Username> {
   var found = Map<Id, Username>()
   for step in reverse @past {

@@ -20,6 +20,7 @@ fn Account.set_status(edit self, status: Status, day: Day) {
 }
 
 data Deletion { person: Id, day: Day }
+data DeletedAccount { username: Username, day: Day }
 
 pub type Directory {
   pub readonly policy: Policy,
@@ -29,6 +30,7 @@ pub type Directory {
   promises: Map<Id, Username> = Map(),  // for accounts that are about to be opened
   // These are never forgotten, since a hold can arrive at any time.
   deletions: Map<Username, List<Deletion>> = Map(),
+  last_deleted: Map<Id, DeletedAccount> = Map(),
   proposals: Proposals = Proposals.new(),
 }
   claim every person, account in @accounts { @holders.get(account.username) == person }
@@ -139,16 +141,34 @@ pub fn Directory.inherit(edit self, person: Id, day: Day, standing: Standing?) {
   }
 }
 
-// Keeps the name for the person, if it's free for them and the day's review will open an account.
-pub fn Directory.offer(edit self, person: Id, username: Username, day: Day) {
-  claim identical(self, Directory { ..old self, holders: @holders, promises: @promises })
+// Their account was deleted, and the day's review will open another.
+fn Directory.is_returning(self, person: Id, day: Day) -> Bool {
+  @last_deleted.has(person) and not @accounts.has(person) and @people[person].is_engaged(day)
+}
 
-  if not @accounts.has(person)
-      and @people[person].is_engaged(day)
-      and @is_free(username, person, day) {
-    @holders[username] = person
-    @promises[person] = username
+// Before these people are reviewed, promises each returner their last username, if it's free for
+// them. Of several who want the same one, whoever had it last is asked first.
+pub fn Directory.offer_last_usernames(edit self, people: [Id], day: Day) {
+  claim identical(self, Directory {
+    ..old self,
+    holders: @holders,
+    promises: @promises,
+    proposals: @proposals,
+  })
+
+  returners = people.filter(person => @is_returning(person, day))
+  for person in returners.sorted_by(person => -@last_deleted[person].day) {
+    username = copy @last_deleted[person].username
+    if @is_free(username, person, day) { @promise(person, username) }
   }
+}
+
+fn Directory.promise(edit self, person: Id, username: Username) {
+  proved require not @is_taken(username, person)
+
+  @holders[username] = person
+  @proposals.mark_used(username)
+  @promises[person] = username
 }
 
 pub fn Directory.is_active(self, person: Id) -> Bool {
@@ -239,6 +259,7 @@ fn Directory.delete(edit self, person: Id, day: Day) {
   _ = @holders.swap_remove(account.username)
   @proposals.mark_unused(account.username)
   @deletions.get_or_insert(account.username, []).push(Deletion { person, day })
+  @last_deleted[person] = DeletedAccount { username: account.username, day }
 }
 
 // After a review, the next day on which another could change anything, unless a notice comes first.

@@ -103,10 +103,6 @@ fn Replay.take_over(known: [Notice], policy: Policy, changeover: Changeover) -> 
     replay.inherit(step)
   }
 
-  for person, username in changeover.last_usernames() {
-    replay.directory.offer(person, username, changeover.day)
-  }
-
   replay
 }
 
@@ -175,8 +171,17 @@ fn Replay.review_before(edit self, end: Int) {
   claim if succeeds { @is_sound() and @is_ready_for(end) and @heard == old @heard }
   claim @directory.policy == old @directory.policy
 
+  while @agenda.next_day() is some(day) and day < end { @review_day(day) }
+}
+
+// Keeps all of the appointments on the earliest day that has any.
+fn Replay.review_day(edit self, day: Day) {
+  if day == @first_day {
+    @directory.offer_last_usernames(@agenda.people_through(day), day)
+  }
+
   loop {
-    if not @review_next(end) { return }
+    if not @review_next(day + 1) { return }
   }
 }
 
