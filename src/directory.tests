@@ -8,7 +8,9 @@ fn directory_on(last_day: Day, arrivals: [Notice]) -> Directory {
       if notice.received == day { directory.receive(notice) }
     }
 
-    for person in directory.people.keys() { directory.review(person, day) }
+    people = directory.people.keys()
+    directory.offer_last_usernames(people, day)
+    for person in people { directory.review(person, day) }
   }
 
   directory
@@ -112,7 +114,7 @@ test "somebody who returns after deletion gets a new account, and can have their
     == Account { username: "jsmith", opened: 20, status: :active, since: 20 }
 }
 
-test "somebody who returns after deletion under a new name gets a username for that name" {
+test "somebody who returns after deletion under a new name gets their last username" {
   arrivals = [leaver, sent(20, "a", "E2", job(20, none, "Jo Jones"))]
-  expect directory_on(20, arrivals).accounts["a"].username == "jjones"
+  expect directory_on(20, arrivals).accounts["a"].username == "jsmith"
 }

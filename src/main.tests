@@ -61,8 +61,8 @@ test "decide names the account that's deleted, and marks only an opening as new"
       2026-01-05  jo      jsmith    suspended (new)
       2026-01-06  jo      jsmith    active
       2026-01-07  jo      jsmith    deleted
-      2026-02-01  jo      jjones    active (new)
-      2026-02-02  jo      jjones    deleted
+      2026-02-01  jo      jsmith    active (new)
+      2026-02-02  jo      jsmith    deleted
 
       """
   })
@@ -287,12 +287,13 @@ test "an account that a former owner gets later doesn't reserve the name" with s
       """,
     """
       PERSON  FROM        TO      OLD            NEW             DIFFERENCE      WHY
-      bob     2026-02-10  onward  jsmith active  jsmith2 active  other username
-      cat     2026-02-05  onward  no account     jsmith active   locked out      old: never opened
+      ann     2026-02-01  onward  jbrown active  jsmith active   other username
+      bob     2026-02-10  onward  jsmith active  jsmith3 active  other username
+      cat     2026-02-05  onward  no account     jsmith2 active  locked out      old: never opened
 
-      Treated differently: 2 of 3 people
+      Treated differently: 3 of 3 people
       1  locked out
-      1  other username
+      2  other username
       """,
   )
 }
@@ -679,4 +680,122 @@ test "plan gives the same warnings and errors as decide" with scenarios {
     expect planned.stderr != ""
     expect (planned.exit_code, planned.stderr) == (decided.exit_code, decided.stderr)
   })
+}
+
+// Runs decide with a retention of 10 days and a waiting period of 5.
+fn expect_decisions(rows: Str, output: Str) {
+  with_tool(() => {
+    expect run_command("decide - --retention-days 10 --waiting-days 5", input: header + rows)
+      == CommandResult { stdout: "{output}\n" }
+  })
+}
+
+const second_smith_returns = """
+  2026-01-01,2026-01-01,ann,E1,engagement,2026-01-01,2026-01-10,Jo Smith
+  2026-01-02,2026-01-02,bob,E1,engagement,2026-01-02,2026-01-31,Jan Smith
+  2026-02-12,2026-02-12,bob,E2,engagement,2026-02-13,,Jan Smith
+  """
+
+test "a returner gets their own username, and not a former colleague's" with scenarios {
+  expect_decisions(second_smith_returns, """
+    DAY         PERSON  USERNAME  ACCOUNT
+    2026-01-01  ann     jsmith    active (new)
+    2026-01-02  bob     jsmith2   active (new)
+    2026-01-11  ann     jsmith    retained
+    2026-01-21  ann     jsmith    deleted
+    2026-02-01  bob     jsmith2   retained
+    2026-02-11  bob     jsmith2   deleted
+    2026-02-13  bob     jsmith2   active (new)
+    """)
+}
+
+test "compare lists a returner's username like any other difference" with scenarios {
+  expect_report(second_smith_returns, """
+    PERSON  FROM        TO      OLD            NEW             DIFFERENCE      WHY
+    bob     2026-02-13  onward  jsmith active  jsmith2 active  other username
+
+    Treated differently: 1 of 2 people
+    1  other username
+    """)
+}
+
+test "a username comes back after any time, under any name, and suspended" with scenarios {
+  input = header + """
+    2026-01-01,2026-01-01,ann,E1,engagement,2026-01-01,2026-01-31,Jo Smith
+    2027-06-01,2027-06-01,ann,E2,engagement,2027-06-07,2027-06-30,Jo Patel
+    2027-06-01,2027-06-01,ann,S1,suspension,2027-06-07,2027-06-08,
+    2028-01-03,2028-01-03,ann,E3,engagement,2028-01-03,,Jo Berg
+    """
+  with_tool(() => {
+    expect run_command("decide -", input: input) == CommandResult {
+      stdout: """
+        DAY         PERSON  USERNAME  ACCOUNT
+        2026-01-01  ann     jsmith    active (new)
+        2026-02-01  ann     jsmith    retained
+        2026-05-02  ann     jsmith    deleted
+        2027-06-07  ann     jsmith    suspended (new)
+        2027-06-09  ann     jsmith    active
+        2027-07-01  ann     jsmith    retained
+        2027-09-29  ann     jsmith    deleted
+        2028-01-03  ann     jsmith    active (new)
+
+        """,
+    }
+  })
+}
+
+test "a returner is named before a newcomer, and the lines keep their order" with scenarios {
+  expect_decisions(
+    """
+      2025-12-20,2025-12-20,cy,E1,engagement,2026-03-02,,Jay Smith
+      2026-01-01,2026-01-01,ann,E1,engagement,2026-01-01,2026-01-10,Jo Smith
+      2026-03-02,2026-03-02,ann,E2,engagement,2026-03-02,,Jo Smith
+      """,
+    """
+      DAY         PERSON  USERNAME  ACCOUNT
+      2026-01-01  ann     jsmith    active (new)
+      2026-01-11  ann     jsmith    retained
+      2026-01-21  ann     jsmith    deleted
+      2026-03-02  cy      jsmith2   active (new)
+      2026-03-02  ann     jsmith    active (new)
+      """,
+  )
+}
+
+test "newcomers get the first free proposals, whoever had them before" with scenarios {
+  expect_decisions(
+    """
+      2026-01-01,2026-01-01,ann,E1,engagement,2026-01-01,2026-01-10,Jo Smith
+      2026-01-02,2026-01-02,bob,E1,engagement,2026-01-02,2026-01-31,Jan Smith
+      2026-02-20,2026-02-20,cy,E1,engagement,2026-03-02,,Jay Smith
+      2026-02-20,2026-02-20,di,E1,engagement,2026-03-03,,Jen Smith
+      """,
+    """
+      DAY         PERSON  USERNAME  ACCOUNT
+      2026-01-01  ann     jsmith    active (new)
+      2026-01-02  bob     jsmith2   active (new)
+      2026-01-11  ann     jsmith    retained
+      2026-01-21  ann     jsmith    deleted
+      2026-02-01  bob     jsmith2   retained
+      2026-02-11  bob     jsmith2   deleted
+      2026-03-02  cy      jsmith    active (new)
+      2026-03-03  di      jsmith2   active (new)
+      """,
+  )
+}
+
+test "a username from the old module comes back after the changeover" with scenarios {
+  expect_changeover(
+    "decide",
+    "2026-03-01",
+    """
+      2026-01-01,2026-01-01,ann,E1,engagement,2026-01-01,2026-01-10,Jo Smith
+      2026-01-23,2026-01-23,ann,E2,engagement,2026-01-23,2026-01-31,Jo Smith
+      2026-02-25,2026-02-25,ann,E3,engagement,2026-03-09,,Jo Smith
+      """,
+    """
+      DAY         PERSON  USERNAME  ACCOUNT
+      2026-03-09  ann     jsmith2   active (new)
+      """,
+  )
 }

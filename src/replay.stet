@@ -176,10 +176,7 @@ fn Replay.review_before(edit self, end: Int) {
 
 // Keeps all of the appointments on the earliest day that has any.
 fn Replay.review_day(edit self, day: Day) {
-  if day == @first_day {
-    @directory.offer_last_usernames(@agenda.people_through(day), day)
-  }
-
+  @directory.offer_last_usernames(@agenda.people_through(day), day)
   loop {
     if not @review_next(day + 1) { return }
   }

@@ -110,7 +110,7 @@ fn Model.follow(edit self, person: Id, day: Int, steps: [Step]) {
   if has.status != :retained { account.last_engaged = day }
 }
 
-// On the day of the changeover, and before anything else, people get their last usernames back.
+// Each day, and before anything else, people who come back get their last usernames.
 fn Model.restore(edit self, day: Int, arrivals: [Notice]) {
   wanted = @tenures.filter(had => {
     not @accounts.has(had.person)
@@ -139,7 +139,7 @@ fn expect_as_modeled(arrivals: [Notice], policy: Policy, changeover: Day) {
   people = Set.of(arrivals.map(notice => notice.person))
   var model = Model { policy }
   for day in 0..=max(quiet_day(arrivals), changeover + 30) {
-    if day == changeover { model.restore(day, arrivals) }
+    if day >= changeover { model.restore(day, arrivals) }
     for person in people {
       if day < changeover {
         model.follow(person, day, steps)
@@ -185,6 +185,38 @@ test "a changeover is as the model has it when a name has passed through many ha
   arrivals = arrivals_in_turn(stints, waiting_days)
   changeover = (arrivals.last()?.received else 0) + 4 + offset
   expect_as_modeled(arrivals, Policy { retention_days: 0, waiting_days }, changeover)
+}
+
+test "everybody who starts on one day is as the model has it, after names have changed hands" (
+  stints: List<Stint>,
+  gap: Few,
+  waiting_days: Few,
+) {
+  earlier = arrivals_in_turn(stints, waiting_days)
+  day = (earlier.last()?.received else 0) + 2 + gap
+
+  // The newcomer is heard of first. The others' jobs are cut short, so that they have to return.
+  var arrivals = [sent(0, "di", "E", job(day, none))] + earlier.filter(sent => sent.record != "E")
+  for person in ["ann", "bob", "cy"] { arrivals.push(sent(day, person, "F", job(day, none))) }
+  for changeover in [notices.start_of_calendar, day / 2, day - 1, day] {
+    expect_as_modeled(arrivals, Policy { retention_days: 0, waiting_days }, changeover)
+  }
+}
+
+test "accounts change on the same days, whether or not people compete for usernames" (
+  drawn: List<Drawn>,
+  retention_days: Few,
+  waiting_days: Few,
+) {
+  policy = Policy { retention_days, waiting_days }
+  arrivals = arrivals_of(drawn)
+  apart = arrivals.map(notice => match notice.content {
+    :engagement(period, _) => Notice { ..notice, content: :engagement(period, notice.person) }
+    else => notice
+  })
+
+  expect decide(arrivals, policy).map(made => (made.day, made.person, made.account?.status))
+    == decide(apart, policy).map(made => (made.day, made.person, made.account?.status))
 }
 
 // What the new rules change, if they take over on the day.
@@ -246,20 +278,19 @@ test "a last username comes back ahead of the first proposal, and of an earlier 
   expect changes_from(each(32, 90), arrivals).map(change => change[3..]) == ["a jjones active"]
 }
 
-test "a last username only comes back on the day of the changeover" {
+test "a last username comes back on the day of the changeover, or any later day" {
   arrivals = [sent(0, "a", "E", job(0, 4, "Jo Jones")), sent(20, "a", "F", job(20, none))]
-  expect changes_from(20, arrivals) == ["20 a jjones active"]
-  expect changes_from(19, arrivals) == ["20 a jsmith active"]
+  expect changes_from(each(16, 19, 20), arrivals) == ["20 a jjones active"]
 }
 
-test "a last username comes back only once" {
+test "a last username comes back every time" {
   arrivals = [
     sent(0, "a", "E", job(0, 4, "Jo Jones")),
     sent(20, "a", "F", job(20, 20)),
     sent(40, "a", "G", job(40, none)),
   ]
   expect changes_from(20, arrivals)
-    == ["20 a jjones active", "21 a jjones retained", "31 a deleted", "40 a jsmith active"]
+    == ["20 a jjones active", "21 a jjones retained", "31 a deleted", "40 a jjones active"]
 }
 
 test "a name goes to an earlier owner if the last doesn't want it, or can't have it" {
@@ -268,6 +299,48 @@ test "a name goes to an earlier owner if the last doesn't want it, or can't have
   expect changes_from(90, both + [sent(60, "b", "E", :withdrawal)]) == ["90 a jsmith active"]
   expect changes_from(90, both + [sent(60, "a", "H", hold(60, none))])
     == ["90 a jsmith active", "90 b jsmith2 active"]
+}
+
+// The accounts that are opened from the day on, with no changeover.
+fn openings_from(day: Day, arrivals: [Notice]) -> List<Text> {
+  decide(arrivals.sorted_by(notice => notice.received), short_policy)
+    .filter(made => made.day >= day)
+    .filter_map(made => {
+      has = try made.account
+      if has.opened == made.day { "{made.person} {has.username}" } else { none }
+    })
+}
+
+// Each has jsmith in turn. It waits after a through day 35, and after b through day 75.
+const two_owners = [sent(0, "a", "E", job(0, 4)), sent(40, "b", "E", job(40, 44))]
+
+test "a returner doesn't get a name that somebody else has, or that's waiting after them" {
+  (day, username) =
+    each((41, "jsmith2"), (54, "jsmith2"), (55, "jsmith2"), (75, "jsmith2"), (76, "jsmith"))
+  expect openings_from(day, two_owners[..] + [sent(day, "a", "F", job(day, none))])
+    == ["a {username}"]
+}
+
+test "a returner doesn't get a name that's on hold for a later or an earlier owner" {
+  (returner, held) = each(("a", "b"), ("b", "a"))
+  (day, username) = each((90, "jjones"), (91, "jsmith"))
+  later = [sent(80, held, "H", hold(80, 90)), sent(day, returner, "F", job(day, none, "Jo Jones"))]
+  expect openings_from(day, two_owners[..] + later) == ["{returner} {username}"]
+}
+
+test "of two returners who want one name on one day, whoever had it last gets it" {
+  later = ["a", "b"].map(person => sent(90, person, "F", job(90, none)))
+  expect openings_from(90, two_owners[..] + later) == ["a jsmith2", "b jsmith"]
+}
+
+test "somebody who was given another name on returning gets that one the next time" {
+  later = [sent(41, "a", "F", job(41, 41)), sent(90, "a", "G", job(90, none))]
+  expect openings_from(41, two_owners[..] + later) == ["a jsmith2", "a jsmith2"]
+}
+
+test "being due back doesn't reserve a name" {
+  expect openings_from(40, two_owners[..] + [sent(20, "a", "F", job(41, none))])
+    == ["b jsmith", "a jsmith2"]
 }
 
 test "Go is asked once for each account, and once more for each new name" (drawn: List<Drawn>) {
