@@ -142,13 +142,13 @@ pub fn Directory.inherit(edit self, person: Id, day: Day, standing: Standing?) {
 }
 
 // Their account was deleted, and the day's review will open another.
-fn Directory.is_returning(self, person: Id, day: Day) -> Bool {
+pub fn Directory.is_returning(self, person: Id, day: Day) -> Bool {
   @last_deleted.has(person) and not @accounts.has(person) and @people[person].is_engaged(day)
 }
 
-// Before these people are reviewed, promises each returner their last username, if it's free for
-// them. Of several who want the same one, whoever had it last is asked first.
-pub fn Directory.offer_last_usernames(edit self, people: [Id], day: Day) {
+// Before they're reviewed, promises each returner their last username, if it's free for them. Of
+// several who want the same one, whoever had it last is asked first.
+pub fn Directory.offer_last_usernames(edit self, returners: [Id], day: Day) {
   claim identical(self, Directory {
     ..old self,
     holders: @holders,
@@ -156,10 +156,19 @@ pub fn Directory.offer_last_usernames(edit self, people: [Id], day: Day) {
     proposals: @proposals,
   })
 
-  returners = people.filter(person => @is_returning(person, day))
   for person in returners.sorted_by(person => -@last_deleted[person].day) {
     username = copy @last_deleted[person].username
     if @is_free(username, person, day) { @promise(person, username) }
+  }
+}
+
+// Promises the first free proposal to each returner who couldn't have their last username.
+pub fn Directory.offer_proposals(edit self, returners: [Id], day: Day) {
+  for person in returners {
+    if @promises.has(person) { continue }
+    full_name = @people[person].engaged_as(day) else panic("a returner is engaged")
+    username = @choose_username(person, full_name, day)
+    @promise(person, username)
   }
 }
 

@@ -9,7 +9,10 @@ fn directory_on(last_day: Day, arrivals: [Notice]) -> Directory {
     }
 
     people = directory.people.keys()
-    directory.offer_last_usernames(people, day)
+    directory.offer_last_usernames(
+      people.filter(person => directory.is_returning(person, day)),
+      day,
+    )
     for person in people { directory.review(person, day) }
   }
 

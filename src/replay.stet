@@ -176,7 +176,12 @@ fn Replay.review_before(edit self, end: Int) {
 
 // Keeps all of the appointments on the earliest day that has any.
 fn Replay.review_day(edit self, day: Day) {
-  @directory.offer_last_usernames(@agenda.people_through(day), day)
+  returners = @agenda.people_through(day).filter(person => @directory.is_returning(person, day))
+  @directory.offer_last_usernames(returners, day)
+
+  // On the day of a changeover, those who are left take their turns among the newcomers.
+  if day != @first_day { @directory.offer_proposals(returners, day) }
+
   loop {
     if not @review_next(day + 1) { return }
   }

@@ -140,7 +140,13 @@ fn expect_as_modeled(arrivals: [Notice], policy: Policy, changeover: Day) {
   var model = Model { policy }
   for day in 0..=max(quiet_day(arrivals), changeover + 30) {
     if day >= changeover { model.restore(day, arrivals) }
-    for person in people {
+
+    // After the day of the changeover, those who have had an account choose before the others.
+    in_turn = people.keys().sorted_by(person => {
+      day > changeover and not model.tenures.any(had => had.person == person)
+    })
+
+    for person in in_turn {
       if day < changeover {
         model.follow(person, day, steps)
       } else {
@@ -331,6 +337,23 @@ test "a returner doesn't get a name that's on hold for a later or an earlier own
 test "of two returners who want one name on one day, whoever had it last gets it" {
   later = ["a", "b"].map(person => sent(90, person, "F", job(90, none)))
   expect openings_from(90, two_owners[..] + later) == ["a jsmith2", "b jsmith"]
+}
+
+test "a returner who can't have their name chooses before a newcomer, except at a changeover" {
+  arrivals =
+    [sent(0, "z", "E", job(50, none))] + two_owners[..] + [sent(50, "a", "F", job(50, none))]
+  expect openings_from(50, arrivals) == ["z jsmith3", "a jsmith2"]
+  expect changes_from(49, arrivals)[..2] == ["50 z jsmith3 active", "50 a jsmith2 active"]
+  expect changes_from(50, arrivals)[..2] == ["50 z jsmith2 active", "50 a jsmith3 active"]
+}
+
+test "a returner who can't have their name doesn't take another returner's" {
+  arrivals = two_owners[..] + [
+    sent(1, "c", "E", job(1, 4)),
+    sent(50, "a", "F", job(50, none)),
+    sent(50, "c", "F", job(50, none)),
+  ]
+  expect openings_from(50, arrivals) == ["a jsmith3", "c jsmith2"]
 }
 
 test "somebody who was given another name on returning gets that one the next time" {
