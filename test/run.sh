@@ -37,6 +37,12 @@ expect_text out 'of 15,000 people'
 expect_text out '3000  locked out'
 expect_exit 0 "$PROGRAM" decide many.csv
 
+# Every one of the 1,000 who come back after deletion has the username that they had before.
+awk '$5 == "(new)" { if ($2 in had) print ($3 == had[$2] ? "same" : "other"); had[$2] = $3 }' out |
+  uniq -c > returners
+expect_exit 0 grep -x ' *1000 same' returners
+expect_exit 1 grep other returners
+
 # The plan is about just the people whom decide lists on the day.
 expect_exit 0 "$PROGRAM" decide many.csv --changeover 2027-01-01
 awk '$1 == "2027-01-01" { print $2 }' out | sort > decided
@@ -58,6 +64,19 @@ expect_text out 'No differences for 5,000 people.'
 sed '1d; s/2026-/2027-/g; s/,p/,q/' greek.csv | cat greek.csv - > newcomers.csv
 expect_exit 0 timeout 40 "$PROGRAM" plan newcomers.csv --changeover 2027-01-01
 expect_text out 'open    q5000   no account  user10000 active'
+
+# Newcomers who were heard of first get past the names of 50,000 who return on the same day.
+awk 'BEGIN {
+  print "received,written,person,record,kind,first,last,name"
+  for (n = 1; n <= 50000; n++) {
+    print "2026-01-01,2026-01-01,new" n ",E,engagement,2028-01-01,,Jo Smith"
+    print "2026-01-02,2026-01-02,back" n ",E,engagement,2026-01-02,2026-01-02,Jo Smith"
+    print "2028-01-01,2028-01-01,back" n ",F,engagement,2028-01-01,,Jo Smith"
+  }
+}' > same_day.csv
+expect_exit 0 timeout 40 "$PROGRAM" decide same_day.csv
+expect_text out '2028-01-01  new1       jsmith50001   active (new)'
+expect_text out '2028-01-01  back50000  jsmith50000   active (new)'
 
 # Warnings change neither the output nor the exit code, even if nobody reads them to the end.
 awk 'BEGIN {
