@@ -41,12 +41,32 @@ pub fn Agenda.add(edit self, person: Id, day: Day) {
 }
 
 // The day of the earliest appointment.
-pub fn Agenda.next_day(self) -> Day? { (try @queue.first()).key.0 }
+pub fn Agenda.next_day(self) -> Day? {
+  claim if result is some(first) {
+    any person: Id { @has(person, first) }
+  }
+
+  claim every person: Id {
+    every day: Day {
+      if @has(person, day) { result is some(first) and first <= day }
+    }
+  }
+
+  (try @queue.first()).key.0
+}
 
 // Who has each appointment up to and including the day, in their order.
 pub fn Agenda.people_through(self, day: Day) -> List<Id> {
+  claim every person: Id {
+    every due: Day {
+      if @has(person, due) and due <= day { result.has(person) }
+    }
+  }
+
   var people = List<Id>()
   for entry in @queue.iter() {
+    invariant every due in @queue.entries() { people.has(due.value) or _rest.entries().has(due) }
+
     if entry.key.0 > day { break }
     people.push(entry.value)
   }

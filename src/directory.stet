@@ -20,20 +20,24 @@ fn Account.set_status(edit self, status: Status, day: Day) {
 }
 
 data Deletion { person: Id, day: Day }
-data DeletedAccount { username: Username, day: Day }
+pub data DeletedAccount { username: Username, day: Day }
 
 pub type Directory {
   pub readonly policy: Policy,
   pub readonly people: Map<Id, Records> = Map(),
   pub readonly accounts: Map<Id, Account> = Map(),
-  holders: Map<Username, Id> = Map(),   // who has each name, or has been promised it
-  promises: Map<Id, Username> = Map(),  // for accounts that are about to be opened
+  pub readonly last_deleted: Map<Id, DeletedAccount> = Map(),
+  pub readonly promises: Map<Id, Username> = Map(),  // for accounts that are about to be opened
+  holders: Map<Username, Id> = Map(),                // who has each name, or has been promised it
   // These are never forgotten, since a hold can arrive at any time.
   deletions: Map<Username, List<Deletion>> = Map(),
-  last_deleted: Map<Id, DeletedAccount> = Map(),
   proposals: Proposals = Proposals.new(),
 }
   claim every person, account in @accounts { @holders.get(account.username) == person }
+  claim every username, holder in @holders { @name_of(holder) == username }
+  claim every person, username in @promises {
+    @holders.get(username) == person and not @accounts.has(person)
+  }
 
   // No two people have the same username.
   claim every one, first in @accounts {
@@ -49,6 +53,64 @@ pub type Directory {
 
 spec fn Directory.deletions_of(self, username: Username) -> [Deletion] {
   if @deletions.get(username) is some(all) { all } else { [] }
+}
+
+// The username that the person has, or has been promised.
+pub spec fn Directory.name_of(self, person: Id) -> Username? {
+  @promises.get(person) else @accounts.get(person)?.username
+}
+
+pub spec fn Directory.has_deleted(self, person: Id, username: Username, day: Day) -> Bool {
+  @deletions_of(username).has(Deletion { person, day })
+}
+
+// Since `before`, the only deletion that can have been noted is of the person's account on the day.
+// If that account is gone, it's their last.
+pub spec fn Directory.notes_deletion(self, before: Directory, person: Id, day: Day) -> Bool {
+  had = before.accounts.get(person)?.username
+  lost = if @accounts.get(person)?.username == had { none } else { had }
+  every owner: Id {
+    (@accounts.has(owner)
+        or @last_deleted.get(owner)
+          == if owner == person and lost is some(username) {
+            some(DeletedAccount { username, day })
+          } else {
+            before.last_deleted.get(owner)
+          })
+      and every username: Username {
+        every deleted: Day {
+          not @has_deleted(owner, username, deleted)
+            or before.has_deleted(owner, username, deleted)
+            or (owner == person and lost == username and deleted == day)
+        }
+      }
+  }
+}
+
+pub spec fn Directory.is_engaged(self, person: Id, day: Day) -> Bool {
+  @people.get(person) is some(known) and known.is_engaged(day)
+}
+
+pub spec fn Directory.can_keep_promises(self, day: Day) -> Bool {
+  every person, username in @promises {
+    @is_engaged(person, day) and @is_released(username, person, day)
+  }
+}
+
+// The holder has the name, or is promised it as their last, which they lost no sooner.
+pub spec fn Directory.has_claim_to(self, holder: Id, wanted: DeletedAccount) -> Bool {
+  @name_of(holder) == wanted.username
+    and (@accounts.has(holder)
+      or (@last_deleted.get(holder) is some(theirs)
+        and theirs.username == wanted.username
+        and wanted.day <= theirs.day))
+}
+
+// If the person's last username is released, then they or somebody else has a claim to it.
+pub spec fn Directory.has_offered(self, person: Id, day: Day) -> Bool {
+  if @last_deleted.get(person) is some(last) and @is_released(last.username, person, day) {
+    any holder: Id { @has_claim_to(holder, last) }
+  }
 }
 
 // The person has this name now, or lost it after the day.
@@ -105,6 +167,8 @@ pub fn Directory.receive(edit self, notice: Notice) {
 
 // Gives the person what the old module left them with at the end of the day, right or wrong.
 pub fn Directory.inherit(edit self, person: Id, day: Day, standing: Standing?) {
+  proved require @promises.is_empty()
+
   spec before = (old @accounts).get(person)
   claim match @accounts.get(person) {
     some(now) => standing == Standing { username: now.username, status: now.status }
@@ -125,7 +189,8 @@ pub fn Directory.inherit(edit self, person: Id, day: Day, standing: Standing?) {
     other == person or @accounts.get(other) == (old @accounts).get(other)
   }
 
-  claim identical(@people, old @people)
+  claim identical(@people, old @people) and @promises.is_empty()
+  claim @notes_deletion(old self, person, day)
 
   // The old module never renames an account, but it can delete one and open another in a day.
   if @accounts.get(person) is some(had) and had.username != standing?.username {
@@ -149,6 +214,10 @@ pub fn Directory.is_returning(self, person: Id, day: Day) -> Bool {
 // Before they're reviewed, promises each returner their last username, if it's free for them. Of
 // several who want the same one, whoever had it last is asked first.
 pub fn Directory.offer_last_usernames(edit self, returners: [Id], day: Day) {
+  proved require @promises.is_empty()
+  proved require every person in returners { @people.has(person) and @is_returning(person, day) }
+  claim @can_keep_promises(day)
+  claim every person in returners { @has_offered(person, day) }
   claim identical(self, Directory {
     ..old self,
     holders: @holders,
@@ -156,15 +225,57 @@ pub fn Directory.offer_last_usernames(edit self, returners: [Id], day: Day) {
     proposals: @proposals,
   })
 
-  for person in returners.sorted_by(person => -@last_deleted[person].day) {
+  latest_first = returners.sorted_by(person => -@last_deleted[person].day)
+  prove every person in latest_first { returners.has(person) }
+  prove every person in returners { latest_first.has(person) }
+  prove every at, person in latest_first {
+    every earlier in latest_first[..at] { @last_deleted[person].day <= @last_deleted[earlier].day }
+  }
+
+  for at, person in latest_first {
+    invariant @can_keep_promises(day)
+    invariant every done in latest_first[..at] { @has_offered(done, day) }
+    invariant every promised, username in @promises {
+      latest_first[..at].has(promised) and @last_deleted.get(promised)?.username == username
+    }
+
     username = copy @last_deleted[person].username
+    prove @is_engaged(person, day) and not @accounts.has(person)
+    spec before = self
     if @is_free(username, person, day) { @promise(person, username) }
+    prove every holder: Id {
+      before.name_of(holder) is none or @name_of(holder) == before.name_of(holder)
+    }
+
+    prove @has_offered(person, day) by {
+      if before.holders.get(username) is some(holder) {
+        prove @has_claim_to(holder, @last_deleted[person])
+      }
+
+      if not before.holders.has(username) and @is_released(username, person, day) {
+        prove @has_claim_to(person, @last_deleted[person])
+      }
+    }
   }
 }
 
 // Promises the first free proposal to each returner who couldn't have their last username.
 pub fn Directory.offer_proposals(edit self, returners: [Id], day: Day) {
+  proved require @can_keep_promises(day)
+  proved require every person in returners { @people.has(person) and @is_returning(person, day) }
+  claim @can_keep_promises(day)
+  claim every person, username in old @promises { @promises.get(person) == username }
+  claim identical(self, Directory {
+    ..old self,
+    holders: @holders,
+    promises: @promises,
+    proposals: @proposals,
+  })
+
   for person in returners {
+    invariant @can_keep_promises(day)
+    invariant every promised, username in old @promises { @promises.get(promised) == username }
+
     if @promises.has(person) { continue }
     full_name = @people[person].engaged_as(day) else panic("a returner is engaged")
     username = @choose_username(person, full_name, day)
@@ -172,8 +283,15 @@ pub fn Directory.offer_proposals(edit self, returners: [Id], day: Day) {
   }
 }
 
+// Nobody else has the name, and the person has no account, and no promise of another.
+spec fn Directory.can_give(self, username: Username, person: Id) -> Bool {
+  not @is_taken(username, person)
+    and not @accounts.has(person)
+    and (@promises.get(person) else username) == username
+}
+
 fn Directory.promise(edit self, person: Id, username: Username) {
-  proved require not @is_taken(username, person)
+  proved require @can_give(username, person)
 
   @holders[username] = person
   @proposals.mark_used(username)
@@ -194,6 +312,7 @@ pub spec fn is_expired(account: Account, known: Records, day: Int, policy: Polic
 // Brings one person's account up to date.
 pub fn Directory.review(edit self, person: Id, day: Day) {
   require @people.has(person)
+  proved require @can_keep_promises(day)
 
   // The account is active exactly when an engagement covers the day and no suspension applies.
   claim if succeeds {
@@ -238,6 +357,16 @@ pub fn Directory.review(edit self, person: Id, day: Day) {
       and (old self).is_released(opened.username, person, day)
   }
 
+  // Promises are kept.
+  claim @can_keep_promises(day)
+  claim every owner: Id {
+    if @is_engaged(owner, day) and (old self).name_of(owner) is some(username) {
+      @name_of(owner) == username
+    }
+  }
+
+  claim @notes_deletion(old self, person, day)
+
   // Nobody else is affected.
   claim every other: Id {
     other == person or @accounts.get(other) == (old @accounts).get(other)
@@ -256,10 +385,11 @@ pub fn Directory.review(edit self, person: Id, day: Day) {
 }
 
 fn Directory.open(edit self, person: Id, username: Username, status: Status, day: Day) {
-  proved require not @is_taken(username, person)
+  proved require @can_give(username, person)
 
   @holders[username] = person
   @proposals.mark_used(username)
+  _ = @promises.swap_remove(person)
   @accounts[person] = Account { username, opened: day, status, since: day }
 }
 
@@ -317,15 +447,14 @@ fn is_due_for_deletion(account: Account, known: Records, day: Day, policy: Polic
 // Takes the name that the person was promised, or else the Go module's first proposal that's free.
 // One must be, unless it repeats itself.
 fn Directory.choose_username(edit self, person: Id, full_name: Str, day: Day) -> Username {
+  proved require @can_keep_promises(day) and not @accounts.has(person)
   claim if succeeds {
-    not @is_taken(result, person) and @is_released(result, person, day)
+    @can_give(result, person) and @is_released(result, person, day)
   }
 
-  claim identical(self, Directory { ..old self, proposals: @proposals, promises: @promises })
+  claim identical(self, Directory { ..old self, proposals: @proposals })
 
-  if @promises.swap_remove(person) is some(username) and @is_free(username, person, day) {
-    return username
-  }
+  if @promises.get(person) is some(username) { return username }
 
   stem = OldModule.propose_username(full_name, 0)
   if @proposals.first_unused(stem, name => @is_free(name, person, day)) is some(username) {

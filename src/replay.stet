@@ -5,7 +5,7 @@ part proofs/replay
 import ./accounts { Policy }
 import ./agenda { Agenda, Appointment }
 import ./changeover { Changeover, from_nothing }
-import ./directory { Account, Directory }
+import ./directory { Account, DeletedAccount, Directory }
 import ./notices { Day, Id, Notice }
 import ./old_module { Standing, Step, Username }
 import ./records
@@ -51,6 +51,10 @@ pub fn decide(
     }
   }
 
+  claim if succeeds {
+    rules.gives_names_back(arrivals, policy, result, changeover.day)
+  }
+
   claim every person: Id {
     every eve: Day {
       every day: Day {
@@ -67,6 +71,7 @@ pub fn decide(
   var replay = Replay.take_over(arrivals[..known], policy, changeover)
   for at, notice in arrivals[known..] {
     invariant replay.is_sound() and replay.heard == arrivals[..known + at]
+    invariant replay.is_between_days()
 
     // No day is decided until all of its notices are in.
     invariant replay.last_decided() < max(replay.last_heard(), changeover.day)
@@ -83,19 +88,20 @@ pub fn decide(
 fn Replay.take_over(known: [Notice], policy: Policy, changeover: Changeover) -> Replay {
   proved require notices.are_in_arrival_order(known)
   proved require every notice in known { notice.received <= changeover.day }
-  claim result.is_sound() and result.last_decided() < changeover.day
+  claim result.is_sound() and result.is_between_days() and result.last_decided() < changeover.day
   claim result.heard == known and result.directory.policy == policy
   claim result.first_day == changeover.day and result.inherited == changeover.past
 
   var replay = Replay { directory: Directory.new(policy), first_day: changeover.day }
   for at, notice in known {
-    invariant replay.is_sound() and replay.heard == known[..at]
+    invariant replay.is_sound() and replay.is_between_days() and replay.heard == known[..at]
 
     replay.receive(notice)
   }
 
   for at, step in changeover.past {
     invariant replay.is_sound() and replay.inherited == changeover.past[..at]
+    invariant replay.is_between_days()
     invariant every made in replay.decisions {
       any done in changeover.past[..at] { done.person == made.person and done.day == made.day }
     }
@@ -107,7 +113,9 @@ fn Replay.take_over(known: [Notice], policy: Policy, changeover: Changeover) -> 
 }
 
 fn Replay.receive(edit self, notice: Notice) {
-  proved require @is_sound() and @is_ready_for(notice.received)
+  proved require @is_sound() and @is_between_days() and @is_ready_for(notice.received)
+  claim @is_between_days()
+  claim @knows_deletions()
   claim @keeps_the_past()
   claim @mirrors_history()
   claim @looks_only_ahead()
@@ -129,6 +137,7 @@ fn Replay.receive(edit self, notice: Notice) {
 fn Replay.inherit(edit self, step: Step) {
   require @directory.people.has(step.person)
   proved require @is_sound() and step.day < @first_day and @last_heard() <= @first_day
+  proved require @is_between_days()
   proved require every made in @decisions {
     made.day < step.day or (made.day == step.day and made.person != step.person)
   }
@@ -142,6 +151,8 @@ fn Replay.inherit(edit self, step: Step) {
   claim @gave_only_free_names()
   claim @directory.policy == old @directory.policy
   claim @is_right_until_reviewed()
+  claim @knows_deletions() by { deletions_stay_known(old self, self, step.person, step.day) }
+  claim @is_between_days()
   claim @inherited == old @inherited + [step]
 
   Step { day, person, standing, .. } = step
@@ -168,28 +179,67 @@ fn Replay.inherit(edit self, step: Step) {
 
 fn Replay.review_before(edit self, end: Int) {
   proved require @is_sound() and @last_heard() <= end and @last_decided() < end
+  proved require @is_between_days()
   claim if succeeds { @is_sound() and @is_ready_for(end) and @heard == old @heard }
+  claim if succeeds { @is_between_days() }
   claim @directory.policy == old @directory.policy
 
-  while @agenda.next_day() is some(day) and day < end { @review_day(day) }
+  while @agenda.next_day() is some(day) and day < end {
+    invariant @is_sound() and @is_between_days() and @last_decided() < end and @heard == old @heard
+    invariant @directory.policy == old @directory.policy
+
+    @review_day(day)
+  }
 }
 
 // Keeps all of the appointments on the earliest day that has any.
 fn Replay.review_day(edit self, day: Day) {
+  proved require @is_sound() and @is_between_days() and @is_ready_for(day) and @first_day <= day
+  claim if succeeds {
+    @is_sound() and @is_ready_for(day + 1) and @heard == old @heard
+  }
+
+  claim if succeeds { @is_between_days() }
+  claim @directory.policy == old @directory.policy
+
+  @name_returners(day)
+  spec dawn = self
+  loop {
+    invariant @is_sound() and @is_during(day) and @continues(dawn, day)
+
+    if not @review_next(day) { break }
+  }
+
+  proof promises_were_kept(self, day)
+  proof names_came_back(dawn, self, day)
+}
+
+// Settles the usernames of those who come back on the day, before anybody is reviewed.
+fn Replay.name_returners(edit self, day: Day) {
+  proved require @is_sound() and @is_between_days() and @is_ready_for(day) and @first_day <= day
+  claim if succeeds { @is_sound() and @is_during(day) and @has_offered_names(day) }
+  claim identical(self, Replay { ..old self, directory: @directory })
+  claim @directory.policy == old @directory.policy
+
   returners = @agenda.people_through(day).filter(person => @directory.is_returning(person, day))
+  prove every person: Id {
+    if @directory.people.has(person) and @directory.is_returning(person, day) {
+      returners.has(person)
+    }
+  } by {
+    records_agree(self, person, day)
+    prove not @is_right(person, day)
+  }
+
   @directory.offer_last_usernames(returners, day)
 
   // On the day of a changeover, those who are left take their turns among the newcomers.
   if day != @first_day { @directory.offer_proposals(returners, day) }
-
-  loop {
-    if not @review_next(day + 1) { return }
-  }
 }
 
-// Keeps the earliest appointment. Returns false if there's none before `end`.
-fn Replay.review_next(edit self, end: Int) -> Bool {
-  proved require @is_sound() and @last_heard() <= end and @last_decided() < end
+// Keeps the day's next appointment. Returns false if there's none left.
+fn Replay.review_next(edit self, day: Day) -> Bool {
+  proved require @is_sound() and @is_during(day)
   claim if succeeds { @keeps_the_past() }
   claim if succeeds { @mirrors_history() }
   claim if succeeds { @looks_only_ahead() }
@@ -199,10 +249,13 @@ fn Replay.review_next(edit self, end: Int) -> Bool {
   claim if succeeds { @gave_only_free_names() }
   claim @directory.policy == old @directory.policy
   claim if succeeds { @is_right_until_reviewed() }
-  claim if succeeds { @last_decided() < end and @heard == old @heard }
-  claim if succeeds { result or @is_ready_for(end) }
+  claim if succeeds { @knows_deletions() }
+  claim if succeeds { @is_during(day) }
+  claim if succeeds { @continues(old self, day) }
+  claim if succeeds { result or @is_ready_for(day + 1) }
 
-  Appointment { day, person } = @agenda.take_before(end) else return false
+  Appointment { person, .. } = @agenda.take_before(day + 1) else return false
+  prove (old self).agenda.has(person, day)
   before: Account? = copy @directory.accounts.get(person)
   @directory.review(person, day)
   account: read Account? = @directory.accounts.get(person)
@@ -252,6 +305,8 @@ fn Replay.review_next(edit self, end: Int) -> Bool {
   } by {
     cases other_day <= day
   }
+
+  proof deletions_stay_known(old self, self, person, day)
 
   true
 }

@@ -192,6 +192,66 @@ pub spec fn is_retained_between(decisions: [Decision], person: Id, from: Int, en
   }
 }
 
+// Rule 12, for everybody from the first day on.
+pub spec fn gives_names_back(
+  arrivals: [Notice],
+  policy: Policy,
+  decisions: [Decision],
+  first_day: Day,
+) -> Bool {
+  opaque
+
+  every person: Id {
+    every day: Day {
+      day < first_day or gets_last_username(arrivals, policy, decisions, person, day)
+    }
+  }
+}
+
+// A new account has the username that its owner had on their last day with an account,
+// unless that's kept for somebody else.
+pub spec fn gets_last_username(
+  arrivals: [Notice],
+  policy: Policy,
+  decisions: [Decision],
+  person: Id,
+  day: Day,
+) -> Bool {
+  if account_on(decisions, person, day - 1) is none
+      and account_on(decisions, person, day) is some(account) {
+    every last: Int {
+      if last < day
+          and account_on(decisions, person, last) is some(had)
+          and every away in last + 1..day { account_on(decisions, person, away) is none } {
+        account.username == had.username or any other: Id {
+          other != person
+            and is_kept_for(arrivals, policy, decisions, other, had.username, last, day)
+        }
+      }
+    }
+  }
+}
+
+// The owner had the name on an earlier day. Either rule 3 still keeps it for them, or they had it
+// as late as the day `last`, and have it again today.
+pub spec fn is_kept_for(
+  arrivals: [Notice],
+  policy: Policy,
+  decisions: [Decision],
+  owner: Id,
+  username: Username,
+  last: Int,
+  day: Day,
+) -> Bool {
+  any earlier: Int {
+    earlier < day
+      and account_on(decisions, owner, earlier)?.username == username
+      and (day <= earlier + 1 + policy.waiting_days
+        or is_on_hold(arrivals, owner, day)
+        or (last <= earlier and account_on(decisions, owner, day)?.username == username))
+  }
+}
+
 // What each system gives a person at the end of the day.
 pub spec fn old_standing(steps: [Step], person: Id, day: Day) -> Standing? {
   claim result is none or any step in steps {

@@ -8,6 +8,7 @@ spec fn Replay.is_sound(self) -> Bool {
     and @knows_since_when()
     and @is_right_until_reviewed()
     and @remembers_owners()
+    and @knows_deletions()
     and @has_unique_names()
     and @gave_only_free_names()
 }
@@ -95,6 +96,34 @@ spec fn Replay.remembers_owners(self) -> Bool {
   }
 }
 
+// Each deletion that the directory knows of really happened, and it knows everybody's last.
+spec fn Replay.knows_deletions(self) -> Bool {
+  opaque
+
+  every person: Id {
+    (@directory.accounts.has(person) or @knows_last_deletion(person)) and every username: Username {
+      every day: Day {
+        if @directory.has_deleted(person, username, day) { @had_until(person, username, day) }
+      }
+    }
+  }
+}
+
+spec fn Replay.had_until(self, person: Id, username: Username, day: Day) -> Bool {
+  day <= @last_decided()
+    and @directory.people.has(person)
+    and account_on(@decisions, person, day - 1)?.username == username
+}
+
+spec fn Replay.knows_last_deletion(self, person: Id) -> Bool {
+  match @directory.last_deleted.get(person) {
+    some(last) => @had_until(person, last.username, last.day) and every day: Int {
+      day < last.day or account_on(@decisions, person, day) is none
+    }
+    none => every day: Int { account_on(@decisions, person, day) is none }
+  }
+}
+
 spec fn Replay.has_unique_names(self) -> Bool {
   every person: Id {
     every day: Day {
@@ -119,6 +148,56 @@ spec fn Replay.is_ready_for(self, day: Int) -> Bool {
       if @agenda.has(person, due) { day <= due }
     }
   }
+}
+
+// No day is half decided. Only then is it known who got a name that several returners wanted.
+spec fn Replay.is_between_days(self) -> Bool {
+  @directory.promises.is_empty()
+    and rules.gives_names_back(@heard, @directory.policy, @decisions, @first_day)
+    and every person: Id {
+      every due: Day {
+        if @agenda.has(person, due) { @last_decided() < due }
+      }
+    }
+}
+
+// Every earlier day is finished, and no later one is begun.
+spec fn Replay.is_during(self, day: Day) -> Bool {
+  @last_heard() <= day
+    and @last_decided() <= day
+    and @first_day <= day
+    and @directory.can_keep_promises(day)
+    and every person: Id {
+      every due: Day {
+        if @agenda.has(person, due) { day <= due }
+      }
+    }
+}
+
+spec fn Replay.has_offered_names(self, day: Day) -> Bool {
+  every person: Id {
+    if not @directory.accounts.has(person) and @directory.is_engaged(person, day) {
+      @directory.has_offered(person, day)
+    }
+  }
+}
+
+// The day's reviews since `before` leave the past alone, and take no name from anybody engaged.
+spec fn Replay.continues(self, before: Replay, day: Day) -> Bool {
+  @heard == before.heard
+    and @directory.policy == before.directory.policy
+    and identical(@directory.people, before.directory.people)
+    and every person: Id {
+      every earlier: Int {
+        day <= earlier
+          or account_on(@decisions, person, earlier)
+            == account_on(before.decisions, person, earlier)
+      }
+        and if @directory.is_engaged(person, day)
+            and before.directory.name_of(person) is some(name) {
+              @directory.name_of(person) == name
+            }
+    }
 }
 
 proof fn one_more_notice(heard: [Notice], notice: Notice) {
@@ -198,6 +277,167 @@ proof fn name_was_free(replay: Replay, person: Id, username: Username, day: Day)
       }
     }
   }
+}
+
+// Whoever is promised a name is engaged, so they have an account by the end of the day.
+proof fn promises_were_kept(dusk: Replay, day: Day) {
+  require dusk.mirrors_history(), dusk.is_right_until_reviewed()
+  require dusk.is_during(day), dusk.is_ready_for(day + 1)
+  claim dusk.directory.promises.is_empty()
+
+  prove every person: Id { not dusk.directory.promises.has(person) } by {
+    if dusk.directory.people.has(person) { records_agree(dusk, person, day) }
+    prove dusk.is_right(person, day)
+  }
+}
+
+// `dawn` is the replay once the day's names are offered, and `dusk` is after its last review.
+proof fn names_came_back(dawn: Replay, dusk: Replay, day: Day) {
+  require dawn.mirrors_history(), dawn.knows_deletions(), dawn.has_offered_names(day)
+  require dawn.is_during(day), dawn.last_decided() < day
+  require rules.gives_names_back(dawn.heard, dawn.directory.policy, dawn.decisions, dawn.first_day)
+  require dusk.mirrors_history(), dusk.is_right_until_reviewed(), dusk.continues(dawn, day)
+  require dusk.is_ready_for(day + 1), dusk.directory.promises.is_empty()
+  require dusk.first_day == dawn.first_day
+  claim rules.gives_names_back(dusk.heard, dusk.directory.policy, dusk.decisions, dusk.first_day)
+
+  prove every person: Id {
+    every other_day: Day {
+      other_day < dusk.first_day
+        or rules.gets_last_username(
+          dusk.heard, dusk.directory.policy, dusk.decisions, person, other_day,
+        )
+    }
+  } by {
+    if other_day == day {
+      name_came_back(dawn, dusk, person, day)
+    } else if dusk.first_day <= other_day < day {
+      past_return_stands(
+        dusk.heard, dusk.directory.policy, dawn.decisions, dusk.decisions, person, other_day,
+      )
+    }
+  }
+}
+
+proof fn past_return_stands(
+  arrivals: [Notice],
+  policy: Policy,
+  before: [Decision],
+  after: [Decision],
+  person: Id,
+  day: Day,
+) {
+  require rules.gets_last_username(arrivals, policy, before, person, day)
+  require every anybody: Id {
+    every earlier: Int {
+      day < earlier or account_on(after, anybody, earlier) == account_on(before, anybody, earlier)
+    }
+  }
+
+  claim rules.gets_last_username(arrivals, policy, after, person, day)
+}
+
+proof fn name_came_back(dawn: Replay, dusk: Replay, person: Id, day: Day) {
+  require dawn.mirrors_history(), dawn.knows_deletions(), dawn.has_offered_names(day)
+  require dawn.is_during(day), dawn.last_decided() < day
+  require dusk.mirrors_history(), dusk.is_right(person, day), dusk.continues(dawn, day)
+  require dusk.last_decided() <= day, dusk.directory.promises.is_empty()
+  claim rules.gets_last_username(dusk.heard, dusk.directory.policy, dusk.decisions, person, day)
+
+  if account_on(dusk.decisions, person, day - 1) is none
+      and account_on(dusk.decisions, person, day) is some(account)
+      and dawn.directory.last_deleted.get(person) is some(last) {
+    prove dawn.knows_last_deletion(person)
+    records_agree(dawn, person, day)
+    prove dawn.directory.has_offered(person, day)
+    if account.username != last.username { name_was_kept(dawn, dusk, person, last, day) }
+  }
+}
+
+// Each reason for not promising a name is one that the rule allows.
+proof fn name_was_kept(dawn: Replay, dusk: Replay, person: Id, last: DeletedAccount, day: Day) {
+  require dawn.mirrors_history(), dawn.knows_deletions(), dawn.directory.has_offered(person, day)
+  require dawn.is_during(day), dawn.last_decided() < day
+  require dusk.mirrors_history(), dusk.continues(dawn, day)
+  require dusk.last_decided() <= day, dusk.directory.promises.is_empty()
+  require dawn.directory.last_deleted.get(person) == last,
+    dawn.directory.name_of(person) != last.username
+
+  spec policy = dusk.directory.policy
+  claim any other: Id {
+    other != person
+      and rules.is_kept_for(
+        dusk.heard,
+        policy,
+        dusk.decisions,
+        other,
+        last.username,
+        last.day - 1,
+        day,
+      )
+  }
+
+  prove every other: Id {
+    if dawn.directory.has_claim_to(other, last) {
+      rules.is_kept_for(dusk.heard, policy, dusk.decisions, other, last.username, last.day - 1, day)
+    }
+  } by {
+    if dawn.directory.accounts.has(other) {
+      prove account_on(dusk.decisions, other, day - 1)?.username == last.username
+    } else if dawn.directory.last_deleted.get(other) is some(theirs) {
+      prove dawn.knows_last_deletion(other)
+      prove account_on(dusk.decisions, other, theirs.day - 1)?.username == last.username
+      prove dusk.directory.name_of(other) == last.username
+      prove account_on(dusk.decisions, other, day)?.username == last.username
+    }
+  }
+
+  prove every other: Id {
+    every deleted: Day {
+      if dawn.directory.has_deleted(other, last.username, deleted) {
+        rules.is_kept_for(
+          dusk.heard,
+          policy,
+          dusk.decisions,
+          other,
+          last.username,
+          last.day - 1,
+          day,
+        )
+          or (deleted + policy.waiting_days < day
+            and dawn.directory.people.get(other) is some(known)
+            and known.every_hold_ended_before(day))
+      }
+    }
+  } by {
+    prove dawn.had_until(other, last.username, deleted)
+    records_agree(dawn, other, day)
+    prove account_on(dusk.decisions, other, deleted - 1)?.username == last.username
+  }
+}
+
+// Only the person's account may have changed, and if it has, there's one more decision to show it.
+proof fn deletions_stay_known(before: Replay, after: Replay, person: Id, day: Day) {
+  spec account = after.directory.accounts.get(person)
+
+  require before.knows_deletions(), before.last_decided() <= day
+  require account_on(before.decisions, person, day - 1) == before.directory.accounts.get(person)
+  require after.directory.notes_deletion(before.directory, person, day)
+  require identical(after.directory.people, before.directory.people)
+  require after.directory.people.has(person)
+  require every other: Id {
+    other == person or after.directory.accounts.get(other) == before.directory.accounts.get(other)
+  }
+
+  require if account == before.directory.accounts.get(person) {
+    after.decisions == before.decisions
+  } else {
+    after.decisions == before.decisions + [Decision { day, person, account }]
+  }
+
+  claim after.knows_deletions()
+
+  one_more_decision(before.decisions, Decision { day, person, account })
 }
 
 proof fn name_lasts(
