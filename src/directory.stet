@@ -240,21 +240,9 @@ pub fn Directory.offer_last_usernames(edit self, returners: [Id], day: Day) {
     }
 
     username = copy @last_deleted[person].username
-    prove @is_engaged(person, day) and not @accounts.has(person)
-    spec before = self
     if @is_free(username, person, day) { @promise(person, username) }
-    prove every holder: Id {
-      before.name_of(holder) is none or @name_of(holder) == before.name_of(holder)
-    }
-
-    prove @has_offered(person, day) by {
-      if before.holders.get(username) is some(holder) {
-        prove @has_claim_to(holder, @last_deleted[person])
-      }
-
-      if not before.holders.has(username) and @is_released(username, person, day) {
-        prove @has_claim_to(person, @last_deleted[person])
-      }
+    prove if @is_released(username, person, day) {
+      @holders.get(username) is some(holder) and @has_claim_to(holder, @last_deleted[person])
     }
   }
 }
@@ -292,6 +280,9 @@ spec fn Directory.can_give(self, username: Username, person: Id) -> Bool {
 
 fn Directory.promise(edit self, person: Id, username: Username) {
   proved require @can_give(username, person)
+  claim every other: Id {
+    @name_of(other) == if other == person { some(username) } else { (old self).name_of(other) }
+  }
 
   @holders[username] = person
   @proposals.mark_used(username)

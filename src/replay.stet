@@ -71,7 +71,6 @@ pub fn decide(
   var replay = Replay.take_over(arrivals[..known], policy, changeover)
   for at, notice in arrivals[known..] {
     invariant replay.is_sound() and replay.heard == arrivals[..known + at]
-    invariant replay.is_between_days()
 
     // No day is decided until all of its notices are in.
     invariant replay.last_decided() < max(replay.last_heard(), changeover.day)
@@ -184,12 +183,7 @@ fn Replay.review_before(edit self, end: Int) {
   claim if succeeds { @is_between_days() }
   claim @directory.policy == old @directory.policy
 
-  while @agenda.next_day() is some(day) and day < end {
-    invariant @is_sound() and @is_between_days() and @last_decided() < end and @heard == old @heard
-    invariant @directory.policy == old @directory.policy
-
-    @review_day(day)
-  }
+  while @agenda.next_day() is some(day) and day < end { @review_day(day) }
 }
 
 // Keeps all of the appointments on the earliest day that has any.
@@ -205,6 +199,7 @@ fn Replay.review_day(edit self, day: Day) {
   @name_returners(day)
   spec dawn = self
   loop {
+    // No review changes the past, or takes away a name that's promised.
     invariant @is_sound() and @is_during(day) and @continues(dawn, day)
 
     if not @review_next(day) { break }

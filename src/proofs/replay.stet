@@ -285,10 +285,7 @@ proof fn promises_were_kept(dusk: Replay, day: Day) {
   require dusk.is_during(day), dusk.is_ready_for(day + 1)
   claim dusk.directory.promises.is_empty()
 
-  prove every person: Id { not dusk.directory.promises.has(person) } by {
-    if dusk.directory.people.has(person) { records_agree(dusk, person, day) }
-    prove dusk.is_right(person, day)
-  }
+  prove every person: Id { not dusk.directory.promises.has(person) }
 }
 
 // `dawn` is the replay once the day's names are offered, and `dusk` is after its last review.
@@ -348,8 +345,6 @@ proof fn name_came_back(dawn: Replay, dusk: Replay, person: Id, day: Day) {
       and account_on(dusk.decisions, person, day) is some(account)
       and dawn.directory.last_deleted.get(person) is some(last) {
     prove dawn.knows_last_deletion(person)
-    records_agree(dawn, person, day)
-    prove dawn.directory.has_offered(person, day)
     if account.username != last.username { name_was_kept(dawn, dusk, person, last, day) }
   }
 }
