@@ -43,12 +43,15 @@ The report gives the strongest reason, and among equals the person who had the n
 
 An account is *active*, *suspended*, or *retained*, which means closed but kept. It's retained for 90 days, or longer if its owner is due back or on hold, and then deleted. Its username is reserved for the 180 days after that, and during any hold. NOTES.md has the finer rules.
 
+Somebody who comes back after deletion gets a new account with their last username, however long they were away. **That name isn't reserved for them any longer than usual, so they can lose it.** If somebody else has it by then, or it's waiting or on hold for somebody else, they get the first free proposal. Returners are named before the newcomers of the same day, and a name that several of them want goes to whoever had it last.
+
 ## Taking over on a date
 By themselves, the new rules start from no accounts. With `--changeover DATE`, the old module is in charge through the *eve*, the day before DATE, and its accounts at the end of each of those days are the real history. The new rules decide everybody on DATE, in the order that they were first heard of, from every notice received so far.
 - Every account that exists on the eve is inherited, with its username.
 - One that's retained counts as closed from the first day of that run of retained days. One that was wrongly left active or suspended is closed on DATE.
 - A name whose account the old module deleted is reserved like any other.
 - Somebody who is engaged on DATE, and whose account was deleted, gets a new one with their last username, if that's free for them. If it's free for several who want it, whoever had it last gets it. After that, every other new account gets the first free proposal.
+- Somebody who comes back after DATE is like any other returner, even if their last username was the old module's.
 
 `decide` then lists only the changes from DATE on. `compare` sets the old module, carrying on as if nothing had happened, against the changeover, so it lists no earlier day. In judging former owners, the new rules' accounts before DATE are the old module's.
 
@@ -100,6 +103,8 @@ These hold of all the decisions that `decide`, `compare` and `plan` work from, f
 6. Both systems are given the same notices and policy. The runs of days that are found cover every day on which the two give somebody a different status or username, and no other day, and say what each gives.
 7. A difference only names a former owner whom the old module really gave that name, on an earlier day. Where the two systems don't give the person the same username, it names one exactly when one had a reason on the day that the old module gave the name out. The reason is true and the strongest, and of those who have it, the one named had the name last.
 
+So does rule 12, from the day of any changeover on. A new account has the username that its owner had on their last day with an account, in either system. The only exceptions are that somebody else had that name the day before, that it's waiting or on hold for somebody else, or that somebody who had it later gets it that day.
+
 So do rules 9 to 11, for a changeover on any day.
 - Whoever has an account on the eve keeps it and its username until the new rules delete it.
 - On each earlier day, everybody has the username and status that the old module left them with. So 3 counts the names that it gave and deleted, 4 counts the days that it retained that account, and `compare` lists no earlier day.
@@ -116,7 +121,8 @@ The proofs start from notices that have been read, and stop before printing. The
 
 ## What's only tested
 - That runs finish, that an account gets the first free name, and that namesakes choose in turn. These are compared, day by day, with a slow model on generated notices.
-- Who gets their last username back at a changeover, the order of the plan, and its notes. These have slow models too.
+- Which name a returner gets if they can't have their last, the order of the plan, and its notes. These have slow models too.
+- Rule 13, that usernames never change an account's days. Generated notices are decided with shared names and with different ones. The days themselves are proved, by 1, 2 and 4.
 - That no day is listed twice, the order of the list, and the old module's reason for each difference.
 - That full names with the same first proposal get the same later ones, which the search for the first free name relies on.
 - Reading the options and their defaults, reading CSV, and printing.
@@ -132,4 +138,6 @@ The proofs start from notices that have been read, and stop before printing. The
 
 The old module tries every earlier namesake's username for each newcomer, so its time grows with the square of the number who compete for one. All names with no Latin letters compete for `user`: 15,000 of those take half a second in `decide`, but about 17 seconds in `compare`. The new rules only go through the names that are reserved. Their time does grow with the square of one person's records, and 20,000 of those take about 3 seconds. Looking for former owners grows with the square of the number who have had one name, and 15,000 in turn take 2 to 4 seconds.
 
-With a changeover, `decide` and `plan` run the old module too, so those 100,000 careers take them 8 or 9 seconds, where `decide` otherwise takes 4. Settling last usernames can grow with the square of the number who want the same one back: 15,000 take about 15 seconds if it's free for none of them.
+With a changeover, `decide` and `plan` run the old module too, so those 100,000 careers take them 8 or 9 seconds, where `decide` otherwise takes 4.
+
+With or without one, settling last usernames can grow with the square of the number who want the same one back: 15,000 take about 15 seconds if it's free for none of them.
