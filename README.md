@@ -94,30 +94,29 @@ Of a record's notices, the one that was written last counts. Notices have no tim
 They change no account, and neither standard output nor the exit code. `--until` hides none, and a refused file gives only its error.
 
 ## What's proved
-These hold of all the decisions that `decide`, `compare` and `plan` work from, for any notices and policy, for every person on every day, and whatever usernames Go proposes. A day is judged by the notices received by then. With a changeover, 1 to 4 hold from its day on. src/rules.stet states them, with the numbers that they have in NOTES.md.
+These rules are proved for every person and day, for any notices and policy, and whatever usernames Go proposes. A day is judged by the notices received by then. src/rules.stet states them, with the numbers that they have in NOTES.md.
 1. An account is active exactly when an engagement covers the day and no suspension applies. It's suspended exactly when both do. Otherwise it's retained, or there's none.
 2. Somebody who has an account keeps that same account and username until it's deleted, so a returning person gets a retained one back. A new one is opened only for somebody who is engaged and has none.
 3. No two people have the same username on a day, and nobody is given one while it's waiting or on hold for somebody else who had it.
 4. An account is deleted on the first day that it has been retained for the whole retention, every engagement has been over for that long, and every hold is over. It's never deleted sooner.
 5. A notice affects only its own person's record, and never replaces one that was written later.
-6. Both systems are given the same notices and policy. The runs of days that are found cover every day on which the two give somebody a different status or username, and no other day, and say what each gives.
-7. A difference only names a former owner whom the old module really gave that name, on an earlier day. Where the two systems don't give the person the same username, it names one exactly when one had a reason on the day that the old module gave the name out. The reason is true and the strongest, and of those who have it, the one named had the name last.
+6. `compare` gives both systems the same notices and policy. It finds every day on which they give somebody a different status or username, and no other day, and says what each gives.
+7. Where the old module gives somebody a username and the new rules don't give them that same one, `compare` names a former owner exactly when one had a reason on the day that the name was given out. That owner really had it from the old module. The reason is true and the strongest, and among equals the one named had the name last.
+8. Every withdrawal that cancels nothing is found, once and in the file's order, and no other notice is. Turning those into warnings with line numbers is only tested.
+9. Whoever has an account on the eve of a changeover keeps it and its username until the new rules delete it.
+10. At the end of each day before a changeover, everybody has the username and status that the old module left them with, so `compare` lists none of those days. Rules 1 to 4 and 12 hold from the day of the changeover on.
+11. The plan lists everybody whose username or status at the end of that day differs from the eve's, once, with what they had and what they get. It lists nobody else.
+12. Somebody who comes back after deletion gets their last username. The only exceptions are that somebody else had it the day before, that it's waiting or on hold for somebody else, or that somebody who had it later gets it that day.
 
-So does rule 12, from the day of any changeover on. A new account has the username that its owner had on their last day with an account, in either system. The only exceptions are that somebody else had that name the day before, that it's waiting or on hold for somebody else, or that somebody who had it later gets it that day.
-
-So do rules 9 to 11, for a changeover on any day.
-- Whoever has an account on the eve keeps it and its username until the new rules delete it.
-- On each earlier day, everybody has the username and status that the old module left them with. So 3 counts the names that it gave and deleted, 4 counts the days that it retained that account, and `compare` lists no earlier day.
-- The plan lists everybody whose username or status at the end of the day differs from the eve's, once, with what they had and what they get. It lists nobody else.
+**The old module's accounts only count with `--changeover`, and only up to the eve.** Rules 3, 4 and 12 then count the names that it gave and deleted, and the days that it retained an account. Without the option, they count only the accounts that the new rules opened, so a name that somebody really had from the old module isn't protected. Rule 3 never takes a name back, even one that the old module gave out during somebody else's hold.
 
 These are proved of one function each. Passing their answers along is only tested.
-- Cutting the runs off for `--until` keeps every day up to and including that one, and no later day.
-- The last change, where `--each-day` ends an "onward" run, is the latest of either system's.
-- A label fits the two statuses, as in the table above, and a plan's action fits its row.
-- Given a file's notices, src/withdrawals.stet finds every withdrawal that cancels nothing and no other notice, each once and in the file's order. That's rule 8 of NOTES.md. The warnings' line numbers and printing are only tested.
+- `--until` keeps every day up to and including that one, and no later day.
+- Without it, `--each-day` ends an "onward" run on the last day that either system changes an account.
+- A difference's label fits the two statuses, as in the table above, and a plan's action fits its row.
 - The name that's sent to Go for proposals is from an engagement that covers the day.
 
-The proofs start from notices that have been read, and stop before printing. They're about runs that finish: they don't rule out a panic or an endless loop, and a run ends with an error if Go proposes no free name.
+The proofs start from notices and options that have been read, and stop before printing. They're about runs that finish: they don't rule out a panic or an endless loop, and a run ends with an error if Go proposes no free name.
 
 ## What's only tested
 - That runs finish, that an account gets the first free name, and that namesakes choose in turn. These are compared, day by day, with a slow model on generated notices.
@@ -125,7 +124,7 @@ The proofs start from notices that have been read, and stop before printing. The
 - Rule 13, that usernames never change an account's days. Generated notices are decided with shared names and with different ones. The days themselves are proved, by 1, 2 and 4.
 - That no day is listed twice, the order of the list, and the old module's reason for each difference.
 - That full names with the same first proposal get the same later ones, which the search for the first free name relies on.
-- Reading the options and their defaults, reading CSV, and printing.
+- Reading the options and their defaults, reading CSV, handing those to the proved code, and printing.
 - The invented careers, the Go module, and passing values to and from it.
 
 ## What's checked at run time
