@@ -30,3 +30,50 @@ Each of these follows the written rules, but could hurt somebody. All have the d
 5. **A returner's changed name can hide a reuse.** ann leaves as Jo Brown, and returns after deletion as Jo Smith. The old module calls her jsmith, and the new rules jbrown. She's deleted again, and then put on hold. After the waiting period both systems give bob jsmith, so `compare` has no line for him, though he has her real name during her hold. This is the unreported reuse that README.md warns of.
 6. **A second copy of an offer undoes a withdrawal that was written on the same day.** The offer and then its withdrawal are written and received on 2026-01-02, and the offer arrives again on 2026-01-05. The account is opened, with no warning.
 7. **Two stray quotes silently swallow the notices between them.** If one row's name is `"Jo Smith` and a later row's is `Al Wu"`, that's valid CSV for one long name. jo became jwu, her suspension on the row between was ignored, and al got no account. Should a name with a line break be refused?
+
+## 2027-01-08, second review, of a8eb2c8
+I looked where the first review didn't, and found no wrong account, wrong day or lost data. There's one more slow case, and a small fault in `compare`'s table.
+
+### What I tried
+- 3,000 random files, about half with a changeover, each compared with variations of itself. `compare`'s table agreed with `--each-day`, and its totals with its rows. Its answers held when I dropped the notices received after `--until`, gave every row twice, reordered the days and columns, or moved all dates by up to 7,900 years. The longest waiting period changed only usernames in `decide`.
+- Empty, repeated, misplaced and extreme options. Links, named pipes, odd file names, closed standard streams, a file replaced during a run, and eight runs at once.
+- Ids that look like numbers or formulas, names with titles, suffixes and mixed scripts, and words such as `null` for a last day.
+- The Go half missing or cut short, which exits with 2. Killing its process during a run gives a panic and exit 101, which README.md doesn't list, but no partial answer.
+- A daily feed of 1.2 million notices (4 s in `compare`), 500 people with 1,000 shifts each (17 s), and 400,000 invented careers (136 s, which fits README.md's warning about the old module).
+
+### Bug 1: `decide` takes minutes when a few namesakes have each been deleted many times
+This takes casual staff with a record for each shift, and a retention that's shorter than the gaps between shifts. Here 100 of them work every third day for eight years, and then 2,000 people join. All compete for `user`:
+
+    python3 - > tmp/shifts.csv <<'END'
+    from datetime import date, timedelta
+    *shifts, joins = [date(2018, 1, 1) + timedelta(3 * n) for n in range(1001)]
+    print("received,written,person,record,kind,first,last,name")
+    for n in range(100):
+      for d in shifts: print(f"{d},{d},a{n},S{d},engagement,{d},{d},李明")
+    for n in range(2000): print(f"{joins},{joins},b{n},E,engagement,{joins},,李明")
+    END
+    tmp/main decide tmp/shifts.csv --retention-days 0
+
+It should take a few seconds, as it does if the 2,000 are all called Al Wu (2.3 s), or with the default retention (1.1 s). It took 171 s. Half as many shifts took 47 s, and a quarter 10 s. Unlike in the first review's case, only 100 names are waiting. README.md gives 3 seconds for 20,000 records of one person, and nobody here has more than 1,000.
+
+### Bug 2, small: `compare` splits one run of days into identical lines
+
+    received,written,person,record,kind,first,last,name
+    2025-01-01,2025-01-01,jo,C1,engagement,2025-01-01,2025-01-31,Jo Smith
+    2025-06-01,2025-06-01,jo,C2,engagement,2025-06-01,2025-06-30,Jo Smith
+    2025-06-02,2025-06-02,jo,C3,engagement,2025-07-01,,Jo Smith
+
+There should be one line, from 2025-06-01 onward. README.md promises "a line for each run of days", and NOTES.md says that only the end of a day is compared. It printed two, though no account, label or reason changes on 2025-07-01. Each further back-to-back contract adds another. The days and totals are right.
+
+    jo      2025-06-01  2025-06-30  jsmith2 active  jsmith active  other username
+    jo      2025-07-01  onward      jsmith2 active  jsmith active  other username
+
+### For the owner to decide
+These follow the written rules too, with the default periods. None gives a warning.
+
+8. **One slip in a leaver's notice keeps their account active for ever, and `plan` turns it back on.** jo's E1 was written on 2026-06-01, with no end. The notice that ends it on 2027-01-05 arrives that day, but is dated 2026-01-05, so it's ignored as out of date. The old module closes her account, and `plan --changeover 2027-02-01` says `activate`. Ending E1 as `e1` does the like, and `compare` then calls the leaver "locked out". Should ignored notices be warned of?
+9. **A suspension or hold with a mistyped person id does nothing.** jo is suspended as `Jo`, and stays active. Put on hold as `Jo`, she's deleted as usual. Both times `compare` says "No differences for 2 people." Should one for somebody with no engagement be warned of, as a mistyped withdrawal is?
+10. **A renewal that reuses its record id locks somebody out of their current job.** jo's C1 runs from January to June 2026. On 2026-05-01, C1 is sent again for July to December. Her account is closed for May and June. Both systems do that, so `compare` finds no differences.
+11. **`plan` doesn't mention an account that was deleted during its owner's hold.** jo is on hold from 2025-12-20, with no end, and works in January 2026. The old module deletes her account on 2026-05-02, and `plan --changeover 2026-06-01` says "Nothing to change." Plain `compare` does show it.
+12. **Nothing reports a name that was given away during a hold that arrived late.** ann's jsmith is deleted on 2025-05-02. She's on hold from 2025-12-20, but that arrives on 2026-01-05, and bob got jsmith on 2026-01-01. He keeps it, and `compare` finds no differences.
+13. **The new rules give out role names.** Sam Ales gets `sales`, and Rita Oot gets `root`. NOTES.md says so, and the owner has chosen to keep the proposals. Should there be a list of names to skip?
