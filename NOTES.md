@@ -1,9 +1,7 @@
 # Notes
 
 ## Open questions about the spec
-- **What does a returner get if their last username is now somebody else's?** The ticket "Give returners their own username back" says that they always get it. But once its waiting period is over it can be given away, and rule 3 then protects the other person. Rule 3 wins, so the returner gets the first free proposal. Always giving it back would mean reserving names for ever, which the ticket rules out.
-- **Who gets a username that two returners want on the same day?** The ticket doesn't say. It goes to whoever had it last, as on the day of a changeover.
-- **Does a returner who can't have their last username still choose before a newcomer?** The ticket says that a returner's username is settled first, so they do, except on the day of a changeover, which it leaves as it was.
+None.
 
 ## Rules that must always hold
 1. My account is active exactly when an engagement covers the day and no suspension applies.
@@ -32,6 +30,8 @@
 - Proposals are for the name on an engagement that covers the account's first day. Of several, it's the one that was heard of first.
 - An account keeps its username even if its owner's name changes.
 - Somebody who returns after deletion gets a new account. Their last username is that of their most recently deleted account, whichever system gave it, however long ago, and even if their own name has changed. If they can't have it, they get the first free proposal, and not an earlier username. Their own waiting period or hold doesn't keep a name from them, and being due back doesn't reserve it.
+- A last username can be given away once its waiting period is over. Rule 3 then protects its new owner, and the returner gets the first free proposal.
+- A username that several returners want on the same day goes to whoever had it last.
 - Of those who start on one day, returners get their last usernames first. Then returners who couldn't have theirs take proposals, and then newcomers do, each in the order that they were first heard of. On the day of a changeover, those last two groups take their turns together.
 - Two accounts with the same username and status count as the same, even if one was deleted and opened again. The days on which it was missing are listed.
 - Somebody has a name from the old module on a day if they have it at the end of that day. So their last day with it is the day before its deletion, and an account that's opened and deleted within one day makes nobody a former owner.

@@ -93,6 +93,13 @@ Of a record's notices, the one that was written last counts. Notices have no tim
 
 They change no account, and neither standard output nor the exit code. `--until` hides none, and a refused file gives only its error.
 
+## Limits
+- An out-of-date notice is ignored without a warning, even if its date was a slip. A mistyped record id makes another record, so check each `activate` in a plan.
+- A renewal needs its own record id. An offer that's sent again undoes a withdrawal written on the same day.
+- A changeover takes the old module's deletions and handovers as they happened, even during a hold or an engagement. Run `compare` without it first, to see those.
+- A name that was given away before a late hold arrived isn't reported.
+- Nothing keeps back a name such as root.
+
 ## What's proved
 These rules are proved for every person and day, for any notices and policy, and whatever usernames Go proposes. A day is judged by the notices received by then. src/rules.stet states them, with the numbers that they have in NOTES.md.
 1. An account is active exactly when an engagement covers the day and no suspension applies. It's suspended exactly when both do. Otherwise it's retained, or there's none.
