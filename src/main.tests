@@ -342,6 +342,51 @@ test "input that can't be read ends the command with 2" with scenarios {
   })
 }
 
+const header_with_note = header.replace("\n", ",note\n")
+
+test "stray quotes that would swallow a notice are refused" with scenarios {
+  command = each("decide -", "compare -", "plan - --changeover 2026-02-01")
+  input = each(
+    header + """
+      2026-01-02,2026-01-02,jo,E1,engagement,2026-01-05,,"Jo Smith
+      2026-01-03,2026-01-03,jo,S1,suspension,2026-01-05,,
+      2026-01-04,2026-01-04,al,E1,engagement,2026-01-05,,Al Wu"
+
+      """,
+    header_with_note + """
+      2026-01-02,2026-01-02,jo,E1,engagement,2026-01-05,,Jo Smith,"agency
+      2026-01-03,2026-01-03,jo,S1,suspension,2026-01-05,,,urgent"
+
+      """,
+  )
+  with_tool(() => {
+    expect run_command(command, input: input) == CommandResult {
+      exit_code: 2,
+      stderr: "joiners: line 2: a cell has a line break: check its quotes\n",
+    }
+  })
+}
+
+test "other quoting and CRLF line endings are read" with scenarios {
+  input = header_with_note + """
+    2026-01-02,2026-01-02,jo,E1,engagement,2026-01-05,,"Jo ""JJ"" Smith","agency, then staff"
+    2026-01-03,2026-01-03,jo,S1,suspension,2026-01-06,,,""
+    2026-01-04,2026-01-04,al,E1,engagement,2026-01-05,,"Al Wu",
+
+    """
+  with_tool(() => {
+    expect run_command("decide -", input: input.replace("\n", "\r\n")) == CommandResult {
+      stdout: """
+        DAY         PERSON  USERNAME  ACCOUNT
+        2026-01-05  jo      jsmith    active (new)
+        2026-01-05  al      awu       active (new)
+        2026-01-06  jo      jsmith    suspended
+
+        """,
+    }
+  })
+}
+
 test "a withdrawal with a mistyped record id is warned of" with scenarios {
   input = header + """
     2026-01-05,2026-01-05,jo,E1,engagement,2026-02-02,,Jo Smith
