@@ -58,3 +58,51 @@ test "what's written reads back the same" (drawn: List<Drawn>) {
   arrivals = arrivals_of(drawn)
   expect parse(format(arrivals)).arrivals == arrivals
 }
+
+// The people whose notices are read, or else why the file is refused.
+fn outcome(rows: [List<Text>], blank_lines: Size, ending: Str) -> Text {
+  text = rows.map(cells => ending.repeat(blank_lines) + cells.join(",") + ending).join("")
+  contents = parse(text) catch e { return "{e}" }
+  contents.arrivals.map(notice => "{notice.person}").join(" ")
+}
+
+// A header and three notices, with an extra column at each end.
+const sheet = [
+  "office,received,written,person,record,kind,first,last,name,note",
+  "north,2026-01-01,2026-01-01,ann,E,engagement,2026-01-01,,Ann Wu,agency",
+  "north,2026-01-02,2026-01-02,bob,S,suspension,2026-01-02,,,",
+  "south,2026-01-03,2026-01-03,cy,E,withdrawal,,,,urgent",
+].map(line => line.split(',').map(cell => "{cell}"))
+
+test "wherever a pair of quotes falls, no row is read as part of another" {
+  (blank_lines, ending) = (each(0, 2), each("\n", "\r\n"))
+  opening_row = each(0..sheet.size)
+  line = (opening_row + 1) * (blank_lines + 1)
+  for opening_column, cell in sheet[opening_row] {
+    var rows = copy sheet
+    rows[opening_row][opening_column] = "\"{cell}\""
+    expect outcome(rows, blank_lines, ending) == "ann bob cy"
+
+    for closing_row in opening_row + 1..sheet.size {
+      for closing_column in 0..sheet[closing_row].size {
+        rows = copy sheet
+        rows[opening_row][opening_column] = "\"{cell}"
+        rows[closing_row][closing_column] += "\""
+        expect outcome(rows, blank_lines, ending)
+          == "line {line}: a cell has a line break: check its quotes"
+      }
+    }
+  }
+}
+
+test "any line break in any cell is refused, with the line where its row starts" {
+  broken = each("\"a\nb\"", "\"a\r\nb\"", "\"a\rb\"", "\"\n\"", "a\rb")
+  ending = each("\n", "\r\n")
+  for row, cells in sheet {
+    for column in 0..cells.size {
+      var rows = copy sheet
+      rows[row][column] = broken
+      expect outcome(rows, 0, ending) == "line {row + 1}: a cell has a line break: check its quotes"
+    }
+  }
+}
