@@ -94,6 +94,7 @@ Of a record's notices, the one that was written last counts. Notices have no tim
 They change no account, and neither standard output nor the exit code. `--until` hides none, and a refused file gives only its error.
 
 ## Limits
+- No cell may have a line break (CR or LF), even in quotes, in the header or in an extra column. Such a file is refused, with the line where that row starts. Other quoting and CRLF line endings work.
 - An out-of-date notice is ignored without a warning, even if its date was a slip. A mistyped record id makes another record, so check each `activate` in a plan.
 - A renewal needs its own record id. An offer that's sent again undoes a withdrawal written on the same day.
 - A changeover takes the old module's deletions and handovers as they happened, even during a hold or an engagement. Run `compare` without it first, to see those.
@@ -129,6 +130,7 @@ The proofs start from notices and options that have been read, and stop before p
 - That runs finish, that an account gets the first free name, and that namesakes choose in turn. These are compared, day by day, with a slow model on generated notices.
 - Which name a returner gets if they can't have their last, the order of the plan, and its notes. These have slow models too.
 - Rule 13, that usernames never change an account's days. Generated notices are decided with shared names and with different ones. The days themselves are proved, by 1, 2 and 4.
+- Rule 14, that no row is read as part of another. A pair of quotes is tried between every two rows and columns of a small file.
 - That no day is listed twice, the order of the list, and the old module's reason for each difference.
 - That full names with the same first proposal get the same later ones, which the search for the first free name relies on.
 - Reading the options and their defaults, reading CSV, handing those to the proved code, and printing.

@@ -439,8 +439,8 @@ test "a withdrawal of an older notice isn't warned of, whenever that arrives" wi
 
 test "warnings count the file's lines as errors do, and a refused file has none" with scenarios {
   input = header + """
-    2026-01-09,2026-01-09,jo,E1,engagement,2026-02-02,,"Jo
-    Smith"
+    2026-01-09,2026-01-09,jo,E1,engagement,2026-02-02,,"Jo Smith"
+
 
     2026-01-08,2026-01-08,=a'l,E1,withdrawal,,,
     2026-01-07,2026-01-07,jo,S1,withdrawal,,,

@@ -20,6 +20,7 @@ data Row {
 Row is csv.Csv
 
 pub table Problem   | message: Str {
+  line_break        | "a cell has a line break: check its quotes"
   received_too_soon | "it's received before it's written"
   no_first_day      | "it needs a first day"
   ends_too_soon     | "its last day is before its first"
@@ -78,7 +79,24 @@ fn Row.notice(self) -> Notice {
   }
 }
 
+// CSV lets a quoted cell span lines, so two stray quotes would swallow the rows between them. This
+// looks at the header too, and at rows of any length, as far as the text is valid CSV.
+fn line_of_broken_cell(text: Str) -> Int? {
+  var rows = csv.reader(text, ',')
+  loop {
+    has_row = rows.next() catch e {
+      // A lone CR is in an unquoted cell, unless it's how the file ends its lines.
+      return if e.kind == :bare_cr and text.has('\n') { e.line } else { none }
+    }
+
+    if not has_row { return none }
+    if rows.row.any(cell => cell.has('\n') or cell.has('\r')) { return rows.line }
+  }
+}
+
 pub fn parse(text: Str) -> Contents {
+  if line_of_broken_cell(text) is some(line) { fail BadNotice { line, problem: :line_break } }
+
   var rows = csv.named_reader(text, ',')
   for column in csv.column_names<Row>() {
     if not rows.names.has(column) {

@@ -106,3 +106,12 @@ test "any line break in any cell is refused, with the line where its row starts"
     }
   }
 }
+
+test "a file that isn't CSV is refused for that" {
+  expect outcome(sheet, 0, "\r")
+    == "a CR isn't followed by an LF, on line 1 (a line has to end in LF or CRLF)"
+
+  var rows = copy sheet
+  rows[1][0] = "\"north"
+  expect outcome(rows, 0, "\n") == "a quote isn't closed, on line 2"
+}
