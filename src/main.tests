@@ -456,6 +456,42 @@ test "warnings count the file's lines as errors do, and a refused file has none"
   })
 }
 
+test "a suspension with a mistyped person id is warned of" with scenarios {
+  input = header + """
+    2026-01-01,2026-01-01,jo,E1,engagement,2026-01-01,,Jo Smith
+    2026-02-01,2026-02-01,Jo,S1,suspension,2026-02-01,,
+    """
+  with_tool(() => {
+    expect run_command("decide -", input: input) == CommandResult {
+      stdout: """
+        DAY         PERSON  USERNAME  ACCOUNT
+        2026-01-01  jo      jsmith    active (new)
+
+        """,
+      stderr: "joiners: warning: line 3: the suspension S1 is for Jo, who has no engagement\n",
+    }
+  })
+}
+
+test "a hold with a mistyped person id is warned of" with scenarios {
+  input = header + """
+    2026-01-01,2026-01-01,jo,E1,engagement,2026-01-01,2026-01-31,Jo Smith
+    2026-02-01,2026-02-01,Jo,H1,hold,2026-02-01,,
+    """
+  with_tool(() => {
+    expect run_command("plan - --changeover 2026-05-02", input: input) == CommandResult {
+      stdout: """
+        ACTION  PERSON  BEFORE           AFTER       NOTE
+        delete  jo      jsmith retained  no account
+
+        Accounts to change: 1
+
+        """,
+      stderr: "joiners: warning: line 3: the hold H1 is for Jo, who has no engagement\n",
+    }
+  })
+}
+
 // With so few ids and days, rows often share a record, and tie on either date.
 data DrawnRow { is_al: Bool, record: DrawnRecord, is_withdrawal: Bool, written: Two, delay: Two }
 type DrawnRecord = engagement | suspension | hold
