@@ -507,7 +507,7 @@ fn DrawnRow.line(self) -> Text {
 }
 
 // A slow model. It puts the rows in order of arrival, and then of writing, and looks back from each
-// withdrawal.
+// withdrawal. For the other rows, it looks through the whole file.
 fn warnings_for(rows: [DrawnRow]) -> Text {
   oldest_first = List
     .filled_by(rows.size, at => at)
@@ -524,12 +524,21 @@ fn warnings_for(rows: [DrawnRow]) -> Text {
       warnings.add("joiners: warning: line {at + 2}: the withdrawal of {row.record.name} ")
       warnings.add("for {row.person()} cancels nothing\n")
     }
+
+    is_staff = rows.any(other => {
+      not other.is_withdrawal and other.is_al == row.is_al and other.record == :engagement
+    })
+
+    if not row.is_withdrawal and not is_staff {
+      warnings.add("joiners: warning: line {at + 2}: the {row.record.name} {row.record.name} ")
+      warnings.add("is for {row.person()}, who has no engagement\n")
+    }
   }
 
   warnings
 }
 
-test "every withdrawal that cancels nothing is warned of, and no other" (rows: List<DrawnRow>)
+test "every notice with nothing to act on is warned of, and no other" (rows: List<DrawnRow>)
     with scenarios {
   input = header + rows.map(row => row.line()).join("")
   with_tool(() => {

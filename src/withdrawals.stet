@@ -12,7 +12,7 @@ fn seniority(listed: [Notice], at: Size) -> Seniority {
 // Takes the notices in the file's order, and returns positions in it.
 pub fn cancelling_nothing(listed: [Notice]) -> List<Size> {
   claim every at: Size {
-    result.has(at) == (at < listed.size and rules.cancels_nothing(listed, at))
+    result.has(at) == (at < listed.size and rules.needs_warning(listed, at))
   }
 
   claim every at in 1..result.size { result[at - 1] < result[at] }
