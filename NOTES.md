@@ -18,6 +18,7 @@ None.
 12. If I come back after my account was deleted, my new account has my last username, unless rule 3 keeps it for somebody else, or somebody who had it after me gets it back that day.
 13. Which username I get never changes the days on which my account is opened, suspended, closed or deleted.
 14. No row of my file is silently read as part of another.
+15. Every suspension or hold for somebody with no engagement is warned of, and no other.
 
 ## Other rules
 - A day is judged by what was known then. A decision uses only the notices received by that day, so a late notice takes effect on the day it arrives.

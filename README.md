@@ -87,9 +87,10 @@ A file of notices is CSV, in any order of days. `-` reads standard input.
 
 Of a record's notices, the one that was written last counts. Notices have no time of day, so **of two that are written on one day, the later arrival wins**, and those received on one day arrive in the file's order. So if an offer and its withdrawal are written on one day and the withdrawal arrives first, the account is opened. That's warned of, as below, unless the record has an older notice for the withdrawal to cancel.
 
-`decide`, `compare` and `plan` warn of each withdrawal for which the whole file has no older engagement, suspension or hold with that person and record id. Older means written on an earlier day, or written on the same day and arriving earlier. The warnings go to standard error, in the file's order:
+`decide`, `compare` and `plan` warn of each withdrawal for which the whole file has no older engagement, suspension or hold with that person and record id. Older means written on an earlier day, or written on the same day and arriving earlier. They also warn of each suspension or hold notice whose person has no engagement notice anywhere in the file. A later or withdrawn engagement counts as one, and withdrawing the suspension or hold doesn't silence its warning. The warnings go to standard error, in the file's order:
 
     joiners: warning: line 3: the withdrawal of e1 for jo cancels nothing
+    joiners: warning: line 4: the suspension S1 is for Jo, who has no engagement
 
 They change no account, and neither standard output nor the exit code. `--until` hides none, and a refused file gives only its error.
 
@@ -110,7 +111,7 @@ These rules are proved for every person and day, for any notices and policy, and
 5. A notice affects only its own person's record, and never replaces one that was written later.
 6. `compare` gives both systems the same notices and policy. It finds every day on which they give somebody a different status or username, and no other day, and says what each gives.
 7. Where the old module gives somebody a username and the new rules don't give them that same one, `compare` names a former owner exactly when one had a reason on the day that the name was given out. That owner really had it from the old module. The reason is true and the strongest, and among equals the one named had the name last.
-8. Every withdrawal that cancels nothing is found, once and in the file's order, and no other notice is. Turning those into warnings with line numbers is only tested.
+8. Every withdrawal that cancels nothing is found, and so is every suspension or hold for somebody with no engagement (rule 15). Each is found once, in the file's order, and no other notice is. Turning those into warnings with line numbers is only tested.
 9. Whoever has an account on the eve of a changeover keeps it and its username until the new rules delete it.
 10. At the end of each day before a changeover, everybody has the username and status that the old module left them with, so `compare` lists none of those days. Rules 1 to 4 and 12 hold from the day of the changeover on.
 11. The plan lists everybody whose username or status at the end of that day differs from the eve's, once, with what they had and what they get. It lists nobody else.

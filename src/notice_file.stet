@@ -2,7 +2,7 @@
 import csv
 import time
 import ./notices { Content, Id, Notice, Period, date_of }
-import ./withdrawals
+import ./strays
 
 type Kind = engagement | suspension | hold | withdrawal
 
@@ -35,12 +35,17 @@ BadNotice is Shown {
   fn text(self) -> Text { "line {@line}: {@problem.message}" }
 }
 
-// A withdrawal that cancels nothing. It's among the arrivals all the same.
-pub data Warning { line: Int, person: Id, record: Id }
+// A notice that has nothing to act on. It's among the arrivals all the same.
+pub data Warning { line: Int, notice: Notice }
 
 pub Warning is Shown {
   fn text(self) -> Text {
-    "line {@line}: the withdrawal of {@record} for {@person} cancels nothing"
+    Row { kind, record, person, .. } = Row.of(@notice)
+    if kind == :withdrawal {
+      "line {@line}: the withdrawal of {record} for {person} cancels nothing"
+    } else {
+      "line {@line}: the {kind.name} {record} is for {person}, who has no engagement"
+    }
   }
 }
 
@@ -117,8 +122,7 @@ pub fn parse(text: Str) -> Contents {
     }
   }
 
-  warnings = withdrawals.cancelling_nothing(listed)
-    .map(at => Warning { line: lines[at], person: listed[at].person, record: listed[at].record })
+  warnings = strays.find(listed).map(at => Warning { line: lines[at], notice: listed[at] })
   Contents { arrivals: listed.sorted_by(notice => notice.received), warnings }
 }
 

@@ -1,7 +1,6 @@
 // The rules of NOTES.md, in terms of the notices that come in and the decisions that go out.
-// `replay.decide`, `comparison.compare`, `plan.draw_up` and `withdrawals.cancelling_nothing` are
-// proved to keep them. None of this runs, and it reads the dates for itself, so that it shares no
-// slip with the code.
+// `replay.decide`, `comparison.compare`, `plan.draw_up` and `strays.find` are proved to keep them.
+// None of this runs, and it reads the dates for itself, so that it shares no slip with the code.
 import ./accounts { Policy }
 import ./comparison { Difference }
 import ./directory { Account }

@@ -1,4 +1,5 @@
-// Finds the withdrawals that have nothing to cancel, such as one with a mistyped id.
+// Finds the notices that have nothing to act on, such as one with a mistyped id: withdrawals that
+// cancel nothing, and suspensions and holds for somebody with no engagement.
 import ./notices { Day, Id, Notice }
 import ./rules
 
@@ -10,7 +11,7 @@ fn seniority(listed: [Notice], at: Size) -> Seniority {
 }
 
 // Takes the notices in the file's order, and returns positions in it.
-pub fn cancelling_nothing(listed: [Notice]) -> List<Size> {
+pub fn find(listed: [Notice]) -> List<Size> {
   claim every at: Size {
     result.has(at) == (at < listed.size and rules.needs_warning(listed, at))
   }
@@ -18,19 +19,39 @@ pub fn cancelling_nothing(listed: [Notice]) -> List<Size> {
   claim every at in 1..result.size { result[at - 1] < result[at] }
 
   oldest = oldest_of_each_record(listed)
+  engaged = people_with_engagements(listed)
   var found = List<Size>()
   for at, notice in listed {
     invariant every done: Size {
-      found.has(done) == (done < at and rules.cancels_nothing(listed, done))
+      found.has(done) == (done < at and rules.needs_warning(listed, done))
     }
 
-    if notice.content is not :withdrawal { continue }
-    first = oldest.get((notice.person, notice.record))
-    if first is some(other) and seniority(listed, other) < seniority(listed, at) { continue }
-    found.push(at)
+    has_target = match notice.content {
+      :engagement(_, _) => true
+      :suspension(_) | :hold(_) => engaged.has(notice.person)
+      :withdrawal => oldest.get((notice.person, notice.record)) is some(first)
+        and seniority(listed, first) < seniority(listed, at)
+    }
+
+    if not has_target { found.push(at) }
   }
 
   found
+}
+
+fn people_with_engagements(listed: [Notice]) -> Set<Id> {
+  claim every person: Id {
+    result.has(person) == any notice in listed {
+      notice.content is :engagement(_, _) and notice.person == person
+    }
+  }
+
+  var people = Set<Id>()
+  for notice in listed {
+    if notice.content is :engagement(_, _) { people.add(notice.person) }
+  }
+
+  people
 }
 
 // The position of each record's oldest engagement, suspension or hold.
