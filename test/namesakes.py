@@ -52,3 +52,18 @@ def joiners(count, day):
 
 casuals = 100 * [shifts(range(0, 3000, 3))]
 expect_fast("casuals", casuals + joiners(2000, 3000), "--retention-days 0")
+
+# Teams take turns, so a name's past has few owners or many, who came back or didn't.
+rotas = [(1, 10, 1000), (2, 4, 1000), (100, 2, 100), (10000, 1, 2), (30000, 1, 1)]
+for teams, size, turns in rotas:
+    for waiting_days, has_hold in [(0, False), (0, True), (30, True)]:
+        end = 3 * teams * turns
+        careers = []
+        for start in range(0, 3 * teams, 3):
+            holds = [("hold", start, start)] if has_hold else []
+            careers += size * [shifts(range(start, end, 3 * teams)) + holds]
+        expect_fast(
+            f"{teams} teams of {size}, {turns} turns each, holds: {has_hold}",
+            careers + joiners(2000, end),
+            f"--retention-days 0 --waiting-days {waiting_days}",
+        )
