@@ -4,6 +4,7 @@ import ./notices { Day, Id, Notice }
 import ./old_module { OldModule, Standing, Username }
 import ./proposals { Proposals }
 import ./records { Records, Version, sooner }
+import ./reservations { Reservations }
 
 pub data Account {
   username: Username,
@@ -19,7 +20,6 @@ fn Account.set_status(edit self, status: Status, day: Day) {
   }
 }
 
-data Deletion { person: Id, day: Day }
 pub data DeletedAccount { username: Username, day: Day }
 
 pub type Directory {
@@ -29,8 +29,7 @@ pub type Directory {
   pub readonly last_deleted: Map<Id, DeletedAccount> = Map(),
   pub readonly promises: Map<Id, Username> = Map(),  // for accounts that are about to be opened
   holders: Map<Username, Id> = Map(),                // who has each name, or has been promised it
-  // These are never forgotten, since a hold can arrive at any time.
-  deletions: Map<Username, List<Deletion>> = Map(),
+  reservations: Reservations,
   proposals: Proposals = Proposals.new(),
 }
   claim every person, account in @accounts { @holders.get(account.username) == person }
@@ -46,13 +45,17 @@ pub type Directory {
 
   // No deletion is forgotten, and the policy never changes.
   claim every method {
-    @policy == old @policy and every username: Username {
-      every deletion in (old self).deletions_of(username) { @deletions_of(username).has(deletion) }
+    @policy == old @policy and every person: Id {
+      every username: Username {
+        if (old @reservations).lost_on(person, username) is some(day) {
+          @lost_since(person, username, day)
+        }
+      }
     }
   }
 
-spec fn Directory.deletions_of(self, username: Username) -> [Deletion] {
-  if @deletions.get(username) is some(all) { all } else { [] }
+spec fn Directory.lost_since(self, person: Id, username: Username, day: Int) -> Bool {
+  @reservations.lost_on(person, username) is some(lost) and day <= lost
 }
 
 // The username that the person has, or has been promised.
@@ -61,7 +64,7 @@ pub spec fn Directory.name_of(self, person: Id) -> Username? {
 }
 
 pub spec fn Directory.has_deleted(self, person: Id, username: Username, day: Day) -> Bool {
-  @deletions_of(username).has(Deletion { person, day })
+  @reservations.lost_on(person, username) == day
 }
 
 // Since `before`, the only deletion that can have been noted is of the person's account on the day.
@@ -115,17 +118,17 @@ pub spec fn Directory.has_offered(self, person: Id, day: Day) -> Bool {
 
 // The person has this name now, or lost it after the day.
 pub spec fn Directory.remembers(self, person: Id, username: Username, day: Day) -> Bool {
-  @accounts.get(person)?.username == username
-    or any deletion in @deletions_of(username) { deletion.person == person and day < deletion.day }
+  @accounts.get(person)?.username == username or @lost_since(person, username, day + 1)
 }
 
 // Everybody else who had this name is past its waiting period, and has no hold.
 pub spec fn Directory.is_released(self, username: Username, applicant: Id, day: Day) -> Bool {
-  every deletion in @deletions_of(username) {
-    deletion.person == applicant
-      or (deletion.day + @policy.waiting_days < day
-        and @people.get(deletion.person) is some(former_owner)
-        and former_owner.every_hold_ended_before(day))
+  every owner: Id {
+    if owner != applicant and @reservations.lost_on(owner, username) is some(lost) {
+      lost + @policy.waiting_days < day
+        and @people.get(owner) is some(known)
+        and known.every_hold_ended_before(day)
+    }
   }
 }
 
@@ -135,7 +138,9 @@ NoFreeName is Shown {
   fn text(self) -> Text { "the Go module proposed no free username for {@person}" }
 }
 
-pub fn Directory.new(policy: Policy) -> Directory { Directory { policy } }
+pub fn Directory.new(policy: Policy) -> Directory {
+  Directory { policy, reservations: Reservations.new(policy.waiting_days) }
+}
 
 pub spec fn Directory.version_of(self, person: Id, record: Id) -> Version? {
   if @people.get(person) is some(known) { known.latest.get(record) } else { none }
@@ -160,9 +165,14 @@ pub fn Directory.receive(edit self, notice: Notice) {
   }
 
   claim @people.has(notice.person)
-  claim identical(self, Directory { ..old self, people: @people })
+  claim identical(self, Directory { ..old self, people: @people, reservations: @reservations })
 
-  @people.get_or_insert(notice.person, Records.new()).receive(notice)
+  edit known = @people.get_or_insert(notice.person, Records.new())
+  was_hold = known.latest.get(notice.record)?.content is some(:hold(_))
+  known.receive(notice)
+  if was_hold or notice.content is :hold(_) {
+    @reservations.set_hold(notice.person, known.held_through())
+  }
 }
 
 // Gives the person what the old module left them with at the end of the day, right or wrong.
@@ -182,7 +192,7 @@ pub fn Directory.inherit(edit self, person: Id, day: Day, standing: Standing?) {
 
   // A name that they lose is reserved like any other.
   claim if before is some(had) and had.username != standing?.username {
-    @deletions_of(had.username).has(Deletion { person, day })
+    @lost_since(person, had.username, day)
   }
 
   claim every other: Id {
@@ -331,7 +341,7 @@ pub fn Directory.review(edit self, person: Id, day: Day) {
           <= day
         and @people[person].every_engagement_ended_before(day - @policy.retention_days)
         and @people[person].every_hold_ended_before(day)
-        and @deletions_of(before.username).has(Deletion { person, day })
+        and @lost_since(person, before.username, day)
     }
   }
 
@@ -388,7 +398,7 @@ fn Directory.delete(edit self, person: Id, day: Day) {
   account = @accounts.swap_remove(person) else panic("they have an account")
   _ = @holders.swap_remove(account.username)
   @proposals.mark_unused(account.username)
-  @deletions.get_or_insert(account.username, []).push(Deletion { person, day })
+  @reservations.add(person, account.username, day)
   @last_deleted[person] = DeletedAccount { username: account.username, day }
 }
 
@@ -452,7 +462,7 @@ fn Directory.choose_username(edit self, person: Id, full_name: Str, day: Day) ->
     return username
   }
 
-  for _ in 0..=@holders.size + @deletions.size {
+  for _ in 0..=@holders.size + @reservations.name_count() {
     username = @proposals.ask(stem, full_name)
     if @is_free(username, person, day) { return username }
     if @holders.has(username) { @proposals.mark_used(username) }
@@ -470,9 +480,6 @@ fn Directory.is_free(self, username: Username, applicant: Id, day: Day) -> Bool 
   claim result == (not @is_taken(username, applicant) and @is_released(username, applicant, day))
 
   if @is_taken(username, applicant) { return false }
-  deletions = @deletions.get(username) else return true
-  deletions.all(deletion => {
-    deletion.person == applicant
-      or (deletion.day + @policy.waiting_days < day and not @people[deletion.person].is_held(day))
-  })
+  last = @reservations.against(applicant, username) else return true
+  last < day
 }

@@ -85,6 +85,18 @@ pub fn Records.is_held(self, day: Day) -> Bool {
   any _, version in @latest { version.content is :hold(period) and not period.is_over(day) }
 }
 
+// The last day on which they count as held, or none if they have no hold.
+pub fn Records.held_through(self) -> Day? {
+  var through: Day? = none
+  for _, version in @latest {
+    :hold(period) = version.content else continue
+    last = period.last else notices.end_of_calendar
+    through = max(through else last, last)
+  }
+
+  through
+}
+
 // The first day after this one on which a record begins or ends, or an engagement has been over
 // for the whole of its retention.
 pub fn Records.next_turn(self, day: Day, retention_days: Days) -> Int? {
