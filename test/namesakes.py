@@ -67,3 +67,6 @@ for teams, size, turns in rotas:
             careers + joiners(2000, end),
             f"--retention-days 0 --waiting-days {waiting_days}",
         )
+
+spring = 30000 * [[("engagement", 0, 89)]]
+expect_fast("seasons", spring + joiners(30000, 243))
