@@ -7,6 +7,7 @@ import os
 import subprocess
 import sys
 from datetime import date, timedelta
+from random import Random
 
 
 def notices(careers, name_of):
@@ -70,3 +71,25 @@ for teams, size, turns in rotas:
 
 spring = 30000 * [[("engagement", 0, 89)]]
 expect_fast("seasons", spring + joiners(30000, 243))
+
+# Whatever reserves the names that come first, and whoever has to get past them.
+leavers = 15000 * [[("engagement", 0, 89)]]
+reserved = {
+    "waiting": 15000 * [[("engagement", 0, 500)]],
+    "held": [career + [("hold", 400, None)] for career in leavers],
+    "held for a time": [career + [("hold", 400, 700 + n)] for n, career in enumerate(leavers)],
+}
+applicants = {
+    "joiners": joiners(15000, 700),
+    "a trickle of joiners": [[("engagement", 600 + n // 100, None)] for n in range(15000)],
+    "earlier owners": 15000 * [[("engagement", -400, -400), ("engagement", 700, None)]],
+}
+for reason, owners in reserved.items():
+    for who, careers in applicants.items():
+        expect_fast(f"{who}, and names that are {reason}", owners + careers)
+
+draw = Random(1)
+starts = [draw.randrange(3650) for _ in range(50000)]
+turnover = [[("engagement", start, start + draw.randint(120, 400))] for start in starts]
+for waiting_days in [0, 180, 3650]:
+    expect_fast("steady turnover", turnover, f"--waiting-days {waiting_days}")
