@@ -165,13 +165,19 @@ pub fn Directory.receive(edit self, notice: Notice) {
   }
 
   claim @people.has(notice.person)
-  claim identical(self, Directory { ..old self, people: @people, reservations: @reservations })
+  claim identical(self, Directory {
+    ..old self,
+    people: @people,
+    reservations: @reservations,
+    proposals: @proposals,
+  })
 
   edit known = @people.get_or_insert(notice.person, Records.new())
   was_hold = known.latest.get(notice.record)?.content is some(:hold(_))
   known.receive(notice)
   if was_hold or notice.content is :hold(_) {
     @reservations.set_hold(notice.person, known.held_through())
+    @reconsider_names_of(notice.person)
   }
 }
 
@@ -228,12 +234,7 @@ pub fn Directory.offer_last_usernames(edit self, returners: [Id], day: Day) {
   proved require every person in returners { @people.has(person) and @is_returning(person, day) }
   claim @can_keep_promises(day)
   claim every person in returners { @has_offered(person, day) }
-  claim identical(self, Directory {
-    ..old self,
-    holders: @holders,
-    promises: @promises,
-    proposals: @proposals,
-  })
+  claim identical(self, Directory { ..old self, holders: @holders, promises: @promises })
 
   latest_first = returners.sorted_by(person => -@last_deleted[person].day)
   prove every person in latest_first { returners.has(person) }
@@ -295,7 +296,6 @@ fn Directory.promise(edit self, person: Id, username: Username) {
   }
 
   @holders[username] = person
-  @proposals.mark_used(username)
   @promises[person] = username
 }
 
@@ -389,7 +389,6 @@ fn Directory.open(edit self, person: Id, username: Username, status: Status, day
   proved require @can_give(username, person)
 
   @holders[username] = person
-  @proposals.mark_used(username)
   _ = @promises.swap_remove(person)
   @accounts[person] = Account { username, opened: day, status, since: day }
 }
@@ -397,7 +396,7 @@ fn Directory.open(edit self, person: Id, username: Username, status: Status, day
 fn Directory.delete(edit self, person: Id, day: Day) {
   account = @accounts.swap_remove(person) else panic("they have an account")
   _ = @holders.swap_remove(account.username)
-  @proposals.mark_unused(account.username)
+  @proposals.put_back(account.username)
   @reservations.add(person, account.username, day)
   @last_deleted[person] = DeletedAccount { username: account.username, day }
 }
@@ -457,18 +456,24 @@ fn Directory.choose_username(edit self, person: Id, full_name: Str, day: Day) ->
 
   if @promises.get(person) is some(username) { return username }
 
+  @reconsider_names_of(person)
   stem = OldModule.propose_username(full_name, 0)
-  if @proposals.first_unused(stem, name => @is_free(name, person, day)) is some(username) {
-    return username
-  }
-
   for _ in 0..=@holders.size + @reservations.name_count() {
-    username = @proposals.ask(stem, full_name)
+    username = @proposals.take_next(stem, full_name, day)
     if @is_free(username, person, day) { return username }
-    if @holders.has(username) { @proposals.mark_used(username) }
+
+    // A name that somebody has is put back when their account is deleted.
+    if not @holders.has(username) and @reservations.against(person, username) is some(last) {
+      @proposals.put_back_after(last, username)
+    }
   }
 
   fail NoFreeName { person }
+}
+
+// A name that was set aside for the person can be free early: to them, or if their holds change.
+fn Directory.reconsider_names_of(edit self, person: Id) {
+  for username in @reservations.former_names(person) { @proposals.put_back(username) }
 }
 
 fn Directory.is_taken(self, username: Username, applicant: Id) -> Bool {

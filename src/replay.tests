@@ -209,6 +209,32 @@ test "everybody who starts on one day is as the model has it, after names have c
   }
 }
 
+// One of seven namesakes works for a day, or has their hold set or withdrawn.
+data Event { person: Few, gap: Few, kind: EventKind }
+type EventKind = shift | shift_with_newcomer | hold(days: Few?) | no_hold
+
+test "a crowd gets the names that the model gives, as reservations come and go" (
+  events: List<Event>,
+  waiting_days: Few,
+) {
+  var arrivals = List<Notice>(), day = 0
+  for at, event in events {
+    day += event.gap / 2
+    person: Id = "p{event.person}"
+    arrivals.push(match event.kind {
+      :shift | :shift_with_newcomer => sent(day, person, "E", job(day, day))
+      :hold(days) => sent(day, person, "H", hold(day, days.map(length => day + 2 * length)))
+      :no_hold => sent(day, person, "H", :withdrawal)
+    })
+
+    if event.kind is :shift_with_newcomer { arrivals.push(sent(day, "n{at}", "E", job(day, day))) }
+  }
+
+  for changeover in [notices.start_of_calendar, day / 2] {
+    expect_as_modeled(arrivals, Policy { retention_days: 0, waiting_days }, changeover)
+  }
+}
+
 test "accounts change on the same days, whether or not people compete for usernames" (
   drawn: List<Drawn>,
   retention_days: Few,
@@ -359,6 +385,33 @@ test "a returner who can't have their name doesn't take another returner's" {
 test "somebody who was given another name on returning gets that one the next time" {
   later = [sent(41, "a", "F", job(41, 41)), sent(90, "a", "G", job(90, none))]
   expect openings_from(41, two_owners[..] + later) == ["a jsmith2", "a jsmith2"]
+}
+
+test "a name that was passed over is given out as soon as it's free" {
+  arrivals = [
+    sent(0, "a", "E", job(0, 4)),
+    sent(20, "a", "H", hold(20, each(none, some(44), some(49)))),
+    sent(40, "b", "E", job(40, none)),
+    sent(45, "a", "H", hold(20, 49)),
+    sent(49, "c", "E", job(49, none)),
+    sent(50, "d", "E", job(50, none)),
+  ]
+  expect openings_from(40, arrivals) == ["b jsmith2", "c jsmith3", "d jsmith"]
+  expect openings_from(40, arrivals[..] + [sent(49, "a", "H", :withdrawal)])
+    == ["b jsmith2", "c jsmith", "d jsmith3"]
+}
+
+test "a name that others passed over is still free for the owner that it's held for" {
+  // a has jsmith, and then jsmith2, which d takes over. Only jsmith is left, and it's held for a.
+  later = [
+    sent(41, "a", "F", job(41, 41)),
+    sent(74, "d", "E", job(74, none)),
+    sent(75, "a", "H", hold(75, none)),
+    sent(80, "e", "E", job(80, none)),
+    sent(90, "a", "G", job(90, none)),
+  ]
+  expect openings_from(41, two_owners[..] + later)
+    == ["a jsmith2", "d jsmith2", "e jsmith3", "a jsmith"]
 }
 
 test "being due back doesn't reserve a name" {

@@ -44,6 +44,10 @@ pub fn Reservations.new(waiting_days: Days) -> Reservations { Reservations { wai
 
 pub fn Reservations.name_count(self) -> Size { @owners.size }
 
+pub fn Reservations.former_names(self, owner: Id) -> List<Username> {
+  @deletions.get(owner)?.keys() else []
+}
+
 // The last day on which the name is waiting or on hold for anybody but the applicant.
 pub fn Reservations.against(self, applicant: Id, username: Username) -> Int? {
   for entry in (try @owners.get(username)).iter() {

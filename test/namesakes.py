@@ -7,14 +7,17 @@ import os
 import subprocess
 import sys
 from datetime import date, timedelta
+from functools import cache
 from random import Random
+
+
+@cache
+def cell(day):
+    return "" if day is None else str(date(2018, 1, 1) + timedelta(day))
 
 
 def notices(careers, name_of):
     """Each notice arrives on its record's first day."""
-    def cell(day):
-        return "" if day is None else date(2018, 1, 1) + timedelta(day)
-
     rows = ["received,written,person,record,kind,first,last,name"]
     for person, career in enumerate(careers):
         name = name_of(person)
