@@ -43,6 +43,15 @@ pub type Directory {
     every other, second in @accounts { one == other or first.username != second.username }
   }
 
+  // Reservations go by the policy, and by each person's holds as they now stand.
+  claim @reservations.waiting_days == @policy.waiting_days
+  claim every person: Id {
+    match @people.get(person) {
+      some(known) => known.is_held_through(@reservations.holds.get(person))
+      none => not @reservations.holds.has(person)
+    }
+  }
+
   // No deletion is forgotten, and the policy never changes.
   claim every method {
     @policy == old @policy and every person: Id {
@@ -126,8 +135,7 @@ pub spec fn Directory.is_released(self, username: Username, applicant: Id, day: 
   every owner: Id {
     if owner != applicant and @reservations.lost_on(owner, username) is some(lost) {
       lost + @policy.waiting_days < day
-        and @people.get(owner) is some(known)
-        and known.every_hold_ended_before(day)
+        and if @people.get(owner) is some(known) { known.every_hold_ended_before(day) }
     }
   }
 }

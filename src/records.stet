@@ -69,6 +69,12 @@ pub spec fn Records.every_hold_ended_before(self, day: Int) -> Bool {
   }
 }
 
+pub spec fn Records.is_held_through(self, last: Day?) -> Bool {
+  every day: Day {
+    @every_hold_ended_before(day) == not (last is some(end) and day <= end)
+  }
+}
+
 // Whether an engagement covers this day or a later one.
 pub fn Records.is_expected(self, day: Int) -> Bool {
   claim result == not @every_engagement_ended_before(day)
@@ -87,6 +93,8 @@ pub fn Records.is_held(self, day: Day) -> Bool {
 
 // The last day on which they count as held, or none if they have no hold.
 pub fn Records.held_through(self) -> Day? {
+  claim @is_held_through(result)
+
   var through: Day? = none
   for _, version in @latest {
     :hold(period) = version.content else continue

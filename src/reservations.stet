@@ -50,7 +50,28 @@ pub fn Reservations.former_names(self, owner: Id) -> List<Username> {
 
 // The last day on which the name is waiting or on hold for anybody but the applicant.
 pub fn Reservations.against(self, applicant: Id, username: Username) -> Int? {
-  for entry in (try @owners.get(username)).iter() {
+  claim every owner: Id {
+    if owner != applicant and @last_day(owner, username) is some(theirs) {
+      result is some(last) and theirs <= last
+    }
+  }
+
+  claim result is none
+    or any owner: Id { owner != applicant and @last_day(owner, username) == result }
+
+  prove every owner: Id {
+    if @last_day(owner, username) is some(last) {
+      @owners.get(username) is some(listed) and listed.has((-last, owner))
+    }
+  }
+
+  listed = try @owners.get(username)
+  for entry in listed.iter() {
+    invariant every other in listed.entries() {
+      other.key.1 == applicant or _rest.entries().has(other)
+    }
+
+    prove listed.has(entry.key)
     if entry.key.1 != applicant { return -entry.key.0 }
   }
 
@@ -67,9 +88,21 @@ pub fn Reservations.add(edit self, owner: Id, username: Username, day: Day) {
 
 // This lengthens or shortens the reservation of every name that the owner has had.
 pub fn Reservations.set_hold(edit self, owner: Id, last: Day?) {
+  claim every person: Id {
+    @holds.get(person) == if person == owner { last } else { (old @holds).get(person) }
+  }
+
   previous = if last is some(day) { @holds.put(owner, day) } else { @holds.swap_remove(owner) }
   names = @deletions.get(owner) else return
   for username, lost in names {
+    invariant every _, listed in @owners { listed.is_valid() }
+    invariant every person: Id {
+      every name: Username {
+        is_done = person == owner and not _rest.has(name)
+        lists(@owners, name, person, (if is_done { self } else { old self }).last_day(person, name))
+      }
+    }
+
     before = end_of_reservation(lost, @waiting_days, previous)
     after = end_of_reservation(lost, @waiting_days, last)
     relist(edit @owners, username, owner, before, after)
