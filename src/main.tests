@@ -87,6 +87,50 @@ test "compare lists each run of days, and exits with 1" with scenarios {
   })
 }
 
+test "a run of days isn't split by a contract that changes nothing" with scenarios {
+  input = header + """
+    2025-01-01,2025-01-01,jo,C1,engagement,2025-01-01,2025-01-31,Jo Smith
+    2025-06-01,2025-06-01,jo,C2,engagement,2025-06-01,2025-06-30,Jo Smith
+    2025-06-02,2025-06-02,jo,C3,engagement,2025-07-01,,Jo Smith
+    """
+  with_tool(() => {
+    expect run_command("compare -", input: input) == CommandResult {
+      exit_code: 1,
+      stdout: """
+        PERSON  FROM        TO      OLD             NEW            DIFFERENCE      WHY
+        jo      2025-06-01  onward  jsmith2 active  jsmith active  other username
+
+        Treated differently: 1 of 1 person
+        1  other username
+
+        """,
+    }
+  })
+}
+
+test "lines that differ only in their reason stay apart" with scenarios {
+  input = header + """
+    2026-01-01,2026-01-01,jo,C1,engagement,2026-01-01,2026-01-31,Jo Smith
+    2026-01-10,2026-01-10,jo,S1,suspension,2026-01-10,,
+    2026-01-20,2026-01-20,jo,C2,engagement,2026-02-01,2026-02-28,Jo Smith
+    2026-02-20,2026-02-20,jo,C3,engagement,2026-03-01,,Jo Smith
+    """
+  with_tool(() => {
+    expect run_command("compare -", input: input) == CommandResult {
+      exit_code: 1,
+      stdout: """
+        PERSON  FROM        TO          OLD            NEW               DIFFERENCE         WHY
+        jo      2026-02-01  2026-02-28  jsmith active  jsmith suspended  suspension missed  old: C2 began
+        jo      2026-03-01  onward      jsmith active  jsmith suspended  suspension missed  old: C3 began
+
+        Treated differently: 1 of 1 person
+        1  suspension missed
+
+        """,
+    }
+  })
+}
+
 test "compare can stop at a day, and list the days one by one" with scenarios {
   with_tool(() => {
     expect run_command("compare contractor.csv --until 2026-03-31")
