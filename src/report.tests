@@ -1,6 +1,8 @@
-import ./accounts { Status }
+import time
+import ./accounts { Policy, Status }
 import ./notices { Period }
 import ./reuse { Reservation }
+import ./samples { Drawn, Few, arrivals_of, quiet_day }
 
 fn has(username: Str, status: Status) -> Standing? { Standing { username, status } }
 
@@ -42,4 +44,43 @@ test "each kind of difference is printed with its label and its reasons" {
     "a active | b active | reserved name reused | a was on hold for q",
     "a active | b active | other username | ",
   ]
+}
+
+fn day_in(cell: Str) -> Day {
+  time.Date.parse(cell)?.day_number() else panic("it's a date")
+}
+
+// The cells of each line of the table, without its heading or its totals.
+fn table_cells(compared: Comparison) -> List<List<Text>> {
+  difference_table(compared).cut_text("\n\n").0.lines()[1..].map(line => {
+    var cells = line.split_text("  ").map(cell => "{cell.trim()}").filter(cell => cell != "")
+    cells.grow_to(7, "")
+    cells
+  })
+}
+
+test "the table has the same days as the CSV, in as few lines as it can" (
+  drawn: List<Drawn>,
+  retention_days: Few,
+  waiting_days: Few,
+) {
+  arrivals = arrivals_of(drawn)
+  var compared = comparison.compare(arrivals, Policy { retention_days, waiting_days })
+  compared.cut_off(quiet_day(arrivals))
+  var sheet = List<u8>()
+  write_each_day(compared, bytes => sheet.extend(bytes))
+
+  lines = table_cells(compared)
+  var days = List<List<Text>>()
+  for line in lines {
+    for day in day_in(line[1])..=day_in(line[2]) {
+      days.push(["{date_of(day)}", line[0]] + line[3..])
+    }
+
+    expect not lines.any(next => {
+      next[0] == line[0] and day_in(next[1]) == day_in(line[2]) + 1 and next[3..] == line[3..]
+    })
+  }
+
+  expect csv.rows(sheet.utf8_lossy(), ',')[1..] == days
 }
