@@ -12,7 +12,7 @@ Build it with `stet build`, which needs Go 1.23 or later and a C compiler. That 
     tmp/main decide tmp/notices.csv                   # what the new rules do, and when
     tmp/main plan tmp/notices.csv --changeover 2027-01-01    # what to change, to switch that day
 
-`compare` prints a line for each run of days, both ends included, and then how many people had each kind of difference:
+`compare` prints a line for each run of days, both ends included. A run goes on for as long as the person's OLD, NEW, DIFFERENCE and WHY all stay the same. Then it prints how many people had each kind of difference:
 
     PERSON       FROM        TO          OLD               NEW             DIFFERENCE  WHY
     03-converts  2026-10-17  2027-01-14  twojcik retained  twojcik active  locked out  old: C1 ended
@@ -133,6 +133,7 @@ The proofs start from notices and options that have been read, and stop before p
 - Rule 13, that usernames never change an account's days. Generated notices are decided with shared names and with different ones. The days themselves are proved, by 1, 2 and 4.
 - Rule 14, that no row is read as part of another. A pair of quotes is tried between every two rows and columns of a small file.
 - That no day is listed twice, the order of the list, and the old module's reason for each difference.
+- Joining a person's days into lines. The table is checked against `--each-day`, on generated notices.
 - That full names with the same first proposal get the same later ones, which the search for the first free name relies on.
 - Reading the options and their defaults, reading CSV, handing those to the proved code, and printing.
 - The invented careers, the Go module, and passing values to and from it.

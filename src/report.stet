@@ -3,7 +3,7 @@ import csv
 import io
 import unicode
 import ./comparison { Comparison, Difference, Effect }
-import ./notices { Day, date_of }
+import ./notices { Day, Id, Period, date_of }
 import ./old_module { Standing }
 import ./plan
 import ./replay { Decision }
@@ -37,15 +37,35 @@ pub fn plan_table(items: [plan.Item]) -> Text {
   unicode.format_table(rows, []) + "\nAccounts to change: {items.size}\n"
 }
 
+data Line { person: Id, period: Period, cells: List<Text> }
+
+// A step of the old module's starts a new difference, even if it changes nothing that's printed.
+fn lines_for(differences: [Difference]) -> List<Line> {
+  var lines = List<Line>()
+  for found in differences {
+    cells = details(found)
+    if edit lines.last() is some(line)
+        and line.person == found.person
+        and line.period.last == found.period.first - 1
+        and line.cells == cells {
+      line.period.last = found.period.last
+    } else {
+      lines.push(Line { person: found.person, period: found.period, cells })
+    }
+  }
+
+  lines
+}
+
 // One line for each run of days, and then the totals.
 pub fn difference_table(compared: Comparison) -> Text {
   people = compared.people.with_noun("person", "people")
   if compared.differences.is_empty() { return "No differences for {people}.\n" }
 
   var rows: List<List<Text>> = [["PERSON", "FROM", "TO", "OLD", "NEW", "DIFFERENCE", "WHY"]]
-  for found in compared.differences {
-    to: Text = if found.period.last is some(last) { "{date_of(last)}" } else { "onward" }
-    rows.push([found.person, "{date_of(found.period.first)}", to] + details(found))
+  for line in lines_for(compared.differences) {
+    to: Text = if line.period.last is some(last) { "{date_of(last)}" } else { "onward" }
+    rows.push([line.person, "{date_of(line.period.first)}", to] + line.cells)
   }
 
   var totals = List<List<Text>>()

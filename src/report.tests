@@ -46,6 +46,24 @@ test "each kind of difference is printed with its label and its reasons" {
   ]
 }
 
+test "only one person's runs are joined, and only with no day between them" {
+  same = difference(has("a", :active), has("b", :active))
+  runs: List<(Id, Day, Day?)> = [
+    ("p", 0, 0),
+    ("p", 1, 3),
+    ("p", 4, 4),
+    ("p", 6, 7),
+    ("q", 8, 8),
+    ("q", 9, none),
+  ]
+  differences = runs.map(((person, first, last)) => {
+    Difference { ..same, person, period: Period { first, last } }
+  })
+
+  expect lines_for(differences).map(line => (line.person, line.period.first, line.period.last))
+    == [("p", 0, 4), ("p", 6, 7), ("q", 8, none)]
+}
+
 fn day_in(cell: Str) -> Day {
   time.Date.parse(cell)?.day_number() else panic("it's a date")
 }
