@@ -131,6 +131,16 @@ test "lines that differ only in their reason stay apart" with scenarios {
   })
 }
 
+test "counts are printed in plain digits" with scenarios {
+  rows = List.filled_by(1000, at => "2026-01-01,2026-01-01,{at},E,engagement,2026-01-01,,Wu\n")
+  with_tool(() => {
+    expect run_command("compare -", input: header + rows.join(""))
+      == CommandResult { stdout: "No differences for 1000 people.\n" }
+    expect run_command("compare -", input: "{contractor}\n{rows.join("")}").stdout
+      .contains("Treated differently: 1 of 1001 people\n")
+  })
+}
+
 test "compare can stop at a day, and list the days one by one" with scenarios {
   with_tool(() => {
     expect run_command("compare contractor.csv --until 2026-03-31")
