@@ -59,7 +59,7 @@ fn lines_for(differences: [Difference]) -> List<Line> {
 
 // One line for each run of days, and then the totals.
 pub fn difference_table(compared: Comparison) -> Text {
-  people = compared.people.with_noun("person", "people")
+  people = "{compared.people} {if compared.people == 1 { "person" } else { "people" }}"
   if compared.differences.is_empty() { return "No differences for {people}.\n" }
 
   var rows: List<List<Text>> = [["PERSON", "FROM", "TO", "OLD", "NEW", "DIFFERENCE", "WHY"]]

@@ -33,7 +33,7 @@ expect_text out 'was on hold for 14-late_hold'
 # A large employer's worth of careers.
 "$PROGRAM" invent --careers 14000 > many.csv
 expect_exit 1 "$PROGRAM" compare many.csv
-expect_text out 'of 15,000 people'
+expect_text out 'of 15000 people'
 expect_text out '3000  locked out'
 expect_exit 0 "$PROGRAM" decide many.csv
 
@@ -58,7 +58,7 @@ awk 'BEGIN {
     print "2026-01-01,2026-01-01,p" n ",E,engagement,2026-01-01,,Γιώργος Παπαδόπουλος " n
 }' > greek.csv
 expect_exit 0 timeout 40 "$PROGRAM" compare greek.csv
-expect_text out 'No differences for 5,000 people.'
+expect_text out 'No differences for 5000 people.'
 
 # Newcomers get past all of those names, once they're inherited.
 sed '1d; s/2026-/2027-/g; s/,p/,q/' greek.csv | cat greek.csv - > newcomers.csv
@@ -86,5 +86,5 @@ awk 'BEGIN {
 expect_exit 0 "$PROGRAM" compare withdrawals.csv
 expect_text err 'line 50001: the withdrawal of E for p50000 cancels nothing'
 { "$PROGRAM" compare withdrawals.csv 2>&1 > out && echo 'exit 0' >> out; } | head -n 1 > err
-expect_text out 'No differences for 50,000 people.'
+expect_text out 'No differences for 50000 people.'
 expect_text out 'exit 0'
