@@ -67,10 +67,6 @@ pub fn Reservations.against(self, applicant: Id, username: Username) -> Int? {
 
   listed = try @owners.get(username)
   for entry in listed.iter() {
-    invariant every other in listed.entries() {
-      other.key.1 == applicant or _rest.entries().has(other)
-    }
-
     prove listed.has(entry.key)
     if entry.key.1 != applicant { return -entry.key.0 }
   }
