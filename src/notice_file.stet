@@ -84,9 +84,15 @@ fn Row.notice(self) -> Notice {
   }
 }
 
+fn is_whole_row(line: Str) -> Bool {
+  line.count("\"") % 2 == 0 and not line.trim_suffix("\r").has('\r')
+}
+
 // CSV lets a quoted cell span lines, so two stray quotes would swallow the rows between them. This
 // looks at the header too, and at rows of any length, as far as the text is valid CSV.
 fn line_of_broken_cell(text: Str) -> Int? {
+  if text.split('\n').all(is_whole_row) { return none }  // This saves parsing a good file twice.
+
   var rows = csv.reader(text, ',')
   loop {
     has_row = rows.next() catch e {
