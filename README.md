@@ -136,6 +136,7 @@ The proofs start from notices and options that have been read, and stop before p
 - Joining a person's days into lines. The table is checked against `--each-day`, on generated notices.
 - That full names with the same first proposal get the same later ones, which the search for the first free name relies on.
 - Reading the options and their defaults, reading CSV, handing those to the proved code, and printing.
+- That `decide` is about as fast for namesakes as for people whose names all differ. test/namesakes.py, which needs Python 3.9 or later, times both.
 - The invented careers, the Go module, and passing values to and from it.
 
 ## What's checked at run time
@@ -146,8 +147,8 @@ The proofs start from notices and options that have been read, and stop before p
 ## Speed
 15,000 invented careers take about half a second to compare, and 100,000, which share 480 names, take about 10 seconds.
 
-The old module tries every earlier namesake's username for each newcomer, so its time grows with the square of the number who compete for one. All names with no Latin letters compete for `user`: 15,000 of those take half a second in `decide`, but about 17 seconds in `compare`. The new rules only go through the names that are reserved. Their time does grow with the square of one person's records, and 20,000 of those take about 3 seconds. Looking for former owners grows with the square of the number who have had one name, and 15,000 in turn take 2 to 4 seconds.
+All names with no Latin letters compete for `user`, but the new rules take about as long for namesakes as for anybody else. `decide` takes about a second for 30,000 who start while another 30,000's names are waiting, and 2 seconds for 100 who are each deleted 1,000 times. Its time does grow with the square of one person's records, and 20,000 of those take about 3 seconds.
 
-With a changeover, `decide` and `plan` run the old module too, so those 100,000 careers take them 8 or 9 seconds, where `decide` otherwise takes 4.
+The old module tries every earlier namesake's username for each new account, so its time grows with the square of the number who compete for one. 15,000 who start together take about 17 seconds in `compare`, and the two files above take about a minute or more. Looking for former owners grows with the square of the number who have had one name, and 15,000 in turn take 2 to 4 seconds.
 
-With or without one, settling last usernames can grow with the square of the number who want the same one back: 15,000 take about 15 seconds if it's free for none of them.
+With a changeover, `decide` and `plan` run the old module too, up to the eve. So many namesakes slow them as well, and those 100,000 careers take them 6 to 9 seconds, where `decide` otherwise takes 3 or 4.
