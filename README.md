@@ -1,6 +1,6 @@
 # Joiners, Leavers and Returners
 
-`joiners` takes over account life cycles from the identity team's older Go module, which is in oldaccounts/. That module acts on each staff notice as it comes, so the end of an old contract shuts off the account of somebody who has since become an employee. The command still asks it for username proposals, but decides activation, suspension, deletion and name reuse from dated records. It runs careers through both, and lists the days on which an account would be treated differently. It changes no real account.
+`joiners` takes over account life cycles from the identity team's older Go module, which is in oldaccounts/. That module acts on each staff notice as it comes, so the end of an old contract shuts off the account of somebody who has since become an employee. The command still asks it for username proposals, but decides activation, suspension, deletion and name reuse from dated records. It runs careers through both, and lists the days on which an account would be treated differently. It changes no real account. The old module's faults are what's being compared, so don't mend them.
 
 ## Running it
 Build it with `stet build`, which needs Go 1.23 or later and a C compiler. That writes tmp/main, and the folder tmp/main.foreign that has to stay beside it.
@@ -41,16 +41,20 @@ The report gives the strongest reason, and among equals the person who had the n
 
 `--each-day` lists an "onward" run up to `--until`, or else up to the last day on which either system changes any account. The exit code is 0 for no differences, 1 for differences and 2 for an error.
 
-An account is *active*, *suspended*, or *retained*, which means closed but kept. It's retained for 90 days, or longer if its owner is due back or on hold, and then deleted. Its username is reserved for the 180 days after that, and during any hold. NOTES.md has the finer rules.
+An account is *active*, *suspended*, or *retained*, which means closed but kept. It's retained for 90 days, or longer if its owner is due back or on hold, and then deleted. Its username is reserved for the 180 days after that, and during any hold. `--retention-days` and `--waiting-days` change those periods for both systems. A late notice takes effect on the day that it arrives. NOTES.md has the finer rules.
 
-Somebody who comes back after deletion gets a new account with their last username, however long they were away. **That name isn't reserved for them any longer than usual, so they can lose it.** If somebody else has it by then, or it's waiting or on hold for somebody else, they get the first free proposal. Returners are named before the newcomers of the same day, and a name that several of them want goes to whoever had it last.
+Somebody who comes back after deletion gets a new account with their *last username*. That's the name of their most recently deleted account, however long they were away, and even if their own name has changed. Their own waiting period or hold doesn't keep it from them.
+
+**That name isn't reserved for them any longer than usual, even if they're due back, so they can lose it.** If somebody else has it by then, or it's waiting or on hold for somebody else, they get the first free proposal, and have no claim to an earlier username.
+
+Of those who start on one day, returners get their last usernames first, and a name that several of them want goes to whoever had it last. Then the other returners take proposals, and then newcomers do, each in the order that they were first heard of.
 
 ## Taking over on a date
 By themselves, the new rules start from no accounts. With `--changeover DATE`, the old module is in charge through the *eve*, the day before DATE, and its accounts at the end of each of those days are the real history. The new rules decide everybody on DATE, in the order that they were first heard of, from every notice received so far.
 - Every account that exists on the eve is inherited, with its username.
 - One that's retained counts as closed from the first day of that run of retained days. One that was wrongly left active or suspended is closed on DATE.
 - A name whose account the old module deleted is reserved like any other.
-- Somebody who is engaged on DATE, and whose account was deleted, gets a new one with their last username, if that's free for them. If it's free for several who want it, whoever had it last gets it. After that, every other new account gets the first free proposal.
+- Somebody who is engaged on DATE, and whose account was deleted, gets a new one with their last username, if that's free for them. If it's free for several who want it, whoever had it last gets it. After that, the other returners and the newcomers take their turns together for the first free proposals.
 - Somebody who comes back after DATE is like any other returner, even if their last username was the old module's.
 
 `decide` then lists only the changes from DATE on. `compare` sets the old module, carrying on as if nothing had happened, against the changeover, so it lists no earlier day. In judging former owners, the new rules' accounts before DATE are the old module's.
@@ -111,7 +115,7 @@ These rules are proved for every person and day, for any notices and policy, and
 5. A notice affects only its own person's record, and never replaces one that was written later.
 6. `compare` gives both systems the same notices and policy. It finds every day on which they give somebody a different status or username, and no other day, and says what each gives.
 7. Where the old module gives somebody a username and the new rules don't give them that same one, `compare` names a former owner exactly when one had a reason on the day that the name was given out. That owner really had it from the old module. The reason is true and the strongest, and among equals the one named had the name last.
-8. Every withdrawal that cancels nothing is found, and so is every suspension or hold for somebody with no engagement (rule 15). Each is found once, in the file's order, and no other notice is. Turning those into warnings with line numbers is only tested.
+8. Every withdrawal that cancels nothing is found, and so is every suspension or hold for somebody with no engagement. Each is found once, in the file's order, and no other notice is. Turning those into warnings with line numbers is only tested.
 9. Whoever has an account on the eve of a changeover keeps it and its username until the new rules delete it.
 10. At the end of each day before a changeover, everybody has the username and status that the old module left them with, so `compare` lists none of those days. Rules 1 to 4 and 12 hold from the day of the changeover on.
 11. The plan lists everybody whose username or status at the end of that day differs from the eve's, once, with what they had and what they get. It lists nobody else.

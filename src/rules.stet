@@ -456,21 +456,20 @@ pub proof fn owner_is_real(runs: Runs, found: Difference) {
   claim names_real_owner(found, runs.steps)
 }
 
-// Rules 8 and 15 say which notices are warned of. `listed` is in the file's order.
+// Rule 8 says which notices are warned of. `listed` is in the file's order.
 pub spec fn needs_warning(listed: [Notice], at: Int) -> Bool {
   cancels_nothing(listed, at) or is_for_stranger(listed, at)
 }
 
-// Rule 15. The notice is a suspension or a hold, and the whole file has no engagement for that
-// person.
+// The notice is a suspension or a hold, and the whole file has no engagement for that person.
 spec fn is_for_stranger(listed: [Notice], at: Int) -> Bool {
   listed[at].content is :suspension(_) | :hold(_) and not any notice in listed {
     notice.content is :engagement(_, _) and notice.person == listed[at].person
   }
 }
 
-// Rule 8. The notice is a withdrawal, and the whole file has no older engagement, suspension or
-// hold with that person and record id.
+// The notice is a withdrawal, and the whole file has no older engagement, suspension or hold with
+// that person and record id.
 pub spec fn cancels_nothing(listed: [Notice], at: Int) -> Bool {
   listed[at].content is :withdrawal and not any other, notice in listed {
     notice.content is :engagement(_, _) | :suspension(_) | :hold(_)
