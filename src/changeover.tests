@@ -1,14 +1,13 @@
-import ./samples { Drawn, Few, arrivals_of, job, quiet_day, sent, short_policy }
+import ./samples { Drawn, Few, arrivals_of, job, leaver, quiet_day, sent, short_policy }
 
 fn past_of(arrivals: [Notice], day: Day) -> List<Text> {
   Changeover(arrivals, short_policy, day).past.map(step => "{step.day} {step.cause}")
 }
 
 test "the past ends with the eve" {
-  leaver = [sent(0, "a", "E", job(0, 4))]
-  expect past_of(leaver, each(notices.start_of_calendar, 0)).is_empty()
-  expect past_of(leaver, 5) == ["0 E began"]
-  expect past_of(leaver, 6) == ["0 E began", "5 E ended"]
+  expect past_of([leaver], each(notices.start_of_calendar, 0)).is_empty()
+  expect past_of([leaver], 5) == ["0 E began"]
+  expect past_of([leaver], 6) == ["0 E began", "5 E ended"]
 }
 
 test "only a person's last step of a day is kept" {

@@ -1,3 +1,4 @@
+import ./lookup
 import ./samples {
   Drawn, Few, Stint, arrivals_in_turn, arrivals_of, hold, job, quiet_day, sent, short_policy,
   suspension,
@@ -60,10 +61,8 @@ fn expect_right_days(arrivals: [Notice], policy: Policy, first_day: Day) {
   expect differences.all(found => first_day <= found.period.first)
   for day in -1..=quiet_day(arrivals) {
     for person in ["ann", "bob", "cy"] {
-      by_old = steps.last_where(step => step.person == person and step.day <= day)?.standing
-      by_new = decisions
-        .last_where(made => made.person == person and made.day <= day)?.account
-        .map(has => Standing { username: has.username, status: has.status })
+      by_old = lookup.by_old(steps, person, day)
+      by_new = lookup.by_new(decisions, person, day)
       listed = differences.filter(found => found.person == person and found.period.covers(day))
       expect listed.map(found => (found.by_old, found.by_new))
         == if by_old == by_new { [] } else { [(by_old, by_new)] }
@@ -210,15 +209,15 @@ fn former_owner(
   var seen = Set<Id>(), found = List<Reservation>()
   for earlier in reverse 0..day {
     for owner in ["ann", "bob", "cy"] {
-      had = steps.last_where(step => step.person == owner and step.day <= earlier)?.standing
+      had = lookup.by_old(steps, owner, earlier)
       if owner == person or seen.has(owner) or had?.username != username { continue }
       seen.add(owner)
 
       held = Reservation { username, former_owner: owner, reason: :records_hold }
       if is_on_hold(owner, day, arrivals) { found.push(held) }
 
+      if lookup.account(decisions, owner, earlier) is none { continue }
       mine = decisions.filter(made => made.person == owner and made.day <= day)
-      if mine.last_where(made => made.day <= earlier)?.account is none { continue }
       match mine.first_where(made => made.day > earlier and made.account is none) {
         none => found.push(Reservation { ..held, reason: :still_owned })
         some(deletion) => if day - deletion.day <= policy.waiting_days {
@@ -239,11 +238,8 @@ fn expect_right_owners(arrivals: [Notice], policy: Policy, first_day: Day) {
   for found in compare(arrivals, policy, first_day).differences {
     var expected: Reservation? = none
     if found.by_old is some(has) and found.by_new?.username != has.username {
-      mine = steps.filter(step => step.person == found.person)
       var given: Int = found.period.first
-      while mine.last_where(step => step.day < given)?.standing?.username == has.username {
-        given -= 1
-      }
+      while lookup.by_old(steps, found.person, given - 1)?.username == has.username { given -= 1 }
 
       expected = former_owner(found.person, has.username, given, arrivals, policy, steps, decisions)
     }

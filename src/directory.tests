@@ -1,4 +1,4 @@
-import ./samples { hold, job, sent, short_policy, suspension }
+import ./samples { hold, job, leaver, sent, short_policy, suspension }
 
 // Reviews everybody on every day up to `last_day`.
 fn directory_on(last_day: Day, arrivals: [Notice]) -> Directory {
@@ -63,9 +63,6 @@ fn deletion_day(arrivals: [Notice]) -> Day? {
 
   none
 }
-
-// This account closes on day 5 and is deleted on day 15. Its name is reserved through day 35.
-const leaver = sent(0, "a", "E", job(0, 4))
 
 test "an account is deleted when its retention is over" { expect deletion_day([leaver]) == 15 }
 

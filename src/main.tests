@@ -1,7 +1,6 @@
 // These tests run the real main on a simulated machine.
 import server/scenarios { CommandResult, run_command }
-
-const header = "received,written,person,record,kind,first,last,name\n"
+import ./samples { header }
 
 const contractor = header + """
   2026-01-02,2026-01-02,jo,C1,engagement,2026-01-05,2026-03-31,Jo Smith
@@ -10,6 +9,14 @@ const contractor = header + """
 
 fn with_tool(scene: fn()) {
   scenarios.run(main, autostart: false, files: [("contractor.csv", contractor)], scene)
+}
+
+// Runs the command on the rows, with a retention of 10 days and a waiting period of 5.
+fn expect_output(command: Str, rows: Str, output: Str, exit_code: u8 = 0) {
+  with_tool(() => {
+    expect run_command("{command} - --retention-days 10 --waiting-days 5", input: header + rows)
+      == CommandResult { exit_code, stdout: "{output}\n" }
+  })
 }
 
 test "decide lists what happens to each account" with scenarios {
@@ -222,16 +229,9 @@ test "a name that the old module frees too soon is explained" with scenarios {
   })
 }
 
-// Compares the notices under a retention of 10 days and a waiting period of 5.
-fn expect_report(rows: Str, report: Str) {
-  with_tool(() => {
-    expect run_command("compare - --retention-days 10 --waiting-days 5", input: header + rows)
-      == CommandResult { exit_code: 1, stdout: "{report}\n" }
-  })
-}
-
 test "a name that's given away while its owner is still employed is reported" with scenarios {
-  expect_report(
+  expect_output(
+    "compare",
     """
       2026-01-01,2026-01-01,ann,C1,engagement,2026-01-01,2026-01-10,Jo Smith
       2026-01-05,2026-01-05,ann,E1,engagement,2026-01-05,,Jo Smith
@@ -247,11 +247,13 @@ test "a name that's given away while its owner is still employed is reported" wi
       1  locked out
       1  reserved name reused
       """,
+    exit_code: 1,
   )
 }
 
 test "a former owner is only named for the name that the old module gave them" with scenarios {
-  expect_report(
+  expect_output(
+    "compare",
     """
       2026-01-01,2026-01-01,ann,C1,engagement,2026-01-01,2026-01-10,Jo Smith
       2026-01-05,2026-01-05,ann,E1,engagement,2026-01-05,,Jo Smith
@@ -274,11 +276,13 @@ test "a former owner is only named for the name that the old module gave them" w
       2  reserved name reused
       1  other username
       """,
+    exit_code: 1,
   )
 }
 
 test "a name still belongs to its owner until the day of deletion, and then waits" with scenarios {
-  expect_report(
+  expect_output(
+    "compare",
     """
       2026-01-01,2026-01-01,ann,C1,engagement,2026-01-01,2026-01-10,Jo Smith
       2026-01-05,2026-01-05,ann,E1,engagement,2026-01-05,2026-01-17,Jo Smith
@@ -301,11 +305,13 @@ test "a name still belongs to its owner until the day of deletion, and then wait
       2  account missing
       2  reserved name reused
       """,
+    exit_code: 1,
   )
 }
 
 test "of two owners the last is named, and a difference of status keeps its label" with scenarios {
-  expect_report(
+  expect_output(
+    "compare",
     """
       2026-01-01,2026-01-01,ann,C1,engagement,2026-01-01,2026-01-10,Jo Smith
       2026-01-05,2026-01-05,ann,E1,engagement,2026-01-05,,Jo Smith
@@ -326,11 +332,13 @@ test "of two owners the last is named, and a difference of status keeps its labe
       2  locked out
       2  reserved name reused
       """,
+    exit_code: 1,
   )
 }
 
 test "an account that a former owner gets later doesn't reserve the name" with scenarios {
-  expect_report(
+  expect_output(
+    "compare",
     """
       2026-01-01,2026-01-01,ann,E1,engagement,2026-01-01,2026-01-05,Jo Smith
       2026-01-20,2026-01-20,cat,E1,engagement,2026-02-05,,Jo Smith
@@ -349,6 +357,7 @@ test "an account that a former owner gets later doesn't reserve the name" with s
       1  locked out
       2  other username
       """,
+    exit_code: 1,
   )
 }
 
@@ -602,15 +611,6 @@ test "every notice with nothing to act on is warned of, and no other" (rows: Lis
   })
 }
 
-// Runs the command with a changeover, a retention of 10 days and a waiting period of 5.
-fn expect_changeover(command: Str, date: Str, rows: Str, output: Str, exit_code: u8 = 0) {
-  options = "--changeover {date} --retention-days 10 --waiting-days 5"
-  with_tool(() => {
-    expect run_command("{command} - {options}", input: header + rows)
-      == CommandResult { exit_code, stdout: "{output}\n" }
-  })
-}
-
 // By March, the old module has the first five of these people wrong.
 const eight_people = """
   2026-01-01,2026-01-01,ann,C1,engagement,2026-01-01,2026-01-10,Jo Smith
@@ -629,7 +629,7 @@ const eight_people = """
   """
 
 test "decide lists only the changes from the changeover on" with scenarios {
-  expect_changeover("decide", "2026-03-01", eight_people, """
+  expect_output("decide --changeover 2026-03-01", eight_people, """
     DAY         PERSON  USERNAME  ACCOUNT
     2026-03-01  ann     jsmith2   active (new)
     2026-03-01  cy      cwu       active
@@ -644,9 +644,8 @@ test "decide lists only the changes from the changeover on" with scenarios {
 }
 
 test "a name that the old module deleted waits, and is held, like any other" with scenarios {
-  expect_changeover(
-    "decide",
-    "2026-03-01",
+  expect_output(
+    "decide --changeover 2026-03-01",
     """
       2026-01-01,2026-01-01,ann,E1,engagement,2026-01-01,2026-01-10,Jo Smith
       2026-01-01,2026-01-01,bob,E1,engagement,2026-01-01,2026-02-15,Jo Smith
@@ -672,7 +671,7 @@ const two_due_back = """
   """
 
 test "a changeover opens nothing for somebody who is only due back" with scenarios {
-  expect_changeover("decide", "2026-03-01", two_due_back, """
+  expect_output("decide --changeover 2026-03-01", two_due_back, """
     DAY         PERSON  USERNAME  ACCOUNT
     2026-03-20  ann     jsmith2   active (new)
     2026-04-01  bob     jsmith    active
@@ -680,9 +679,8 @@ test "a changeover opens nothing for somebody who is only due back" with scenari
 }
 
 test "compare sets the old module against a changeover, and lists no earlier day" with scenarios {
-  expect_changeover(
-    "compare",
-    "2026-03-01",
+  expect_output(
+    "compare --changeover 2026-03-01",
     eight_people,
     """
       PERSON  FROM        TO          OLD           NEW              DIFFERENCE         WHY
@@ -721,7 +719,7 @@ test "a changeover before the first notice changes no answer" with scenarios {
 }
 
 test "plan lists what to change, by action and then by person" with scenarios {
-  expect_changeover("plan", "2026-03-01", eight_people, """
+  expect_output("plan --changeover 2026-03-01", eight_people, """
     ACTION    PERSON  BEFORE           AFTER            NOTE
     close     di      dkhan active     dkhan retained
     suspend   ed      eberg active     eberg suspended
@@ -735,9 +733,8 @@ test "plan lists what to change, by action and then by person" with scenarios {
 }
 
 test "a name goes back to whoever had it last, before anybody takes a proposal" with scenarios {
-  expect_changeover(
-    "plan",
-    "2026-04-01",
+  expect_output(
+    "plan --changeover 2026-04-01",
     """
       2026-01-01,2026-01-01,cat,E1,engagement,2026-04-01,,Jo Smith
       2026-01-01,2026-01-01,ann,C1,engagement,2026-01-01,2026-01-10,Jo Smith
@@ -758,9 +755,8 @@ test "a name goes back to whoever had it last, before anybody takes a proposal" 
 }
 
 test "a last username comes back only if it's free for that person" with scenarios {
-  expect_changeover(
-    "plan",
-    "2026-03-01",
+  expect_output(
+    "plan --changeover 2026-03-01",
     """
       2026-01-01,2026-01-01,al,E1,engagement,2026-01-01,2026-01-05,Al Wu
       2026-01-02,2026-01-02,amy,C1,engagement,2026-01-02,2026-02-15,Amy Wu
@@ -783,11 +779,11 @@ test "a last username comes back only if it's free for that person" with scenari
 test "a plan with no rows says so" with scenarios {
   (date, rows) =
     each(("2026-03-01", two_due_back), ("2026-03-01", ""), ("0000-01-01", eight_people))
-  expect_changeover("plan", date, rows, "Nothing to change.")
+  expect_output("plan --changeover {date}", rows, "Nothing to change.")
 }
 
 test "a changeover may be on the last day of the calendar" with scenarios {
-  expect_changeover("plan", "9999-12-31", eight_people, """
+  expect_output("plan --changeover 9999-12-31", eight_people, """
     ACTION  PERSON  BEFORE        AFTER           NOTE
     close   di      dkhan active  dkhan retained
     open    ann     no account    jsmith2 active  formerly jsmith
@@ -826,14 +822,6 @@ test "plan gives the same warnings and errors as decide" with scenarios {
   })
 }
 
-// Runs decide with a retention of 10 days and a waiting period of 5.
-fn expect_decisions(rows: Str, output: Str) {
-  with_tool(() => {
-    expect run_command("decide - --retention-days 10 --waiting-days 5", input: header + rows)
-      == CommandResult { stdout: "{output}\n" }
-  })
-}
-
 const second_smith_returns = """
   2026-01-01,2026-01-01,ann,E1,engagement,2026-01-01,2026-01-10,Jo Smith
   2026-01-02,2026-01-02,bob,E1,engagement,2026-01-02,2026-01-31,Jan Smith
@@ -841,7 +829,7 @@ const second_smith_returns = """
   """
 
 test "a returner gets their own username, and not a former colleague's" with scenarios {
-  expect_decisions(second_smith_returns, """
+  expect_output("decide", second_smith_returns, """
     DAY         PERSON  USERNAME  ACCOUNT
     2026-01-01  ann     jsmith    active (new)
     2026-01-02  bob     jsmith2   active (new)
@@ -854,13 +842,18 @@ test "a returner gets their own username, and not a former colleague's" with sce
 }
 
 test "compare lists a returner's username like any other difference" with scenarios {
-  expect_report(second_smith_returns, """
-    PERSON  FROM        TO      OLD            NEW             DIFFERENCE      WHY
-    bob     2026-02-13  onward  jsmith active  jsmith2 active  other username
+  expect_output(
+    "compare",
+    second_smith_returns,
+    """
+      PERSON  FROM        TO      OLD            NEW             DIFFERENCE      WHY
+      bob     2026-02-13  onward  jsmith active  jsmith2 active  other username
 
-    Treated differently: 1 of 2 people
-    1  other username
-    """)
+      Treated differently: 1 of 2 people
+      1  other username
+      """,
+    exit_code: 1,
+  )
 }
 
 test "a username comes back after any time, under any name, and suspended" with scenarios {
@@ -889,7 +882,8 @@ test "a username comes back after any time, under any name, and suspended" with 
 }
 
 test "a returner is named before a newcomer, and the lines keep their order" with scenarios {
-  expect_decisions(
+  expect_output(
+    "decide",
     """
       2025-12-20,2025-12-20,cy,E1,engagement,2026-03-02,,Jay Smith
       2026-01-01,2026-01-01,ann,E1,engagement,2026-01-01,2026-01-10,Jo Smith
@@ -907,7 +901,8 @@ test "a returner is named before a newcomer, and the lines keep their order" wit
 }
 
 test "newcomers get the first free proposals, whoever had them before" with scenarios {
-  expect_decisions(
+  expect_output(
+    "decide",
     """
       2026-01-01,2026-01-01,ann,E1,engagement,2026-01-01,2026-01-10,Jo Smith
       2026-01-02,2026-01-02,bob,E1,engagement,2026-01-02,2026-01-31,Jan Smith
@@ -929,9 +924,8 @@ test "newcomers get the first free proposals, whoever had them before" with scen
 }
 
 test "a username from the old module comes back after the changeover" with scenarios {
-  expect_changeover(
-    "decide",
-    "2026-03-01",
+  expect_output(
+    "decide --changeover 2026-03-01",
     """
       2026-01-01,2026-01-01,ann,E1,engagement,2026-01-01,2026-01-10,Jo Smith
       2026-01-23,2026-01-23,ann,E2,engagement,2026-01-23,2026-01-31,Jo Smith

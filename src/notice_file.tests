@@ -1,6 +1,4 @@
-import ./samples { Drawn, arrivals_of }
-
-const header = "received,written,person,record,kind,first,last,name\n"
+import ./samples { Drawn, arrivals_of, header }
 
 test "each kind of notice is read, in order of arrival" {
   arrivals = parse(

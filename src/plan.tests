@@ -1,3 +1,4 @@
+import ./lookup
 import ./old_module { OldModule }
 import ./samples { Drawn, Few, Offset, arrivals_of, job, last_arrival, sent, suspension }
 
@@ -25,13 +26,11 @@ test "each account that differs from the old module's on the eve is listed once,
   for person in ["ann", "bob", "cy"] {
     var before: Standing? = none, last: Username? = none
     for earlier in 0..day {
-      before = steps.last_where(step => step.person == person and step.day <= earlier)?.standing
+      before = lookup.by_old(steps, person, earlier)
       if before is some(had) { last = had.username }
     }
 
-    after = decisions
-      .last_where(made => made.person == person and made.day <= day)?.account
-      .map(has => Standing { username: has.username, status: has.status })
+    after = lookup.by_new(decisions, person, day)
     formerly = if before is none and after?.username != last { last } else { none }
     if after != before { expected.push(Item { person, before, after, formerly }) }
   }

@@ -1,4 +1,5 @@
 import ./accounts { Status }
+import ./lookup
 import ./notices { Content }
 import ./old_module { OldModule }
 import ./samples {
@@ -92,7 +93,7 @@ fn Model.step(edit self, person: Id, day: Int, arrivals: [Notice]) {
 
 // Before the changeover, the person has whatever the old module leaves them with that day.
 fn Model.follow(edit self, person: Id, day: Int, steps: [Step]) {
-  real = steps.last_where(step => step.person == person and step.day <= day)?.standing
+  real = lookup.by_old(steps, person, day)
   if @accounts.get(person) is some(had) and real?.username != had.username {
     @tenures.push(Tenure { username: had.username, person, last_day: day })
     _ = @accounts.swap_remove(person)
@@ -154,7 +155,7 @@ fn expect_as_modeled(arrivals: [Notice], policy: Policy, changeover: Day) {
       }
 
       expect decisions.count(made => made.person == person and made.day == day) <= 1
-      actual = decisions.last_where(made => made.person == person and made.day <= day)?.account
+      actual = lookup.account(decisions, person, day)
       expect actual.map(has => ("{has.username}", Int(has.opened), has.status))
         == model.accounts.get(person).map(has => (has.username, has.opened, has.status))
     }

@@ -1,9 +1,6 @@
 import ./old_module { OldModule }
-import ./samples { hold, job, sent, short_policy }
+import ./samples { hold, job, leaver, sent, short_policy }
 import ./replay
-
-// This account is deleted on day 15, and its name waits through day 35.
-const leaver = sent(0, "a", "E", job(0, 4))
 
 fn reason_on(day: Day, applicant: Id, arrivals: [Notice]) -> Reason? {
   steps = OldModule.run(arrivals, short_policy, notices.end_of_calendar)

@@ -2,6 +2,8 @@
 import ./accounts { Policy }
 import ./notices { Content, Day, Id, Notice, Period }
 
+pub const header = "received,written,person,record,kind,first,last,name\n"
+
 pub const short_policy = Policy { retention_days: 10, waiting_days: 20 }
 
 // People are called Jo Smith unless a test says otherwise, so that they compete for usernames.
@@ -16,6 +18,10 @@ pub fn hold(first: Day, last: Day?) -> Content { :hold(Period { first, last }) }
 pub fn sent(day: Day, person: Id, record: Id, content: Content) -> Notice {
   Notice { received: day, written: day, person, record, content }
 }
+
+// Under `short_policy`, this account closes on day 5 and is deleted on day 15. Its name is reserved
+// through day 35.
+pub const leaver = sent(0, "a", "E", job(0, 4))
 
 // A generated notice. With few people, records and days, they often overlap and overtake.
 pub data Drawn {
