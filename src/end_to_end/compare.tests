@@ -22,6 +22,33 @@ test "compare lists each run of days, and exits with 1" with scenarios {
   })
 }
 
+test "the totals count a person under each kind of difference" with scenarios {
+  expect_output(
+    "compare",
+    """
+      2026-01-01,2026-01-01,al,C1,engagement,2026-01-01,2026-01-10,Al Wu
+      2026-01-01,2026-01-01,al,E1,engagement,2026-01-01,2026-01-12,Al Wu
+      2026-01-08,2026-01-08,al,S1,suspension,2026-01-08,,
+      2026-01-03,2026-01-03,jo,E1,withdrawal,,,
+      2026-01-04,2026-01-02,jo,E1,engagement,2026-01-05,2026-01-09,Jo Smith
+      """,
+    """
+      PERSON  FROM        TO          OLD              NEW            DIFFERENCE              WHY
+      al      2026-01-11  2026-01-12  awu retained     awu suspended  off for another reason  old: C1 ended
+      al      2026-01-21  2026-01-22  no account       awu retained   account missing         old: retention ran out
+      jo      2026-01-05  2026-01-09  jsmith active    no account     left open               old: E1 began
+      jo      2026-01-10  2026-01-19  jsmith retained  no account     account left over       old: E1 ended
+
+      Treated differently: 2 of 2 people
+      1  left open
+      1  account missing
+      1  account left over
+      1  off for another reason
+      """,
+    exit_code: 1,
+  )
+}
+
 test "a run of days isn't split by a contract that changes nothing" with scenarios {
   input = header + """
     2025-01-01,2025-01-01,jo,C1,engagement,2025-01-01,2025-01-31,Jo Smith
@@ -106,6 +133,25 @@ test "compare can stop at a day, and list the days one by one" with scenarios {
   })
 }
 
+test "the days between two runs are left out of the list of days" with scenarios {
+  expect_output(
+    "compare --each-day --until 2026-01-22",
+    """
+      2026-01-01,2026-01-01,jo,C1,engagement,2026-01-01,2026-01-10,Jo Smith
+      2026-01-05,2026-01-05,jo,E1,engagement,2026-01-05,2026-01-13,Jo Smith
+      """,
+    """
+      day,person,old,new,difference,why
+      2026-01-11,jo,jsmith retained,jsmith active,locked out,old: C1 ended
+      2026-01-12,jo,jsmith retained,jsmith active,locked out,old: C1 ended
+      2026-01-13,jo,jsmith retained,jsmith active,locked out,old: C1 ended
+      2026-01-21,jo,no account,jsmith retained,account missing,old: retention ran out
+      2026-01-22,jo,no account,jsmith retained,account missing,old: retention ran out
+      """,
+    exit_code: 1,
+  )
+}
+
 test "a difference with no end is listed to the last change, or to the day given" with scenarios {
   input = header + """
     2020-01-01,2020-01-01,jo,E1,engagement,2020-01-01,2020-01-31,Jo Smith
@@ -137,6 +183,28 @@ test "the last change may be either system's" with scenarios {
   with_tool(() => {
     rows = run_command("compare - --each-day --retention-days 2", input: input).stdout.lines()
     expect rows.last() == "{last_day},jo,jsmith active,no account,left open,old: E began"
+  })
+}
+
+test "the last change may be to an account that both systems agree on" with scenarios {
+  input = header + """
+    2026-01-02,2026-01-02,jo,E1,engagement,2026-01-05,,Jo Smith
+    2026-01-03,2026-01-01,jo,E1,withdrawal,,,
+    2026-01-02,2026-01-02,al,E1,engagement,2026-01-07,,Al Wu
+    """
+  command = "compare - --each-day --retention-days 10 --waiting-days 5"
+  with_tool(() => {
+    expect run_command(command, input: input) == CommandResult {
+      exit_code: 1,
+      stdout: """
+        day,person,old,new,difference,why
+        2026-01-05,jo,no account,jsmith active,locked out,old: never opened
+        2026-01-06,jo,no account,jsmith active,locked out,old: never opened
+        2026-01-07,jo,no account,jsmith active,locked out,old: never opened
+
+        """,
+      stderr: "joiners: warning: line 3: the withdrawal of E1 for jo cancels nothing\n",
+    }
   })
 }
 

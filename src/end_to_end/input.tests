@@ -35,6 +35,20 @@ test "input that can't be read ends the command with 2" with scenarios {
   })
 }
 
+test "a record can't change its kind, even after it's withdrawn" with scenarios {
+  input = header + """
+    2026-01-01,2026-01-01,jo,E1,engagement,2026-01-01,,Jo Smith
+    2026-01-05,2026-01-05,jo,E1,withdrawal,,,
+    2026-02-01,2026-02-01,jo,E1,suspension,2026-02-01,,
+    """
+  with_tool(() => {
+    expect run_command("decide -", input: input) == CommandResult {
+      exit_code: 2,
+      stderr: "joiners: line 4: another notice gives this record a different kind\n",
+    }
+  })
+}
+
 test "stray quotes that would swallow a notice are refused" with scenarios {
   command = each("decide -", "compare -", "plan - --changeover 2026-02-01")
   input = each(

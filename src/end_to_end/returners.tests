@@ -80,3 +80,47 @@ test "a returner is named before a newcomer, and the lines keep their order" wit
       """,
   )
 }
+
+test "a returner whose name is taken chooses before a newcomer" with scenarios {
+  expect_output(
+    "decide",
+    """
+      2025-12-20,2025-12-20,cy,E1,engagement,2026-03-02,,Jay Smith
+      2026-01-01,2026-01-01,ann,E1,engagement,2026-01-01,2026-01-10,Jo Smith
+      2026-02-01,2026-02-01,bob,E1,engagement,2026-02-01,,Jan Smith
+      2026-03-02,2026-03-02,ann,E2,engagement,2026-03-02,,Jo Smith
+      """,
+    """
+      DAY         PERSON  USERNAME  ACCOUNT
+      2026-01-01  ann     jsmith    active (new)
+      2026-01-11  ann     jsmith    retained
+      2026-01-21  ann     jsmith    deleted
+      2026-02-01  bob     jsmith    active (new)
+      2026-03-02  cy      jsmith3   active (new)
+      2026-03-02  ann     jsmith2   active (new)
+      """,
+  )
+}
+
+test "a name that two returners want goes to whoever had it last" with scenarios {
+  expect_output(
+    "decide",
+    """
+      2026-01-01,2026-01-01,ann,E1,engagement,2026-01-01,2026-01-10,Jo Smith
+      2026-02-01,2026-02-01,bob,E1,engagement,2026-02-01,2026-02-05,Jan Smith
+      2026-03-02,2026-03-02,ann,E2,engagement,2026-03-02,,Jo Smith
+      2026-03-02,2026-03-02,bob,E2,engagement,2026-03-02,,Jan Smith
+      """,
+    """
+      DAY         PERSON  USERNAME  ACCOUNT
+      2026-01-01  ann     jsmith    active (new)
+      2026-01-11  ann     jsmith    retained
+      2026-01-21  ann     jsmith    deleted
+      2026-02-01  bob     jsmith    active (new)
+      2026-02-06  bob     jsmith    retained
+      2026-02-16  bob     jsmith    deleted
+      2026-03-02  ann     jsmith2   active (new)
+      2026-03-02  bob     jsmith    active (new)
+      """,
+  )
+}
