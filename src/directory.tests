@@ -9,10 +9,9 @@ fn directory_on(last_day: Day, arrivals: [Notice]) -> Directory {
     }
 
     people = directory.people.keys()
-    directory.offer_last_usernames(
-      people.filter(person => directory.is_returning(person, day)),
-      day,
-    )
+    returners = people.filter(person => directory.is_returning(person, day))
+    directory.offer_last_usernames(returners, day)
+    directory.offer_proposals(returners, day)
     for person in people { directory.review(person, day) }
   }
 
@@ -117,4 +116,14 @@ test "somebody who returns after deletion gets a new account, and can have their
 test "somebody who returns after deletion under a new name gets their last username" {
   arrivals = [leaver, sent(20, "a", "E2", job(20, none, "Jo Jones"))]
   expect directory_on(20, arrivals).accounts["a"].username == "jsmith"
+}
+
+test "a returner whose name is taken chooses before a newcomer who was heard of first" {
+  accounts = directory_on(50, [
+    sent(0, "z", "E", job(50, none)),
+    leaver,
+    sent(40, "b", "E", job(40, none)),
+    sent(50, "a", "E2", job(50, none)),
+  ]).accounts
+  expect accounts["a"].username == "jsmith2" and accounts["z"].username == "jsmith3"
 }
