@@ -1,7 +1,7 @@
 // The day on which the new rules take over, and the real history that they start from.
-import ./accounts { Policy }
+import ./accounts { Policy, Username }
 import ./notices { Day, Id, Notice }
-import ./old_module { OldModule, Step, Username }
+import ./old_module { OldModule, Step }
 import ./rules { old_standing }
 
 pub type Changeover {

@@ -1,9 +1,9 @@
 // Runs the same notices through the old module and the new rules, and says where they part.
-import ./accounts { Policy, Status }
+import ./accounts { Policy, Standing, Status, Username }
 import ./changeover { Changeover }
 import ./histories { History, histories_of }
 import ./notices { Day, Id, Notice, Period }
-import ./old_module { OldModule, Standing, Step, Username }
+import ./old_module { OldModule, Step }
 import ./replay { Decision }
 import ./reuse { Register, Reservation }
 import ./rules { Runs, new_standing, old_standing }

@@ -1,7 +1,7 @@
 // The new rules: each account is decided from its owner's dated records.
-import ./accounts { Policy, Status }
+import ./accounts { Policy, Standing, Status, Username }
 import ./notices { Day, Id, Notice }
-import ./old_module { OldModule, Standing, Username }
+import ./old_module { OldModule }
 import ./proposals { Proposals }
 import ./records { Records, Version, sooner }
 import ./reservations { Reservations }

@@ -1,8 +1,9 @@
 // What each of the two systems did to one person's account.
 part proofs/histories
 
+import ./accounts { Standing }
 import ./notices { Day, Id, Notice }
-import ./old_module { Standing, Step }
+import ./old_module { Step }
 import ./replay { Decision }
 import ./rules { new_standing, old_standing }
 import ./timeline { Change, Timeline }

@@ -1,8 +1,9 @@
 // What each system gives a person at the end of a day. The slow models use these, so they call
 // nothing of the program's.
+import ./accounts { Standing }
 import ./directory { Account }
 import ./notices { Id }
-import ./old_module { Standing, Step }
+import ./old_module { Step }
 import ./replay { Decision }
 
 pub fn by_old(steps: [Step], person: Id, day: Int) -> Standing? {

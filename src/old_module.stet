@@ -1,15 +1,6 @@
 // The identity team's older Go module, which is in oldaccounts/.
-import ./accounts { Policy, Status }
+import ./accounts { Policy, Standing, Username }
 import ./notices { Day, Id, Notice }
-
-// Whatever Go proposes is tested against this as it crosses.
-pub type Username = Text where is_username(it)
-
-fn is_username(text: Str) -> Bool {
-  text.get(0) is some('a'..='z') and text.bytes.all(byte => byte is 'a'..='z' | '0'..='9')
-}
-
-pub data Standing { username: Username, status: Status }
 
 // What a person has after one of the old module's steps. With no standing, theirs was deleted.
 pub data Step { day: Day, person: Id, standing: Standing?, cause: Text }

@@ -27,11 +27,6 @@ test "the first proposal decides the rest, and no two series meet" (full_name: T
   expect OldModule.propose_username(full_name, Int(refused) + 1) == "{stem}{Int(refused) + 2}"
 }
 
-test "only a letter followed by letters and digits passes as a username" {
-  expect is_username(each("a", "z09"))
-  expect not is_username(each("", "2a", "Jo", "a b", "a,b", "é"))
-}
-
 fn log_of(arrivals: [Notice]) -> List<Text> {
   OldModule.run(arrivals, short_policy, notices.end_of_calendar).map(step => match step.standing {
     some(has) => "{step.day} {has.username} {has.status.name}: {step.cause}"

@@ -1,8 +1,7 @@
 // What has to be done to the real accounts on the day of a changeover.
-import ./accounts { Policy, Status }
+import ./accounts { Policy, Standing, Status, Username }
 import ./changeover { Changeover }
 import ./notices { Id, Notice }
-import ./old_module { Standing, Username }
 import ./replay { Decision }
 import ./rules { new_standing }
 

@@ -1,8 +1,9 @@
 // The Go module's proposals that may be free, so that a newcomer needn't go through every name that
 // a namesake has or has reserved.
 import sorted { SortedMap, SortedSet }
+import ./accounts { Username }
 import ./notices { Day }
-import ./old_module { OldModule, Username }
+import ./old_module { OldModule }
 
 // Everybody with the same first proposal, or stem, gets the same series.
 data Series { asked: Size = 0, candidates: SortedMap<Size, Username> = SortedMap.new() }

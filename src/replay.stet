@@ -2,12 +2,12 @@
 // date far in the future costs nothing.
 part proofs/replay
 
-import ./accounts { Policy }
+import ./accounts { Policy, Standing, Username }
 import ./agenda { Agenda, Appointment }
 import ./changeover { Changeover, from_nothing }
 import ./directory { Account, DeletedAccount, Directory }
 import ./notices { Day, Id, Notice }
-import ./old_module { Standing, Step, Username }
+import ./old_module { Step }
 import ./records
 import ./rules { account_on, version_on }
 

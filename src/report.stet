@@ -2,9 +2,9 @@
 import csv
 import io
 import unicode
+import ./accounts { Standing }
 import ./comparison { Comparison, Difference, Effect }
 import ./notices { Day, Id, Period, date_of }
-import ./old_module { Standing }
 import ./plan
 import ./replay { Decision }
 

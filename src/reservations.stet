@@ -1,8 +1,7 @@
 // Who has lost each username, and how long it stays reserved for them.
 import sorted { SortedMap }
-import ./accounts { Days }
+import ./accounts { Days, Username }
 import ./notices { Day, Id }
-import ./old_module { Username }
 
 // A name's former owners, with the last day of each one's reservation. That's negated, so that the
 // longest comes first.

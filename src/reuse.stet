@@ -1,10 +1,9 @@
 // Looks back over both finished runs, to say whose name the old module gave away.
 part proofs/reuse
 
-import ./accounts { Days, Policy }
+import ./accounts { Days, Policy, Username }
 import ./histories { History, are_histories_of }
 import ./notices { Day, Id, Notice }
-import ./old_module { Username }
 import ./records { Records }
 import ./rules { Runs, account_on, version_on }
 import ./timeline { Tenure }

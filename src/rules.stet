@@ -1,11 +1,11 @@
 // The rules of NOTES.md, in terms of the notices that come in and the decisions that go out.
 // `replay.decide`, `comparison.compare`, `plan.draw_up` and `strays.find` are proved to keep them.
 // None of this runs, and it reads the dates for itself, so that it shares no slip with the code.
-import ./accounts { Policy }
+import ./accounts { Policy, Standing, Username }
 import ./comparison { Difference }
 import ./directory { Account }
 import ./notices { Day, Id, Notice, Period }
-import ./old_module { Standing, Step, Username }
+import ./old_module { Step }
 import ./plan
 import ./records { Version }
 import ./replay { Decision }

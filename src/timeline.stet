@@ -1,6 +1,6 @@
 // What one person's account is from day to day, and the days on which two such histories differ.
+import ./accounts { Standing, Username }
 import ./notices { Day, Period }
-import ./old_module { Standing, Username }
 
 // With no standing, the person has no account from this day on.
 pub data Change { day: Day, standing: Standing? }
