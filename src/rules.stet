@@ -1,6 +1,7 @@
 // The rules of NOTES.md, in terms of the notices that come in and the decisions that go out.
 // `replay.decide`, `comparison.compare`, `plan.draw_up` and `strays.find` are proved to keep them.
 // None of this runs, and it reads the dates for itself, so that it shares no slip with the code.
+// The terms that several rules share come first. Rules 13 and 14 are only tested.
 import ./accounts { Policy, Standing, Username }
 import ./comparison { Difference }
 import ./directory { Account }
@@ -19,26 +20,6 @@ pub spec fn version_on(arrivals: [Notice], person: Id, record: Id, day: Int) -> 
     records.version_after(before, last)
   } else {
     before
-  }
-}
-
-// Rule 5. What counts is a notice about that very record, and none that has come was written later.
-pub proof fn newest_notice_counts(arrivals: [Notice], person: Id, record: Id, day: Day) {
-  claim if version_on(arrivals, person, record, day) is some(version) {
-    any notice in arrivals {
-      notice.person == person
-        and notice.record == record
-        and notice.received <= day
-        and notice.written == version.written
-        and notice.content == version.content
-    }
-  }
-
-  claim every notice in arrivals {
-    if notice.person == person and notice.record == record and notice.received <= day {
-      version_on(arrivals, person, record, day) is some(version)
-        and notice.written <= version.written
-    }
   }
 }
 
@@ -104,6 +85,22 @@ pub spec fn are_in_order(decisions: [Decision]) -> Bool {
         or (decisions[earlier].day == made.day and decisions[earlier].person != made.person)
     }
   }
+}
+
+// What each system gives a person at the end of the day.
+pub spec fn old_standing(steps: [Step], person: Id, day: Day) -> Standing? {
+  claim result is none or any step in steps {
+    step.person == person and step.day <= day and step.standing == result
+  }
+
+  last = steps.last() else return none
+  if last.person == person and last.day <= day { return last.standing }
+  old_standing(steps[..steps.size - 1], person, day)
+}
+
+pub spec fn new_standing(decisions: [Decision], person: Id, day: Int) -> Standing? {
+  account = account_on(decisions, person, day) else return none
+  Standing { username: account.username, status: account.status }
 }
 
 // Rule 1. An account is active exactly when an engagement covers the day and no suspension applies.
@@ -191,105 +188,22 @@ pub spec fn is_retained_between(decisions: [Decision], person: Id, from: Int, en
   }
 }
 
-// Rule 12, for everybody from the first day on.
-pub spec fn gives_names_back(
-  arrivals: [Notice],
-  policy: Policy,
-  decisions: [Decision],
-  first_day: Day,
-) -> Bool {
-  opaque
-
-  every person: Id {
-    every day: Day {
-      day < first_day or gets_last_username(arrivals, policy, decisions, person, day)
+// Rule 5. What counts is a notice about that very record, and none that has come was written later.
+pub proof fn newest_notice_counts(arrivals: [Notice], person: Id, record: Id, day: Day) {
+  claim if version_on(arrivals, person, record, day) is some(version) {
+    any notice in arrivals {
+      notice.person == person
+        and notice.record == record
+        and notice.received <= day
+        and notice.written == version.written
+        and notice.content == version.content
     }
   }
-}
 
-// A new account has the username that its owner had on their last day with an account,
-// unless that's kept for somebody else.
-pub spec fn gets_last_username(
-  arrivals: [Notice],
-  policy: Policy,
-  decisions: [Decision],
-  person: Id,
-  day: Day,
-) -> Bool {
-  if account_on(decisions, person, day - 1) is none
-      and account_on(decisions, person, day) is some(account) {
-    every last: Int {
-      if last < day
-          and account_on(decisions, person, last) is some(had)
-          and every away in last + 1..day { account_on(decisions, person, away) is none } {
-        account.username == had.username or any other: Id {
-          other != person
-            and is_kept_for(arrivals, policy, decisions, other, had.username, last, day)
-        }
-      }
-    }
-  }
-}
-
-// The owner had the name on an earlier day. Either rule 3 still keeps it for them, or they had it
-// as late as the day `last`, and have it again today.
-pub spec fn is_kept_for(
-  arrivals: [Notice],
-  policy: Policy,
-  decisions: [Decision],
-  owner: Id,
-  username: Username,
-  last: Int,
-  day: Day,
-) -> Bool {
-  any earlier: Int {
-    earlier < day
-      and account_on(decisions, owner, earlier)?.username == username
-      and (day <= earlier + 1 + policy.waiting_days
-        or is_on_hold(arrivals, owner, day)
-        or (last <= earlier and account_on(decisions, owner, day)?.username == username))
-  }
-}
-
-// What each system gives a person at the end of the day.
-pub spec fn old_standing(steps: [Step], person: Id, day: Day) -> Standing? {
-  claim result is none or any step in steps {
-    step.person == person and step.day <= day and step.standing == result
-  }
-
-  last = steps.last() else return none
-  if last.person == person and last.day <= day { return last.standing }
-  old_standing(steps[..steps.size - 1], person, day)
-}
-
-pub spec fn new_standing(decisions: [Decision], person: Id, day: Int) -> Standing? {
-  account = account_on(decisions, person, day) else return none
-  Standing { username: account.username, status: account.status }
-}
-
-// Rule 10. Until the changeover, every account is the old module's. The other rules look back over
-// those days as over any others.
-pub spec fn follows_until(first_day: Day, steps: [Step], decisions: [Decision]) -> Bool {
-  every person: Id {
-    every day: Day {
-      if day < first_day {
-        new_standing(decisions, person, day) == old_standing(steps, person, day)
-      }
-    }
-  }
-}
-
-// Rule 9. Whoever had a username on the eve still has it, unless their account has been deleted.
-pub spec fn is_never_renamed(
-  steps: [Step],
-  decisions: [Decision],
-  person: Id,
-  eve: Day,
-  day: Day,
-) -> Bool {
-  if old_standing(steps, person, eve) is some(had) {
-    account_on(decisions, person, day)?.username == had.username or any deleted: Day {
-      eve < deleted <= day and account_on(decisions, person, deleted) is none
+  claim every notice in arrivals {
+    if notice.person == person and notice.record == record and notice.received <= day {
+      version_on(arrivals, person, record, day) is some(version)
+        and notice.written <= version.written
     }
   }
 }
@@ -486,6 +400,33 @@ pub spec fn is_older(listed: [Notice], at: Int, than: Int) -> Bool {
   one.written < other.written or (one.written == other.written and arrives_first)
 }
 
+// Rule 9. Whoever had a username on the eve still has it, unless their account has been deleted.
+pub spec fn is_never_renamed(
+  steps: [Step],
+  decisions: [Decision],
+  person: Id,
+  eve: Day,
+  day: Day,
+) -> Bool {
+  if old_standing(steps, person, eve) is some(had) {
+    account_on(decisions, person, day)?.username == had.username or any deleted: Day {
+      eve < deleted <= day and account_on(decisions, person, deleted) is none
+    }
+  }
+}
+
+// Rule 10. Until the changeover, every account is the old module's. The other rules look back over
+// those days as over any others.
+pub spec fn follows_until(first_day: Day, steps: [Step], decisions: [Decision]) -> Bool {
+  every person: Id {
+    every day: Day {
+      if day < first_day {
+        new_standing(decisions, person, day) == old_standing(steps, person, day)
+      }
+    }
+  }
+}
+
 // Rule 11. Somebody whose account differs from the eve's is listed once, with what they had and
 // what they get, and nobody else is listed.
 pub spec fn lists_each_change(items: [plan.Item], decisions: [Decision], day: Day) -> Bool {
@@ -497,4 +438,64 @@ pub spec fn lists_each_change(items: [plan.Item], decisions: [Decision], day: Da
       item.before == new_standing(decisions, item.person, day - 1)
         and item.after == new_standing(decisions, item.person, day)
     }
+}
+
+// Rule 12, for everybody from the first day on.
+pub spec fn gives_names_back(
+  arrivals: [Notice],
+  policy: Policy,
+  decisions: [Decision],
+  first_day: Day,
+) -> Bool {
+  opaque
+
+  every person: Id {
+    every day: Day {
+      day < first_day or gets_last_username(arrivals, policy, decisions, person, day)
+    }
+  }
+}
+
+// A new account has the username that its owner had on their last day with an account,
+// unless that's kept for somebody else.
+pub spec fn gets_last_username(
+  arrivals: [Notice],
+  policy: Policy,
+  decisions: [Decision],
+  person: Id,
+  day: Day,
+) -> Bool {
+  if account_on(decisions, person, day - 1) is none
+      and account_on(decisions, person, day) is some(account) {
+    every last: Int {
+      if last < day
+          and account_on(decisions, person, last) is some(had)
+          and every away in last + 1..day { account_on(decisions, person, away) is none } {
+        account.username == had.username or any other: Id {
+          other != person
+            and is_kept_for(arrivals, policy, decisions, other, had.username, last, day)
+        }
+      }
+    }
+  }
+}
+
+// The owner had the name on an earlier day. Either rule 3 still keeps it for them, or they had it
+// as late as the day `last`, and have it again today.
+pub spec fn is_kept_for(
+  arrivals: [Notice],
+  policy: Policy,
+  decisions: [Decision],
+  owner: Id,
+  username: Username,
+  last: Int,
+  day: Day,
+) -> Bool {
+  any earlier: Int {
+    earlier < day
+      and account_on(decisions, owner, earlier)?.username == username
+      and (day <= earlier + 1 + policy.waiting_days
+        or is_on_hold(arrivals, owner, day)
+        or (last <= earlier and account_on(decisions, owner, day)?.username == username))
+  }
 }
