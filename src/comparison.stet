@@ -5,7 +5,7 @@ import ./histories { History, histories_of }
 import ./notices { Day, Id, Notice, Period }
 import ./old_module { OldModule, Step }
 import ./replay { Decision }
-import ./reuse { Register, Reservation }
+import ./reuse { Register, ReusedName }
 import ./rules { Runs, new_standing, old_standing }
 import ./timeline { Mismatch }
 
@@ -15,8 +15,8 @@ pub data Difference {
   period: Period,
   by_old: Standing?,
   by_new: Standing?,
-  old_cause: Text?,           // the old module's latest step for this person
-  reservation: Reservation?,  // why the old module shouldn't have given them its username
+  old_cause: Text?,     // the old module's latest step for this person
+  reused: ReusedName?,  // why the old module shouldn't have given them its username
 }
 
 pub data Comparison {
@@ -62,12 +62,12 @@ pub fn Difference.effect(self) -> Effect {
     :account_left_over => was is some(:suspended | :retained) and now is none
     :wrong_reason =>
       (was == :suspended and now == :retained) or (was == :retained and now == :suspended)
-    :name_reused => was == now and @reservation is not none
-    :other_name => was == now and @reservation is none
+    :name_reused => was == now and @reused is not none
+    :other_name => was == now and @reused is none
   }
 
   status_effect(@by_old?.status, @by_new?.status)
-    else if @reservation is none { :other_name } else { :name_reused }
+    else if @reused is none { :other_name } else { :name_reused }
 }
 
 // The list covers this day, and says the same of it as `found` does.
@@ -204,7 +204,7 @@ fn differences_in(history: History, person: Id, register: Register) -> List<Diff
 
 fn explain(history: History, person: Id, mismatch: Mismatch, register: Register) -> Difference {
   // Nobody is named as a former owner unless it's of the username that the old module gave.
-  claim if result.reservation is some(reserved) { result.by_old?.username == reserved.username }
+  claim if result.reused is some(reused) { result.by_old?.username == reused.username }
   claim if mismatch.by_old == old_standing(register.runs.steps, person, mismatch.period.first) {
     register.runs.explains_name(result)
   }
@@ -216,8 +216,8 @@ fn explain(history: History, person: Id, mismatch: Mismatch, register: Register)
     by_old: mismatch.by_old,
     by_new: mismatch.by_new,
     old_cause: history.steps.last_where(step => step.day <= day)?.cause,
-    reservation: if mismatch.by_old is some(has) and mismatch.by_new?.username != has.username {
-      register.reservation(has.username, person, register.day_given(person, day))
+    reused: if mismatch.by_old is some(has) and mismatch.by_new?.username != has.username {
+      register.find_reuse(has.username, person, register.day_given(person, day))
     } else {
       none
     },

@@ -35,8 +35,8 @@ test "a name on hold is reused by the old module" {
     sent(40, "b", "E", job(40, none)),
   ]
   expect effects(arrivals) == [("b", 40, none, :name_reused)]
-  expect compare(arrivals, short_policy).differences[0].reservation
-    == Reservation { username: "jsmith", former_owner: "a", reason: :records_hold }
+  expect compare(arrivals, short_policy).differences[0].reused
+    == ReusedName { username: "jsmith", former_owner: "a", reason: :records_hold }
 }
 
 test "somebody who is due back loses their account and name under the old module" {
@@ -126,16 +126,16 @@ const two_on_hold = [
 test "of several reserved names, each difference blames the owner of the one that was reused" {
   joiners = ["x", "y", "z"].map(person => sent(40, person, "E", job(40, none)))
   differences = compare(two_on_hold + joiners, short_policy).differences
-  expect differences.map(found => (found.person, found.effect(), found.reservation)) == [
+  expect differences.map(found => (found.person, found.effect(), found.reused)) == [
     (
       "x",
       :name_reused,
-      Reservation { username: "jsmith", former_owner: "a", reason: :records_hold },
+      ReusedName { username: "jsmith", former_owner: "a", reason: :records_hold },
     ),
     (
       "y",
       :name_reused,
-      Reservation { username: "jsmith2", former_owner: "b", reason: :records_hold },
+      ReusedName { username: "jsmith2", former_owner: "b", reason: :records_hold },
     ),
     ("z", :other_name, none),
   ]
@@ -144,18 +144,18 @@ test "of several reserved names, each difference blames the owner of the one tha
 test "somebody who returns after deletion is explained by their new account" {
   career = [sent(0, "x", "E1", job(0, 4, "Jo Jones")), sent(40, "x", "E2", job(40, none))]
   arrivals = (two_on_hold[..] + career).sorted_by(notice => notice.received)
-  expect compare(arrivals, short_policy).differences.map(found => found.reservation)
-    == [Reservation { username: "jsmith", former_owner: "a", reason: :records_hold }]
+  expect compare(arrivals, short_policy).differences.map(found => found.reused)
+    == [ReusedName { username: "jsmith", former_owner: "a", reason: :records_hold }]
 }
 
-// Each run of days for the person, with the reservation that's blamed on the old module.
-fn blame(person: Id, arrivals: [Notice]) -> List<(Day, Effect, Reservation?)> {
+// Each run of days for the person, with the reused name that's blamed on the old module.
+fn blame(person: Id, arrivals: [Notice]) -> List<(Day, Effect, ReusedName?)> {
   compare(arrivals.sorted_by(notice => notice.received), short_policy).differences
     .filter(found => found.person == person)
-    .map(found => (found.period.first, found.effect(), found.reservation))
+    .map(found => (found.period.first, found.effect(), found.reused))
 }
 
-const held_for_a = Reservation { username: "jsmith", former_owner: "a", reason: :records_hold }
+const held_for_a = ReusedName { username: "jsmith", former_owner: "a", reason: :records_hold }
 
 test "a name that was free by the day that the old module gave it isn't called reused" {
   // Only the old module deletes b's account, and it gives b jsmith after the waiting is over.
@@ -204,24 +204,24 @@ fn former_owner(
   policy: Policy,
   steps: [Step],
   decisions: [Decision],
-) -> Reservation? {
+) -> ReusedName? {
   // The one who had the name last comes first.
-  var seen = Set<Id>(), found = List<Reservation>()
+  var seen = Set<Id>(), found = List<ReusedName>()
   for earlier in reverse 0..day {
     for owner in ["ann", "bob", "cy"] {
       had = lookup.by_old(steps, owner, earlier)
       if owner == person or seen.has(owner) or had?.username != username { continue }
       seen.add(owner)
 
-      held = Reservation { username, former_owner: owner, reason: :records_hold }
+      held = ReusedName { username, former_owner: owner, reason: :records_hold }
       if is_on_hold(owner, day, arrivals) { found.push(held) }
 
       if lookup.account(decisions, owner, earlier) is none { continue }
       mine = decisions.filter(made => made.person == owner and made.day <= day)
       match mine.first_where(made => made.day > earlier and made.account is none) {
-        none => found.push(Reservation { ..held, reason: :still_owned })
+        none => found.push(ReusedName { ..held, reason: :still_owned })
         some(deletion) => if day - deletion.day <= policy.waiting_days {
-          found.push(Reservation { ..held, reason: :waiting_period })
+          found.push(ReusedName { ..held, reason: :waiting_period })
         }
       }
     }
@@ -236,7 +236,7 @@ fn expect_right_owners(arrivals: [Notice], policy: Policy, first_day: Day) {
   steps = OldModule.run(arrivals, policy, quiet_day(arrivals))
   decisions = replay.decide(arrivals, policy, Changeover(arrivals, policy, first_day))
   for found in compare(arrivals, policy, first_day).differences {
-    var expected: Reservation? = none
+    var expected: ReusedName? = none
     if found.by_old is some(has) and found.by_new?.username != has.username {
       var given: Int = found.period.first
       while lookup.by_old(steps, found.person, given - 1)?.username == has.username { given -= 1 }
@@ -244,7 +244,7 @@ fn expect_right_owners(arrivals: [Notice], policy: Policy, first_day: Day) {
       expected = former_owner(found.person, has.username, given, arrivals, policy, steps, decisions)
     }
 
-    expect found.reservation == expected
+    expect found.reused == expected
   }
 }
 
@@ -281,7 +281,7 @@ test "before a changeover, a former owner's account is the old module's" {
   for (first_day, reason) in [(0, some(reuse.Reason.still_owned)), (50, none)] {
     found = compare(arrivals, short_policy, first_day).differences.last()
     expect found?.by_old?.username == "jsmith" and found?.by_new is none
-    expect found?.reservation?.reason == reason
+    expect found?.reused?.reason == reason
   }
 }
 

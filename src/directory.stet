@@ -28,14 +28,14 @@ pub type Directory {
   pub readonly accounts: Map<Id, Account> = Map(),
   pub readonly last_deleted: Map<Id, DeletedAccount> = Map(),
   pub readonly promises: Map<Id, Username> = Map(),  // for accounts that are about to be opened
-  holders: Map<Username, Id> = Map(),                // who has each name, or has been promised it
+  taken_by: Map<Username, Id> = Map(),               // who has each name, or has been promised it
   reservations: Reservations,
   proposals: Proposals = Proposals.new(),
 }
-  claim every person, account in @accounts { @holders.get(account.username) == person }
-  claim every username, holder in @holders { @name_of(holder) == username }
+  claim every person, account in @accounts { @taken_by.get(account.username) == person }
+  claim every username, owner in @taken_by { @name_of(owner) == username }
   claim every person, username in @promises {
-    @holders.get(username) == person and not @accounts.has(person)
+    @taken_by.get(username) == person and not @accounts.has(person)
   }
 
   // No two people have the same username.
@@ -47,8 +47,8 @@ pub type Directory {
   claim @reservations.waiting_days == @policy.waiting_days
   claim every person: Id {
     match @people.get(person) {
-      some(known) => known.is_held_through(@reservations.holds.get(person))
-      none => not @reservations.holds.has(person)
+      some(known) => known.is_held_through(@reservations.held_through.get(person))
+      none => not @reservations.held_through.has(person)
     }
   }
 
@@ -109,11 +109,11 @@ pub spec fn Directory.can_keep_promises(self, day: Day) -> Bool {
   }
 }
 
-// The holder has the name, or is promised it as their last, which they lost no sooner.
-pub spec fn Directory.has_claim_to(self, holder: Id, wanted: DeletedAccount) -> Bool {
-  @name_of(holder) == wanted.username
-    and (@accounts.has(holder)
-      or (@last_deleted.get(holder) is some(theirs)
+// The owner has the name, or is promised it as their last, which they lost no sooner.
+pub spec fn Directory.has_claim_to(self, owner: Id, wanted: DeletedAccount) -> Bool {
+  @name_of(owner) == wanted.username
+    and (@accounts.has(owner)
+      or (@last_deleted.get(owner) is some(theirs)
         and theirs.username == wanted.username
         and wanted.day <= theirs.day))
 }
@@ -121,7 +121,7 @@ pub spec fn Directory.has_claim_to(self, holder: Id, wanted: DeletedAccount) -> 
 // If the person's last username is released, then they or somebody else has a claim to it.
 pub spec fn Directory.has_offered(self, person: Id, day: Day) -> Bool {
   if @last_deleted.get(person) is some(last) and @is_released(last.username, person, day) {
-    any holder: Id { @has_claim_to(holder, last) }
+    any owner: Id { @has_claim_to(owner, last) }
   }
 }
 
@@ -225,7 +225,7 @@ pub fn Directory.inherit(edit self, person: Id, day: Day, standing: Standing?) {
   if edit @accounts.get(person) is some(account) {
     account.set_status(status, day)
   } else {
-    if @holders.has(username) { panic("the old module gives a name to one person at a time") }
+    if @taken_by.has(username) { panic("the old module gives a name to one person at a time") }
     @open(person, username, status, day)
   }
 }
@@ -242,7 +242,7 @@ pub fn Directory.offer_last_usernames(edit self, returners: [Id], day: Day) {
   proved require every person in returners { @people.has(person) and @is_returning(person, day) }
   claim @can_keep_promises(day)
   claim every person in returners { @has_offered(person, day) }
-  claim identical(self, Directory { ..old self, holders: @holders, promises: @promises })
+  claim identical(self, Directory { ..old self, taken_by: @taken_by, promises: @promises })
 
   latest_first = returners.sorted_by(person => -@last_deleted[person].day)
   prove every person in latest_first { returners.has(person) }
@@ -261,7 +261,7 @@ pub fn Directory.offer_last_usernames(edit self, returners: [Id], day: Day) {
     username = copy @last_deleted[person].username
     if @is_free(username, person, day) { @promise(person, username) }
     prove if @is_released(username, person, day) {
-      @holders.get(username) is some(holder) and @has_claim_to(holder, @last_deleted[person])
+      @taken_by.get(username) is some(owner) and @has_claim_to(owner, @last_deleted[person])
     }
   }
 }
@@ -274,7 +274,7 @@ pub fn Directory.offer_proposals(edit self, returners: [Id], day: Day) {
   claim every person, username in old @promises { @promises.get(person) == username }
   claim identical(self, Directory {
     ..old self,
-    holders: @holders,
+    taken_by: @taken_by,
     promises: @promises,
     proposals: @proposals,
   })
@@ -303,7 +303,7 @@ fn Directory.promise(edit self, person: Id, username: Username) {
     @name_of(other) == if other == person { some(username) } else { (old self).name_of(other) }
   }
 
-  @holders[username] = person
+  @taken_by[username] = person
   @promises[person] = username
 }
 
@@ -396,14 +396,14 @@ pub fn Directory.review(edit self, person: Id, day: Day) {
 fn Directory.open(edit self, person: Id, username: Username, status: Status, day: Day) {
   proved require @can_give(username, person)
 
-  @holders[username] = person
+  @taken_by[username] = person
   _ = @promises.swap_remove(person)
   @accounts[person] = Account { username, opened: day, status, since: day }
 }
 
 fn Directory.delete(edit self, person: Id, day: Day) {
   account = @accounts.swap_remove(person) else panic("they have an account")
-  _ = @holders.swap_remove(account.username)
+  _ = @taken_by.swap_remove(account.username)
   @proposals.put_back(account.username)
   @reservations.add(person, account.username, day)
   @last_deleted[person] = DeletedAccount { username: account.username, day }
@@ -466,12 +466,12 @@ fn Directory.choose_username(edit self, person: Id, full_name: Str, day: Day) ->
 
   @reconsider_names_of(person)
   stem = OldModule.propose_username(full_name, 0)
-  for _ in 0..=@holders.size + @reservations.name_count() {
+  for _ in 0..=@taken_by.size + @reservations.name_count() {
     username = @proposals.take_next(stem, full_name, day)
     if @is_free(username, person, day) { return username }
 
     // A name that somebody has is put back when their account is deleted.
-    if not @holders.has(username) and @reservations.against(person, username) is some(last) {
+    if not @taken_by.has(username) and @reservations.against(person, username) is some(last) {
       @proposals.put_back_after(last, username)
     }
   }
@@ -485,7 +485,7 @@ fn Directory.reconsider_names_of(edit self, person: Id) {
 }
 
 fn Directory.is_taken(self, username: Username, applicant: Id) -> Bool {
-  @holders.get(username) is some(holder) and holder != applicant
+  @taken_by.get(username) is some(owner) and owner != applicant
 }
 
 // A name is never reserved against its own former owner.

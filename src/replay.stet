@@ -223,7 +223,7 @@ fn Replay.name_returners(edit self, day: Day) {
     }
   } by {
     records_agree(self, person, day)
-    prove not @is_right(person, day)
+    prove not @has_right_account(person, day)
   }
 
   @directory.offer_last_usernames(returners, day)
@@ -264,13 +264,13 @@ fn Replay.review_next(edit self, day: Day) -> Bool {
 
   // The person is right today, and on each day that's skipped. Nothing else has changed.
   prove @mirrors_history() and @knows_since_when()
-  prove @is_right(person, day) by {
+  prove @has_right_account(person, day) by {
     records_agree(self, person, day)
     if before is not none { retained_run(old self, @decisions, person, day) }
   }
 
   prove every later: Day {
-    if records.is_between(later, day, next) { @is_right(person, later) }
+    if records.is_between(later, day, next) { @has_right_account(person, later) }
   } by {
     records_agree(self, person, later)
     if account is not none { retained_run(self, @decisions, person, later) }
@@ -278,8 +278,8 @@ fn Replay.review_next(edit self, day: Day) -> Bool {
 
   prove every other: Id {
     every other_day: Day {
-      if (other != person or other_day < day) and (old self).is_right(other, other_day) {
-        @is_right(other, other_day)
+      if (other != person or other_day < day) and (old self).has_right_account(other, other_day) {
+        @has_right_account(other, other_day)
       }
     }
   }

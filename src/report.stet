@@ -120,11 +120,11 @@ fn why(found: Difference) -> Text {
     parts.push("old: {found.old_cause else "never opened"}")
   }
 
-  if found.reservation is some(reserved) {
-    parts.push(match reserved.reason {
-      :records_hold => "{reserved.username} was on hold for {reserved.former_owner}"
-      :still_owned => "{reserved.username} still belonged to {reserved.former_owner}"
-      :waiting_period => "{reserved.username} was waiting after {reserved.former_owner}"
+  if found.reused is some(reused) {
+    parts.push(match reused.reason {
+      :records_hold => "{reused.username} was on hold for {reused.former_owner}"
+      :still_owned => "{reused.username} still belonged to {reused.former_owner}"
+      :waiting_period => "{reused.username} was waiting after {reused.former_owner}"
     })
   }
 

@@ -1,27 +1,23 @@
 import time
 import ./accounts { Policy, Status }
 import ./notices { Period }
-import ./reuse { Reservation }
+import ./reuse { ReusedName }
 import ./samples { Drawn, Few, arrivals_of, quiet_day }
 
 fn has(username: Str, status: Status) -> Standing? { Standing { username, status } }
 
-fn difference(
-  by_old: Standing?,
-  by_new: Standing?,
-  reservation: Reservation? = none,
-) -> Difference {
+fn difference(by_old: Standing?, by_new: Standing?, reused: ReusedName? = none) -> Difference {
   Difference {
     person: "p",
     period: Period { first: 0, last: 0 },
     by_old,
     by_new,
     old_cause: "C ended",
-    reservation,
+    reused,
   }
 }
 
-const on_hold = Reservation { username: "a", former_owner: "q", reason: :records_hold }
+const on_hold = ReusedName { username: "a", former_owner: "q", reason: :records_hold }
 
 test "each kind of difference is printed with its label and its reasons" {
   differences = [

@@ -9,7 +9,7 @@ import ./rules { Runs, account_on, version_on }
 import ./timeline { Tenure }
 
 // Why a name shouldn't have been given out.
-pub data Reservation { username: Username, former_owner: Id, reason: Reason }
+pub data ReusedName { username: Username, former_owner: Id, reason: Reason }
 
 pub table Reason | strength: Int {
   records_hold   | 3
@@ -18,7 +18,7 @@ pub table Reason | strength: Int {
 }
 
 // What's needed to judge a person as the former owner of any name that they've had.
-data Owner {
+data Profile {
   person: Id,
   names: List<Tenure>,     // from the old module
   accounts: List<Tenure>,  // under the new rules, whatever they're called there
@@ -28,13 +28,13 @@ data Owner {
 pub type Register {
   waiting_days: Days,
   arrivals: Map<Id, List<Notice>>,
-  people: Map<Id, Frozen<Owner>>,
-  owners: Map<Username, List<Frozen<Owner>>>,  // everybody whom the old module ever gave the name
-  pub readonly runs: ProofOnly<Runs>,          // what the other fields are proved to describe
+  profiles: Map<Id, Frozen<Profile>>,
+  owners: Map<Username, List<Frozen<Profile>>>,  // everybody whom the old module ever gave the name
+  pub readonly runs: ProofOnly<Runs>,            // what the other fields are proved to describe
 }
   claim every person, mine in @arrivals { mine.all(notice => notice.person == person) }
   claim @waiting_days == @runs.policy.waiting_days and are_grouped(@arrivals, @runs.arrivals)
-  claim are_described(@people, @owners, @runs)
+  claim are_described(@profiles, @owners, @runs)
   claim every person: Id { is_listed(@owners, person, @runs) }
 
 pub fn Register.of(
@@ -48,12 +48,12 @@ pub fn Register.of(
   claim identical(result.runs, runs)
 
   grouped = by_person(arrivals)
-  var people = Map<Id, Frozen<Owner>>(), owners = Map<Username, List<Frozen<Owner>>>()
+  var people = Map<Id, Frozen<Profile>>(), owners = Map<Username, List<Frozen<Profile>>>()
   for person, history in histories {
     invariant are_described(people, owners, runs)
     invariant every done: Id { _rest.has(done) or is_listed(owners, done, runs) }
 
-    owner = Frozen.of(Owner {
+    owner = Frozen.of(Profile {
       person,
       names: history.by_old(person).tenures(),
       accounts: history.by_new(person).tenures(),
@@ -67,10 +67,10 @@ pub fn Register.of(
     people[person] = owner
   }
 
-  Register { waiting_days: policy.waiting_days, arrivals: grouped, people, owners, runs }
+  Register { waiting_days: policy.waiting_days, arrivals: grouped, profiles: people, owners, runs }
 }
 
-fn list_under_names(edit owners: Map<Username, List<Frozen<Owner>>>, owner: Frozen<Owner>) {
+fn list_under_names(edit owners: Map<Username, List<Frozen<Profile>>>, owner: Frozen<Profile>) {
   claim adds_only(old owners, owners, owner)
   claim every had in owner.names { lists(owners, had.username, owner.person) }
 
@@ -117,15 +117,15 @@ pub fn Register.day_given(self, person: Id, day: Day) -> Day {
     if @runs.has_name(person, username, day) { @runs.is_given_on(person, username, result, day) }
   }
 
-  had = @people[person].names.first_where(had => had.period.covers(day))
+  had = @profiles[person].names.first_where(had => had.period.covers(day))
     else panic("the old module gives them a username on that day")
   had.period.first
 }
 
 // The strongest reason not to give the applicant the name on that day. Of several former owners who
 // have that reason, it's the one who had the name last.
-pub fn Register.reservation(self, username: Username, applicant: Id, day: Day) -> Reservation? {
-  claim @runs.is_right(result, applicant, username, day)
+pub fn Register.find_reuse(self, username: Username, applicant: Id, day: Day) -> ReusedName? {
+  claim @runs.names_right_owner(result, applicant, username, day)
 
   owners = try @owners.get(username)
   var best: (Size, Reason, Day)? = none
@@ -134,7 +134,7 @@ pub fn Register.reservation(self, username: Username, applicant: Id, day: Day) -
       found < at
         and owners[found].person != applicant
         and @runs.is_last_day(owners[found].person, username, last, day)
-        and @runs.is_true(reason, owners[found].person, last, day)
+        and @runs.reason_applies(reason, owners[found].person, last, day)
     }
 
     invariant every done in owners[..at] {
@@ -154,10 +154,10 @@ pub fn Register.reservation(self, username: Username, applicant: Id, day: Day) -
   }
 
   (at, reason, _) = try best
-  Reservation { username, former_owner: owners[at].person, reason }
+  ReusedName { username, former_owner: owners[at].person, reason }
 }
 
-fn Register.last_day_with(self, owner: Owner, username: Username, before: Day) -> Day? {
+fn Register.last_day_with(self, owner: Profile, username: Username, before: Day) -> Day? {
   proved require owner.has_true_names(@runs)
   claim if result is some(last) {
     last < before and @runs.has_name(owner.person, username, last)
@@ -174,11 +174,11 @@ fn Register.last_day_with(self, owner: Owner, username: Username, before: Day) -
 }
 
 // The owner's strongest reason on the day, if they last had the name on the day `last`.
-fn Register.reason(self, owner: Owner, last: Day, day: Day) -> Reason? {
+fn Register.reason(self, owner: Profile, last: Day, day: Day) -> Reason? {
   proved require last < day and owner.has_true_accounts(@runs) and owner.has_true_holds(@runs)
-  claim if result is some(reason) { @runs.is_true(reason, owner.person, last, day) }
+  claim if result is some(reason) { @runs.reason_applies(reason, owner.person, last, day) }
   claim every other: Reason {
-    if @runs.is_true(other, owner.person, last, day) {
+    if @runs.reason_applies(other, owner.person, last, day) {
       result is some(reason) and rules.strength(other) <= rules.strength(reason)
     }
   }

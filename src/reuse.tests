@@ -8,7 +8,7 @@ fn reason_on(day: Day, applicant: Id, arrivals: [Notice]) -> Reason? {
   spec runs = Runs { arrivals, policy: short_policy, steps, decisions }
   people = histories.histories_of(arrivals, steps, decisions)
   Register.of(arrivals, short_policy, people, proof_only(runs))
-    .reservation("jsmith", applicant, day)?.reason
+    .find_reuse("jsmith", applicant, day)?.reason
 }
 
 test "a name waits from the day of deletion to the end of the waiting period" {

@@ -10,7 +10,7 @@ import ./old_module { Step }
 import ./plan
 import ./records { Version }
 import ./replay { Decision }
-import ./reuse { Reason, Reservation }
+import ./reuse { Reason, ReusedName }
 
 // What one of a person's records says, going by the notices that were received by the day.
 pub spec fn version_on(arrivals: [Notice], person: Id, record: Id, day: Int) -> Version? {
@@ -237,12 +237,12 @@ pub spec fn is_real(found: Difference, steps: [Step], decisions: [Decision]) -> 
 // Rule 7. A difference only says that somebody had a name if the old module gave it to them, and
 // did so before the difference began.
 pub spec fn names_real_owner(found: Difference, steps: [Step]) -> Bool {
-  if found.reservation is some(reserved) {
-    reserved.former_owner != found.person
-      and found.by_old?.username == reserved.username
+  if found.reused is some(reused) {
+    reused.former_owner != found.person
+      and found.by_old?.username == reused.username
       and any step in steps {
-        step.person == reserved.former_owner
-          and step.standing?.username == reserved.username
+        step.person == reused.former_owner
+          and step.standing?.username == reused.username
           and step.day < found.period.first
       }
   }
@@ -287,7 +287,7 @@ pub spec fn Runs.has_account_between(self, owner: Id, first: Day, end: Int) -> B
 }
 
 // The reason is true on the day, of the owner and the account that they had on the day `last`.
-pub spec fn Runs.is_true(self, reason: Reason, owner: Id, last: Day, day: Day) -> Bool {
+pub spec fn Runs.reason_applies(self, reason: Reason, owner: Id, last: Day, day: Day) -> Bool {
   match reason {
     :records_hold => is_on_hold(@arrivals, owner, day)
     :still_owned => @has_account_between(owner, last, day + 1)
@@ -319,7 +319,7 @@ pub spec fn Runs.has_nothing_above(
 ) -> Bool {
   every last: Day {
     every reason: Reason {
-      if @is_last_day(owner, username, last, day) and @is_true(reason, owner, last, day) {
+      if @is_last_day(owner, username, last, day) and @reason_applies(reason, owner, last, day) {
         best is some((best_reason, best_last))
           and (strength(reason) < strength(best_reason)
             or (reason == best_reason and last <= best_last))
@@ -330,21 +330,21 @@ pub spec fn Runs.has_nothing_above(
 
 // A former owner is named exactly if one has a reason on the day. It's the strongest reason, and of
 // those who have it, the one who had the name last.
-pub spec fn Runs.is_right(
+pub spec fn Runs.names_right_owner(
   self,
-  named: Reservation?,
+  named: ReusedName?,
   person: Id,
   username: Username,
   day: Day,
 ) -> Bool {
   match named {
-    some(reserved) => reserved.username == username
-      and reserved.former_owner != person
+    some(reused) => reused.username == username
+      and reused.former_owner != person
       and any last: Day {
-        @is_last_day(reserved.former_owner, username, last, day)
-          and @is_true(reserved.reason, reserved.former_owner, last, day)
+        @is_last_day(reused.former_owner, username, last, day)
+          and @reason_applies(reused.reason, reused.former_owner, last, day)
           and every other: Id {
-            other == person or @has_nothing_above(other, username, day, (reserved.reason, last))
+            other == person or @has_nothing_above(other, username, day, (reused.reason, last))
           }
       }
     none => every other: Id {
@@ -358,10 +358,10 @@ pub spec fn Runs.explains_name(self, found: Difference) -> Bool {
   if found.by_old is some(has) and found.by_new?.username != has.username {
     any given: Day {
       @is_given_on(found.person, has.username, given, found.period.first)
-        and @is_right(found.reservation, found.person, has.username, given)
+        and @names_right_owner(found.reused, found.person, has.username, given)
     }
   } else {
-    found.reservation is none
+    found.reused is none
   }
 }
 

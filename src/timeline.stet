@@ -72,10 +72,10 @@ pub spec fn Tenure.borders(self, day: Day) -> Bool {
 }
 
 // The name is theirs on each of its days, and not on those that border it.
-spec fn Tenure.is_true(self, of: Timeline) -> Bool {
+spec fn Tenure.agrees_with(self, timeline: Timeline) -> Bool {
   @period.last != notices.end_of_calendar and every day: Day {
     if @period.covers(day) or @borders(day) {
-      (of.standing_on(day)?.username == @username) == @period.covers(day)
+      (timeline.standing_on(day)?.username == @username) == @period.covers(day)
     }
   }
 }
@@ -93,7 +93,7 @@ pub fn Timeline.tenures(self) -> List<Tenure> {
     }
   }
 
-  claim every tenure in result { tenure.is_true(self) }
+  claim every tenure in result { tenure.agrees_with(self) }
   claim are_in_order(result)
 
   var found = List<Tenure>(), first = notices.start_of_calendar
@@ -104,7 +104,7 @@ pub fn Timeline.tenures(self) -> List<Tenure> {
       }
     }
 
-    invariant every tenure in found { tenure.is_true(self) and tenure.period.is_over(first) }
+    invariant every tenure in found { tenure.agrees_with(self) and tenure.period.is_over(first) }
 
     last = @same_name_through(first)
     if @standing_on(first) is some(has) {
@@ -117,7 +117,7 @@ pub fn Timeline.tenures(self) -> List<Tenure> {
 
 fn earlier(a: Day?, b: Day?) -> Day? { min(a else return b, b else return a) }
 
-spec fn Mismatch.is_true(self, by_old: Timeline, by_new: Timeline) -> Bool {
+spec fn Mismatch.agrees_with(self, by_old: Timeline, by_new: Timeline) -> Bool {
   @by_old != @by_new and every day: Day {
     if @period.covers(day) {
       @by_old == by_old.standing_on(day) and @by_new == by_new.standing_on(day)
@@ -134,7 +134,7 @@ pub fn mismatches(by_old: Timeline, by_new: Timeline) -> List<Mismatch> {
   }
 
   // Every day that's listed has the two different things that are listed for it.
-  claim every listed in result { listed.is_true(by_old, by_new) }
+  claim every listed in result { listed.agrees_with(by_old, by_new) }
 
   var found = List<Mismatch>(), first = notices.start_of_calendar
   loop {

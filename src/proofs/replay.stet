@@ -68,7 +68,7 @@ spec fn Replay.knows_since_when(self) -> Bool {
   }
 }
 
-spec fn Replay.is_right(self, person: Id, day: Day) -> Bool {
+spec fn Replay.has_right_account(self, person: Id, day: Day) -> Bool {
   rules.has_right_status(@heard, @decisions, person, day)
     and rules.keeps_account(@heard, @decisions, person, day)
     and rules.is_deleted_on_time(@heard, @directory.policy, @decisions, person, day)
@@ -79,7 +79,7 @@ spec fn Replay.is_right_until_reviewed(self) -> Bool {
   every person: Id {
     every day: Day {
       day < @first_day
-        or @is_right(person, day)
+        or @has_right_account(person, day)
         or any due: Day { due <= day and @agenda.has(person, due) }
     }
   }
@@ -337,7 +337,7 @@ proof fn past_return_stands(
 proof fn name_came_back(dawn: Replay, dusk: Replay, person: Id, day: Day) {
   require dawn.mirrors_history(), dawn.knows_deletions(), dawn.has_offered_names(day)
   require dawn.is_during(day), dawn.last_decided() < day
-  require dusk.mirrors_history(), dusk.is_right(person, day), dusk.continues(dawn, day)
+  require dusk.mirrors_history(), dusk.has_right_account(person, day), dusk.continues(dawn, day)
   require dusk.last_decided() <= day, dusk.directory.promises.is_empty()
   claim rules.gets_last_username(dusk.heard, dusk.directory.policy, dusk.decisions, person, day)
 

@@ -1,7 +1,7 @@
 // Why a Register answers as the notices and the decisions do.
 part of reuse
 
-spec fn Owner.has_true_names(self, runs: Runs) -> Bool {
+spec fn Profile.has_true_names(self, runs: Runs) -> Bool {
   timeline.are_in_order(@names)
     and every day: Day {
       if rules.old_standing(runs.steps, @person, day) is not none {
@@ -17,7 +17,7 @@ spec fn Owner.has_true_names(self, runs: Runs) -> Bool {
     }
 }
 
-spec fn Owner.has_true_accounts(self, runs: Runs) -> Bool {
+spec fn Profile.has_true_accounts(self, runs: Runs) -> Bool {
   every day: Day {
     (account_on(runs.decisions, @person, day) is not none)
       == any account in @accounts { account.period.covers(day) }
@@ -32,33 +32,37 @@ spec fn Owner.has_true_accounts(self, runs: Runs) -> Bool {
     }
 }
 
-spec fn Owner.has_true_holds(self, runs: Runs) -> Bool {
+spec fn Profile.has_true_holds(self, runs: Runs) -> Bool {
   every day: Day {
     if rules.is_on_hold(runs.arrivals, @person, day) { @holds_end is some(end) and day <= end }
   }
 }
 
-spec fn Owner.is_true(self, runs: Runs) -> Bool {
+spec fn Profile.agrees_with(self, runs: Runs) -> Bool {
   @has_true_names(runs) and @has_true_accounts(runs) and @has_true_holds(runs)
 }
 
 spec fn are_described(
-  people: Map<Id, Frozen<Owner>>,
-  owners: Map<Username, List<Frozen<Owner>>>,
+  people: Map<Id, Frozen<Profile>>,
+  owners: Map<Username, List<Frozen<Profile>>>,
   runs: Runs,
 ) -> Bool {
   every person, owner in people { owner.person == person and owner.has_true_names(runs) }
     and every _, listed in owners {
-      every owner in listed { owner.is_true(runs) }
+      every owner in listed { owner.agrees_with(runs) }
     }
 }
 
-spec fn lists(owners: Map<Username, List<Frozen<Owner>>>, username: Username, person: Id) -> Bool {
+spec fn lists(
+  owners: Map<Username, List<Frozen<Profile>>>,
+  username: Username,
+  person: Id,
+) -> Bool {
   owners.get(username) is some(listed) and any owner in listed { owner.person == person }
 }
 
 // The person is listed under every name that the old module ever gave them.
-spec fn is_listed(owners: Map<Username, List<Frozen<Owner>>>, person: Id, runs: Runs) -> Bool {
+spec fn is_listed(owners: Map<Username, List<Frozen<Profile>>>, person: Id, runs: Runs) -> Bool {
   every username: Username {
     every day: Day {
       if runs.has_name(person, username, day) { lists(owners, username, person) }
@@ -68,9 +72,9 @@ spec fn is_listed(owners: Map<Username, List<Frozen<Owner>>>, person: Id, runs: 
 
 // Nobody is taken off a list, and nobody but this owner is added.
 spec fn adds_only(
-  before: Map<Username, List<Frozen<Owner>>>,
-  after: Map<Username, List<Frozen<Owner>>>,
-  added: Frozen<Owner>,
+  before: Map<Username, List<Frozen<Profile>>>,
+  after: Map<Username, List<Frozen<Profile>>>,
+  added: Frozen<Profile>,
 ) -> Bool {
   every username: Username {
     every person: Id {
