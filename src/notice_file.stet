@@ -1,6 +1,7 @@
 // Notices as CSV. README.md describes the columns.
 import csv
 import time
+import ./line_breaks
 import ./notices { Content, Id, Notice, Period, date_of }
 import ./strays
 
@@ -84,29 +85,8 @@ fn Row.notice(self) -> Notice {
   }
 }
 
-fn is_whole_row(line: Str) -> Bool {
-  line.count("\"") % 2 == 0 and not line.trim_suffix("\r").has('\r')
-}
-
-// CSV lets a quoted cell span lines, so two stray quotes would swallow the rows between them. This
-// looks at the header too, and at rows of any length, as far as the text is valid CSV.
-fn line_of_broken_cell(text: Str) -> Int? {
-  if text.split('\n').all(is_whole_row) { return none }  // This saves parsing a good file twice.
-
-  var rows = csv.reader(text, ',')
-  loop {
-    has_row = rows.next() catch e {
-      // A lone CR is in an unquoted cell, unless it's how the file ends its lines.
-      return if e.kind == :bare_cr and text.has('\n') { e.line } else { none }
-    }
-
-    if not has_row { return none }
-    if rows.row.any(cell => cell.has('\n') or cell.has('\r')) { return rows.line }
-  }
-}
-
 pub fn parse(text: Str) -> Contents {
-  if line_of_broken_cell(text) is some(line) { fail BadNotice { line, problem: :line_break } }
+  if line_breaks.find_in_cells(text) is some(line) { fail BadNotice { line, problem: :line_break } }
 
   var rows = csv.named_reader(text, ',')
   for column in csv.column_names<Row>() {
