@@ -41,11 +41,12 @@ pub data Warning { line: Int, notice: Notice }
 
 pub Warning is Shown {
   fn text(self) -> Text {
-    Row { kind, record, person, .. } = Row.of(@notice)
-    if kind == :withdrawal {
-      "line {@line}: the withdrawal of {record} for {person} cancels nothing"
-    } else {
-      "line {@line}: the {kind.name} {record} is for {person}, who has no engagement"
+    Notice { record, person, content, .. } = @notice
+    "line {@line}: " + match content {
+      :withdrawal => "the withdrawal of {record} for {person} cancels nothing"
+      :suspension(_) => "the suspension {record} is for {person}, who has no engagement"
+      :hold(_) => "the hold {record} is for {person}, who has no engagement"
+      :engagement(_, _) => panic("`strays.find` is proved never to find an engagement")
     }
   }
 }
@@ -54,6 +55,58 @@ pub data Contents {
   arrivals: List<Notice>,   // in order of arrival, and those of one day in the file's order
   warnings: List<Warning>,  // in the file's order
 }
+
+pub fn parse(text: Str) -> Contents {
+  var rows = open_rows(text), listing = Listing {}
+  while rows.next() {
+    row = rows.decode<Row>()
+    listing.add(row, rows.line) catch problem { fail BadNotice { line: rows.line, problem } }
+  }
+
+  Contents { warnings: listing.warnings(), arrivals: listing.arrivals() }
+}
+
+// Checks what has to be true of the whole file before any row is read.
+fn open_rows(text: Str) -> csv.Reader {
+  if line_breaks.find_in_cells(text) is some(line) { fail BadNotice { line, problem: :line_break } }
+
+  rows = csv.named_reader(text, ',')
+  for column in csv.column_names<Row>() {
+    if not rows.names.has(column) {
+      fail csv.RecordError { column, line: 1, message: "the header doesn't have this column" }
+    }
+  }
+
+  rows
+}
+
+// The notices that have been read so far, in the file's order.
+type Listing {
+  notices: List<Notice> = [],
+  lines: List<Int> = [],               // the line of each notice
+  kinds: Map<(Id, Id), Kind> = Map(),  // by person and record
+}
+
+fn Listing.add(edit self, row: Row, line: Int) {
+  notice = row.notice()
+  @keep_kind(row)
+  @notices.push(notice)
+  @lines.push(line)
+}
+
+// A record keeps its kind, or a suspension that reused an engagement's id would silently replace
+// it.
+fn Listing.keep_kind(edit self, row: Row) {
+  if row.kind == :withdrawal { return }
+  first_kind = @kinds.get_or_insert((row.person, row.record), row.kind)
+  if row.kind != first_kind { fail Problem.kind_changed }
+}
+
+fn Listing.warnings(self) -> List<Warning> {
+  strays.find(@notices).map(at => Warning { line: @lines[at], notice: @notices[at] })
+}
+
+fn Listing.arrivals(self) -> List<Notice> { @notices.sorted_by(notice => notice.received) }
 
 fn Row.period(self) -> Period {
   first = @first else fail Problem.no_first_day
@@ -83,33 +136,6 @@ fn Row.notice(self) -> Notice {
     record: @record,
     content: @content(),
   }
-}
-
-pub fn parse(text: Str) -> Contents {
-  if line_breaks.find_in_cells(text) is some(line) { fail BadNotice { line, problem: :line_break } }
-
-  var rows = csv.named_reader(text, ',')
-  for column in csv.column_names<Row>() {
-    if not rows.names.has(column) {
-      fail csv.RecordError { column, line: 1, message: "the header doesn't have this column" }
-    }
-  }
-
-  var listed = List<Notice>(), lines = List<Int>(), kinds = Map<(Id, Id), Kind>()
-  while rows.next() {
-    row = rows.decode<Row>()
-    listed.push(row.notice() catch problem { fail BadNotice { line: rows.line, problem } })
-    lines.push(rows.line)
-
-    // Otherwise a suspension that reused an engagement's id would silently replace it.
-    if row.kind != :withdrawal
-        and kinds.get_or_insert((row.person, row.record), row.kind) != row.kind {
-      fail BadNotice { line: rows.line, problem: :kind_changed }
-    }
-  }
-
-  warnings = strays.find(listed).map(at => Warning { line: lines[at], notice: listed[at] })
-  Contents { arrivals: listed.sorted_by(notice => notice.received), warnings }
 }
 
 fn Row.of(notice: Notice) -> Row {
