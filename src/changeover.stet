@@ -1,4 +1,5 @@
-// The day on which the new rules take over, and the real history that they start from.
+// The day on which the new rules take over, and the real history that they start from. Where
+// a changeover or its day is none, the new rules have always been in charge.
 import ./accounts { Policy, Username }
 import ./notices { Day, Id, Notice }
 import ./old_module { OldModule, Step }
@@ -32,9 +33,6 @@ pub spec fn Changeover.follows(self, steps: [Step]) -> Bool {
   }
 }
 
-// With no changeover, the new rules have always been in charge.
-pub const from_nothing = Changeover { day: notices.start_of_calendar, past: [] }
-
 // Runs the old module through the eve of the day.
 pub fn Changeover.new(arrivals: [Notice], policy: Policy, day: Day) -> Changeover {
   claim result.day == day
@@ -43,7 +41,7 @@ pub fn Changeover.new(arrivals: [Notice], policy: Policy, day: Day) -> Changeove
       given == arrivals and used == policy and eve == day - 1 and result.follows(steps)
     }
 
-  eve = Day.of(day - 1) else return from_nothing
+  eve = Day.of(day - 1) else return Changeover { day, past: [] }
   Changeover.of(OldModule.run(arrivals, policy, eve), day)
 }
 

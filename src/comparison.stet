@@ -99,12 +99,8 @@ pub fn Comparison.cut_off(edit self, last_day: Day) {
   }
 }
 
-// The new rules take over on `first_day`, while the old module carries on as if they hadn't.
-pub fn compare(
-  arrivals: [Notice],
-  policy: Policy,
-  first_day: Day = notices.start_of_calendar,
-) -> Comparison {
+// After a changeover, the old module carries on as if the new rules hadn't taken over.
+pub fn compare(arrivals: [Notice], policy: Policy, changeover_day: Day? = none) -> Comparison {
   // Both systems get the same notices and policy, and the answer is about what they returned.
   claim if succeeds {
     any OldModule.run(old_arrivals, old_policy, last_day) returned steps {
@@ -114,12 +110,12 @@ pub fn compare(
           and last_day == notices.end_of_calendar
           and new_arrivals == arrivals
           and new_policy == policy
-          and changeover.day == first_day
-          and rules.follows_until(first_day, steps, decisions)
+          and changeover?.day == changeover_day
+          and (if changeover_day is some(day) { rules.follows_until(day, steps, decisions) })
           and rules.lists_every_difference(result.differences, steps, decisions)
           and every found in result.differences {
             rules.is_real(found, steps, decisions)
-              and first_day <= found.period.first
+              and (if changeover_day is some(day) { day <= found.period.first })
               and rules.names_real_owner(found, steps)
               and Runs { arrivals, policy, steps, decisions }.explains_name(found)
           }
@@ -128,7 +124,7 @@ pub fn compare(
   }
 
   steps = OldModule.run(arrivals, policy, notices.end_of_calendar)
-  decisions = replay.decide(arrivals, policy, Changeover.of(steps, first_day))
+  decisions = replay.decide(arrivals, policy, changeover_day.map(day => Changeover.of(steps, day)))
   compare_runs(arrivals, policy, steps, decisions)
 }
 

@@ -49,16 +49,17 @@ test "statuses have an effect exactly when they differ" (by_old: Status?, by_new
 }
 
 // The new rules start from nothing, or take over halfway through the notices, or after the last.
-fn first_days(arrivals: [Notice]) -> List<Day> {
+fn changeover_days(arrivals: [Notice]) -> List<Day?> {
   last = arrivals.last()?.received else 0
-  [notices.start_of_calendar, last / 2, last + 3]
+  [none, last / 2, last + 3]
 }
 
-fn expect_right_days(arrivals: [Notice], policy: Policy, first_day: Day) {
+fn expect_right_days(arrivals: [Notice], policy: Policy, changeover_day: Day?) {
   steps = OldModule.run(arrivals, policy, quiet_day(arrivals))
-  decisions = replay.decide(arrivals, policy, Changeover(arrivals, policy, first_day))
-  differences = compare(arrivals, policy, first_day).differences
-  expect differences.all(found => first_day <= found.period.first)
+  changeover = changeover_day.map(day => Changeover(arrivals, policy, day))
+  decisions = replay.decide(arrivals, policy, changeover)
+  differences = compare(arrivals, policy, changeover_day).differences
+  if changeover_day is some(day) { expect differences.all(found => day <= found.period.first) }
   for day in -1..=quiet_day(arrivals) {
     for person in ["ann", "bob", "cy"] {
       by_old = lookup.by_old(steps, person, day)
@@ -76,8 +77,8 @@ test "each day on which the two differ is listed once, and no other day is" (
   waiting_days: Few,
 ) {
   arrivals = arrivals_of(drawn)
-  for first_day in first_days(arrivals) {
-    expect_right_days(arrivals, Policy { retention_days, waiting_days }, first_day)
+  for changeover_day in changeover_days(arrivals) {
+    expect_right_days(arrivals, Policy { retention_days, waiting_days }, changeover_day)
   }
 }
 
@@ -232,10 +233,11 @@ fn former_owner(
     else found.first()
 }
 
-fn expect_right_owners(arrivals: [Notice], policy: Policy, first_day: Day) {
+fn expect_right_owners(arrivals: [Notice], policy: Policy, changeover_day: Day?) {
   steps = OldModule.run(arrivals, policy, quiet_day(arrivals))
-  decisions = replay.decide(arrivals, policy, Changeover(arrivals, policy, first_day))
-  for found in compare(arrivals, policy, first_day).differences {
+  changeover = changeover_day.map(day => Changeover(arrivals, policy, day))
+  decisions = replay.decide(arrivals, policy, changeover)
+  for found in compare(arrivals, policy, changeover_day).differences {
     var expected: ReusedName? = none
     if found.by_old is some(has) and found.by_new?.username != has.username {
       var given: Int = found.period.first
@@ -254,8 +256,8 @@ test "the old module is blamed for a name exactly if it was reserved on the day 
   waiting_days: Few,
 ) {
   arrivals = arrivals_of(drawn)
-  for first_day in first_days(arrivals) {
-    expect_right_owners(arrivals, Policy { retention_days, waiting_days }, first_day)
+  for changeover_day in changeover_days(arrivals) {
+    expect_right_owners(arrivals, Policy { retention_days, waiting_days }, changeover_day)
   }
 }
 
@@ -264,8 +266,8 @@ test "the right owner is named when a name passes through many hands" (
   waiting_days: Few,
 ) {
   arrivals = arrivals_in_turn(stints, waiting_days)
-  for first_day in first_days(arrivals) {
-    expect_right_owners(arrivals, Policy { retention_days: 0, waiting_days }, first_day)
+  for changeover_day in changeover_days(arrivals) {
+    expect_right_owners(arrivals, Policy { retention_days: 0, waiting_days }, changeover_day)
   }
 }
 
@@ -278,8 +280,8 @@ test "before a changeover, a former owner's account is the old module's" {
     sent(40, "b", "C", job(40, 45)),
     sent(41, "b", "S", suspension(41, 47)),
   ]
-  for (first_day, reason) in [(0, some(reuse.Reason.still_owned)), (50, none)] {
-    found = compare(arrivals, short_policy, first_day).differences.last()
+  for (changeover_day, reason) in [(0, some(reuse.Reason.still_owned)), (50, none)] {
+    found = compare(arrivals, short_policy, changeover_day).differences.last()
     expect found?.by_old?.username == "jsmith" and found?.by_new is none
     expect found?.reused?.reason == reason
   }

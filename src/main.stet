@@ -8,7 +8,7 @@ import ./careers
 import ./changeover { Changeover }
 import ./comparison
 import ./notice_file
-import ./notices { Day, Notice }
+import ./notices { Notice }
 import ./plan
 import ./replay
 import ./report
@@ -30,17 +30,17 @@ type Command =
 
 data Compare {
   file: cli.FileOrDash?,  // notices as CSV, or - for standard input. With none, it invents careers
-  changeover: time.Date?,  // take over the old module's accounts on this day
+  changeover_day: time.Date?,  // take over the old module's accounts on this day
   until: time.Date?,  // leave out the days after this one
   each_day: Bool,  // print CSV with a row for each day, instead of a line for each run of days
 }
 
 data Decide {
-  changeover: time.Date?,  // take over the old module's accounts on this day
+  changeover_day: time.Date?,  // take over the old module's accounts on this day
 }
 
 data Plan {
-  changeover: time.Date,  // take over the old module's accounts on this day
+  changeover_day: time.Date,  // take over the old module's accounts on this day
 }
 
 data Invent {
@@ -51,11 +51,11 @@ data Invent {
 Options is cli.Cli { command as "COMMAND" }
 
 Compare is cli.Cli {
-  file as "FILE", changeover as "--changeover DATE", until as "--until DATE"
+  file as "FILE", changeover_day as "--changeover DATE", until as "--until DATE"
 }
 
-Decide is cli.Cli { changeover as "--changeover DATE" }
-Plan is cli.Cli { changeover as "--changeover DATE" }
+Decide is cli.Cli { changeover_day as "--changeover DATE" }
+Plan is cli.Cli { changeover_day as "--changeover DATE" }
 Invent is cli.Cli
 
 data NotUtf8 {}
@@ -71,11 +71,6 @@ fn read_notices(file: cli.FileOrDash) -> List<Notice> {
   contents.arrivals
 }
 
-// With no changeover, the new rules decide every day.
-fn first_day(changeover: time.Date?) -> Day {
-  changeover?.day_number() else notices.start_of_calendar
-}
-
 // As with diff, the exit code is 1 if there are differences.
 fn run_compare(options: Compare, policy: Policy) -> u8 {
   arrivals = match options.file {
@@ -83,7 +78,7 @@ fn run_compare(options: Compare, policy: Policy) -> u8 {
     none => careers.invent(careers.Story.all.size, default_seed)
   }
 
-  var compared = comparison.compare(arrivals, policy, first_day(options.changeover))
+  var compared = comparison.compare(arrivals, policy, options.changeover_day?.day_number())
   if options.until is some(date) { compared.cut_off(date.day_number()) }
 
   if options.each_day {
@@ -101,14 +96,15 @@ fn run(options: Options) -> u8 {
     :compare(compare) => run_compare(compare, policy)
     :decide(file, decide) => {
       arrivals = read_notices(file)
-      changeover = Changeover(arrivals, policy, first_day(decide.changeover))
+      changeover_day = decide.changeover_day?.day_number()
+      changeover = changeover_day.map(day => Changeover(arrivals, policy, day))
       decisions = replay.decide(arrivals, policy, changeover)
-      io.write_stdout(report.decision_table(decisions, from: changeover.day))
+      io.write_stdout(report.decision_table(decisions, changeover_day))
       0
     }
-    :plan(file, Plan { changeover: date }) => {
+    :plan(file, Plan { changeover_day }) => {
       arrivals = read_notices(file)
-      changeover = Changeover(arrivals, policy, date.day_number())
+      changeover = Changeover(arrivals, policy, changeover_day.day_number())
       io.write_stdout(report.plan_table(plan.draw_up(arrivals, policy, changeover)))
       0
     }

@@ -4,7 +4,7 @@ part proofs/replay
 
 import ./accounts { Policy, Standing, Username }
 import ./agenda { Agenda, Appointment }
-import ./changeover { Changeover, from_nothing }
+import ./changeover { Changeover }
 import ./directory { Account, DeletedAccount, Directory }
 import ./notices { Day, Id, Notice }
 import ./old_module { Step }
@@ -20,7 +20,7 @@ pub fn Decision.standing(self) -> Standing? {
 
 type Replay {
   directory: Directory,
-  first_day: Day,  // the first that the new rules decide
+  changeover_day: Day,  // the first that the new rules decide
   agenda: Agenda = Agenda.new(),
   decisions: List<Decision> = [],
   heard: ProofOnly<List<Notice>> = proof_only([]),
@@ -32,15 +32,19 @@ type Replay {
 pub fn decide(
   arrivals: [Notice],
   policy: Policy,
-  changeover: Changeover = from_nothing,
+  changeover: read Changeover? = none,
 ) -> List<Decision> {
+  spec changeover_day = changeover?.day else notices.start_of_calendar
   require notices.are_in_arrival_order(arrivals)
   claim if succeeds { rules.are_in_order(result) }
-  claim if succeeds { rules.follows_until(changeover.day, changeover.past, result) }
+  claim if succeeds and changeover is some(taken) {
+    rules.follows_until(taken.day, taken.past, result)
+  }
+
   claim if succeeds {
     every person: Id {
       every day: Day {
-        if changeover.day <= day {
+        if changeover_day <= day {
           rules.has_right_status(arrivals, result, person, day)
             and rules.keeps_account(arrivals, result, person, day)
             and rules.has_own_username(result, person, day)
@@ -52,28 +56,31 @@ pub fn decide(
   }
 
   claim if succeeds {
-    rules.gives_names_back(arrivals, policy, result, changeover.day)
+    rules.gives_names_back(arrivals, policy, result, changeover_day)
   }
 
   claim every person: Id {
     every eve: Day {
       every day: Day {
-        if succeeds and eve == changeover.day - 1 and eve <= day {
-          rules.is_never_renamed(changeover.past, result, person, eve, day)
+        if succeeds and changeover is some(taken) and eve == taken.day - 1 and eve <= day {
+          rules.is_never_renamed(taken.past, result, person, eve, day)
         }
       }
     }
   } by {
-    name_lasts(arrivals, changeover.past, result, person, eve, day)
+    if changeover is some(taken) { name_lasts(arrivals, taken.past, result, person, eve, day) }
   }
 
-  known = arrivals.partition_point(notice => notice.received <= changeover.day)
-  var replay = Replay.take_over(arrivals[..known], policy, changeover)
+  var replay = Replay.new(policy, changeover?.day)
+  known = arrivals.partition_point(notice => notice.received <= replay.changeover_day)
+  replay.catch_up(arrivals[..known])
+  if changeover is some(taken) { replay.take_over(taken) }
+
   for at, notice in arrivals[known..] {
     invariant replay.is_sound() and replay.heard == arrivals[..known + at]
 
     // No day is decided until all of its notices are in.
-    invariant replay.last_decided() < max(replay.last_heard(), changeover.day)
+    invariant replay.last_decided() < max(replay.last_heard(), changeover_day)
 
     replay.review_before(notice.received)
     replay.receive(notice)
@@ -83,32 +90,47 @@ pub fn decide(
   replay.decisions
 }
 
-// Gets ready to decide everybody on the day of the changeover, given the notices received by then.
-fn Replay.take_over(known: [Notice], policy: Policy, changeover: Changeover) -> Replay {
-  proved require notices.are_in_arrival_order(known)
-  proved require every notice in known { notice.received <= changeover.day }
-  claim result.is_sound() and result.is_between_days() and result.last_decided() < changeover.day
-  claim result.heard == known and result.directory.policy == policy
-  claim result.first_day == changeover.day and result.inherited == changeover.past
+// Having always been in charge is like taking over on the calendar's first day, with no past.
+fn Replay.new(policy: Policy, changeover_day: Day?) -> Replay {
+  claim result.is_sound() and result.is_between_days()
 
-  var replay = Replay { directory: Directory.new(policy), first_day: changeover.day }
-  for at, notice in known {
-    invariant replay.is_sound() and replay.is_between_days() and replay.heard == known[..at]
-
-    replay.receive(notice)
+  Replay {
+    directory: Directory.new(policy),
+    changeover_day: changeover_day else notices.start_of_calendar,
   }
+}
+
+// Takes in the notices that were received by the day of the changeover.
+fn Replay.catch_up(edit self, known: [Notice]) {
+  proved require @is_sound() and @is_between_days() and @heard.is_empty() and @decisions.is_empty()
+  proved require notices.are_in_arrival_order(known)
+  proved require every notice in known { notice.received <= @changeover_day }
+  claim @is_sound() and @is_between_days() and @heard == known and @decisions.is_empty()
+  claim @directory.policy == old @directory.policy
+
+  for at, notice in known {
+    invariant @is_sound() and @is_between_days() and @heard == known[..at]
+
+    @receive(notice)
+  }
+}
+
+// Inherits the old module's accounts, ready to decide everybody on the day of the changeover.
+fn Replay.take_over(edit self, changeover: Changeover) {
+  proved require @is_sound() and @is_between_days()
+  proved require @inherited.is_empty() and @decisions.is_empty()
+  proved require @changeover_day == changeover.day and @last_heard() <= changeover.day
+  claim @is_sound() and @is_between_days() and @last_decided() < changeover.day
+  claim @inherited == changeover.past and @directory.policy == old @directory.policy
 
   for at, step in changeover.past {
-    invariant replay.is_sound() and replay.inherited == changeover.past[..at]
-    invariant replay.is_between_days()
-    invariant every made in replay.decisions {
+    invariant @is_sound() and @is_between_days() and @inherited == changeover.past[..at]
+    invariant every made in @decisions {
       any done in changeover.past[..at] { done.person == made.person and done.day == made.day }
     }
 
-    replay.inherit(step)
+    @inherit(step)
   }
-
-  replay
 }
 
 fn Replay.receive(edit self, notice: Notice) {
@@ -128,14 +150,14 @@ fn Replay.receive(edit self, notice: Notice) {
   claim identical(@decisions, old @decisions)
 
   @directory.receive(notice)
-  @agenda.add(notice.person, max(notice.received, @first_day))
+  @agenda.add(notice.person, max(notice.received, @changeover_day))
   proof one_more_notice(@heard, notice)
   @heard = proof_only(@heard + [notice])
 }
 
 fn Replay.inherit(edit self, step: Step) {
   require @directory.people.has(step.person)
-  proved require @is_sound() and step.day < @first_day and @last_heard() <= @first_day
+  proved require @is_sound() and step.day < @changeover_day and @last_heard() <= @changeover_day
   proved require @is_between_days()
   proved require every made in @decisions {
     made.day < step.day or (made.day == step.day and made.person != step.person)
@@ -167,7 +189,7 @@ fn Replay.inherit(edit self, step: Step) {
     @decisions.push(Decision { day, person, account })
   }
 
-  @agenda.add(person, @first_day)
+  @agenda.add(person, @changeover_day)
   @inherited = proof_only(@inherited + [step])
 
   // An account has only changed if there's a decision to show it.
@@ -188,7 +210,10 @@ fn Replay.review_before(edit self, end: Int) {
 
 // Keeps all of the appointments on the earliest day that has any.
 fn Replay.review_day(edit self, day: Day) {
-  proved require @is_sound() and @is_between_days() and @is_ready_for(day) and @first_day <= day
+  proved require @is_sound()
+    and @is_between_days()
+    and @is_ready_for(day)
+    and @changeover_day <= day
   claim if succeeds {
     @is_sound() and @is_ready_for(day + 1) and @heard == old @heard
   }
@@ -211,7 +236,10 @@ fn Replay.review_day(edit self, day: Day) {
 
 // Settles the usernames of those who come back on the day, before anybody is reviewed.
 fn Replay.name_returners(edit self, day: Day) {
-  proved require @is_sound() and @is_between_days() and @is_ready_for(day) and @first_day <= day
+  proved require @is_sound()
+    and @is_between_days()
+    and @is_ready_for(day)
+    and @changeover_day <= day
   claim if succeeds { @is_sound() and @is_during(day) and @has_offered_names(day) }
   claim identical(self, Replay { ..old self, directory: @directory })
   claim @directory.policy == old @directory.policy
@@ -229,7 +257,7 @@ fn Replay.name_returners(edit self, day: Day) {
   @directory.offer_last_usernames(returners, day)
 
   // On the day of a changeover, those who are left take their turns among the newcomers.
-  if day != @first_day { @directory.offer_proposals(returners, day) }
+  if day != @changeover_day { @directory.offer_proposals(returners, day) }
 }
 
 // Keeps the day's next appointment. Returns false if there's none left.
@@ -293,7 +321,7 @@ fn Replay.review_next(edit self, day: Day) -> Bool {
 
   prove every other: Id {
     every other_day: Day {
-      if @first_day <= other_day and (other != person or other_day != day) {
+      if @changeover_day <= other_day and (other != person or other_day != day) {
         rules.gets_free_username(@heard, @directory.policy, @decisions, other, other_day)
       }
     }

@@ -134,21 +134,24 @@ fn Model.restore(edit self, day: Int, arrivals: [Notice]) {
   }
 }
 
-fn expect_as_modeled(arrivals: [Notice], policy: Policy, changeover: Day) {
-  decisions = decide(arrivals, policy, Changeover(arrivals, policy, changeover))
+fn expect_as_modeled(arrivals: [Notice], policy: Policy, changeover_day: Day?) {
+  decisions = decide(arrivals, policy, changeover_day.map(day => Changeover(arrivals, policy, day)))
   steps = OldModule.run(arrivals, policy, notices.end_of_calendar)
   people = Set.of(arrivals.map(notice => notice.person))
   var model = Model { policy }
-  for day in 0..=max(quiet_day(arrivals), changeover + 30) {
-    if day >= changeover { model.restore(day, arrivals) }
+  for day in 0..=max(quiet_day(arrivals), (changeover_day else 0) + 30) {
+    is_old_in_charge = day < (changeover_day else day)
+    if not is_old_in_charge { model.restore(day, arrivals) }
 
     // After the day of the changeover, those who have had an account choose before the others.
     in_turn = people.keys().sorted_by(person => {
-      day > changeover and not model.tenures.any(had => had.person == person)
+      not is_old_in_charge
+        and day != changeover_day
+        and not model.tenures.any(had => had.person == person)
     })
 
     for person in in_turn {
-      if day < changeover {
+      if is_old_in_charge {
         model.follow(person, day, steps)
       } else {
         model.step(person, day, arrivals)
@@ -170,7 +173,7 @@ test "every account on every day is as the model has it" (
   waiting_days: Few,
 ) {
   policy = Policy { retention_days, waiting_days }
-  expect_as_modeled(arrivals_of(drawn), policy, notices.start_of_calendar)
+  expect_as_modeled(arrivals_of(drawn), policy, none)
 }
 
 test "every account is as the model has it, before and after a changeover" (
@@ -190,8 +193,8 @@ test "a changeover is as the model has it when a name has passed through many ha
   waiting_days: Few,
 ) {
   arrivals = arrivals_in_turn(stints, waiting_days)
-  changeover = (arrivals.last()?.received else 0) + 4 + offset
-  expect_as_modeled(arrivals, Policy { retention_days: 0, waiting_days }, changeover)
+  changeover_day = (arrivals.last()?.received else 0) + 4 + offset
+  expect_as_modeled(arrivals, Policy { retention_days: 0, waiting_days }, changeover_day)
 }
 
 test "everybody who starts on one day is as the model has it, after names have changed hands" (
@@ -205,8 +208,8 @@ test "everybody who starts on one day is as the model has it, after names have c
   // The newcomer is heard of first. The others' jobs are cut short, so that they have to return.
   var arrivals = [sent(0, "di", "E", job(day, none))] + earlier.filter(sent => sent.record != "E")
   for person in ["ann", "bob", "cy"] { arrivals.push(sent(day, person, "F", job(day, none))) }
-  for changeover in [notices.start_of_calendar, day / 2, day - 1, day] {
-    expect_as_modeled(arrivals, Policy { retention_days: 0, waiting_days }, changeover)
+  for changeover_day in [none, some(day / 2), day - 1, day] {
+    expect_as_modeled(arrivals, Policy { retention_days: 0, waiting_days }, changeover_day)
   }
 }
 
@@ -231,8 +234,8 @@ test "a crowd gets the names that the model gives, as reservations come and go" 
     if event.kind is :shift_with_newcomer { arrivals.push(sent(day, "n{at}", "E", job(day, day))) }
   }
 
-  for changeover in [notices.start_of_calendar, day / 2] {
-    expect_as_modeled(arrivals, Policy { retention_days: 0, waiting_days }, changeover)
+  for changeover_day in [none, some(day / 2)] {
+    expect_as_modeled(arrivals, Policy { retention_days: 0, waiting_days }, changeover_day)
   }
 }
 

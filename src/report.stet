@@ -8,7 +8,8 @@ import ./notices { Day, Id, Period, date_of }
 import ./plan
 import ./replay { Decision }
 
-pub fn decision_table(decisions: [Decision], from: Day) -> Text {
+// The decisions before a changeover are the old module's, and are left out.
+pub fn decision_table(decisions: [Decision], changeover_day: Day?) -> Text {
   var rows: List<List<Text>> = [["DAY", "PERSON", "USERNAME", "ACCOUNT"]]
   var usernames = Map<Text, Text>()  // Each person's latest, to say which account was deleted.
   for decision in decisions {
@@ -18,7 +19,7 @@ pub fn decision_table(decisions: [Decision], from: Day) -> Text {
       outcome = "{account.status.name}{if account.opened == decision.day { " (new)" } else { "" }}"
     }
 
-    if decision.day < from { continue }
+    if changeover_day is some(day) and decision.day < day { continue }
     rows.push(["{date_of(decision.day)}", decision.person, usernames[decision.person], outcome])
   }
 

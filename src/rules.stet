@@ -417,10 +417,10 @@ pub spec fn is_never_renamed(
 
 // Rule 10. Until the changeover, every account is the old module's. The other rules look back over
 // those days as over any others.
-pub spec fn follows_until(first_day: Day, steps: [Step], decisions: [Decision]) -> Bool {
+pub spec fn follows_until(changeover_day: Day, steps: [Step], decisions: [Decision]) -> Bool {
   every person: Id {
     every day: Day {
-      if day < first_day {
+      if day < changeover_day {
         new_standing(decisions, person, day) == old_standing(steps, person, day)
       }
     }
@@ -445,13 +445,13 @@ pub spec fn gives_names_back(
   arrivals: [Notice],
   policy: Policy,
   decisions: [Decision],
-  first_day: Day,
+  changeover_day: Day,
 ) -> Bool {
   opaque
 
   every person: Id {
     every day: Day {
-      day < first_day or gets_last_username(arrivals, policy, decisions, person, day)
+      day < changeover_day or gets_last_username(arrivals, policy, decisions, person, day)
     }
   }
 }

@@ -34,7 +34,7 @@ spec fn Replay.mirrors_history(self) -> Bool {
 }
 
 spec fn Replay.keeps_the_past(self) -> Bool {
-  rules.follows_until(@first_day, @inherited, @decisions)
+  rules.follows_until(@changeover_day, @inherited, @decisions)
 }
 
 // No appointment is in the past, or on a day that has already been decided for its person.
@@ -43,7 +43,7 @@ spec fn Replay.looks_only_ahead(self) -> Bool {
     every day: Day {
       if @agenda.has(person, day) {
         @last_heard() <= day
-          and @first_day <= day
+          and @changeover_day <= day
           and @last_decided() <= day
           and @directory.people.has(person)
           and account_on(@decisions, person, day - 1) == @directory.accounts.get(person)
@@ -78,7 +78,7 @@ spec fn Replay.has_right_account(self, person: Id, day: Day) -> Bool {
 spec fn Replay.is_right_until_reviewed(self) -> Bool {
   every person: Id {
     every day: Day {
-      day < @first_day
+      day < @changeover_day
         or @has_right_account(person, day)
         or any due: Day { due <= day and @agenda.has(person, due) }
     }
@@ -127,7 +127,7 @@ spec fn Replay.knows_last_deletion(self, person: Id) -> Bool {
 spec fn Replay.has_unique_names(self) -> Bool {
   every person: Id {
     every day: Day {
-      day < @first_day or rules.has_own_username(@decisions, person, day)
+      day < @changeover_day or rules.has_own_username(@decisions, person, day)
     }
   }
 }
@@ -135,7 +135,7 @@ spec fn Replay.has_unique_names(self) -> Bool {
 spec fn Replay.gave_only_free_names(self) -> Bool {
   every person: Id {
     every day: Day {
-      day < @first_day
+      day < @changeover_day
         or rules.gets_free_username(@heard, @directory.policy, @decisions, person, day)
     }
   }
@@ -153,7 +153,7 @@ spec fn Replay.is_ready_for(self, day: Int) -> Bool {
 // No day is half decided. Only then is it known who got a name that several returners wanted.
 spec fn Replay.is_between_days(self) -> Bool {
   @directory.promises.is_empty()
-    and rules.gives_names_back(@heard, @directory.policy, @decisions, @first_day)
+    and rules.gives_names_back(@heard, @directory.policy, @decisions, @changeover_day)
     and every person: Id {
       every due: Day {
         if @agenda.has(person, due) { @last_decided() < due }
@@ -165,7 +165,7 @@ spec fn Replay.is_between_days(self) -> Bool {
 spec fn Replay.is_during(self, day: Day) -> Bool {
   @last_heard() <= day
     and @last_decided() <= day
-    and @first_day <= day
+    and @changeover_day <= day
     and @directory.can_keep_promises(day)
     and every person: Id {
       every due: Day {
@@ -292,15 +292,19 @@ proof fn promises_were_kept(dusk: Replay, day: Day) {
 proof fn names_came_back(dawn: Replay, dusk: Replay, day: Day) {
   require dawn.mirrors_history(), dawn.knows_deletions(), dawn.has_offered_names(day)
   require dawn.is_during(day), dawn.last_decided() < day
-  require rules.gives_names_back(dawn.heard, dawn.directory.policy, dawn.decisions, dawn.first_day)
+  require rules.gives_names_back(
+    dawn.heard, dawn.directory.policy, dawn.decisions, dawn.changeover_day,
+  )
   require dusk.mirrors_history(), dusk.is_right_until_reviewed(), dusk.continues(dawn, day)
   require dusk.is_ready_for(day + 1), dusk.directory.promises.is_empty()
-  require dusk.first_day == dawn.first_day
-  claim rules.gives_names_back(dusk.heard, dusk.directory.policy, dusk.decisions, dusk.first_day)
+  require dusk.changeover_day == dawn.changeover_day
+  claim rules.gives_names_back(
+    dusk.heard, dusk.directory.policy, dusk.decisions, dusk.changeover_day,
+  )
 
   prove every person: Id {
     every other_day: Day {
-      other_day < dusk.first_day
+      other_day < dusk.changeover_day
         or rules.gets_last_username(
           dusk.heard, dusk.directory.policy, dusk.decisions, person, other_day,
         )
@@ -308,7 +312,7 @@ proof fn names_came_back(dawn: Replay, dusk: Replay, day: Day) {
   } by {
     if other_day == day {
       name_came_back(dawn, dusk, person, day)
-    } else if dusk.first_day <= other_day < day {
+    } else if dusk.changeover_day <= other_day < day {
       past_return_stands(
         dusk.heard, dusk.directory.policy, dawn.decisions, dusk.decisions, person, other_day,
       )
