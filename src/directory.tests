@@ -1,4 +1,6 @@
+import ./old_module { OldModule }
 import ./samples { hold, job, leaver, sent, short_policy, suspension }
+import ./usernames { NoFreeName }
 
 // Reviews everybody on every day up to `last_day`.
 fn directory_on(last_day: Day, arrivals: [Notice]) -> Directory {
@@ -9,9 +11,7 @@ fn directory_on(last_day: Day, arrivals: [Notice]) -> Directory {
     }
 
     people = directory.people.keys()
-    returners = people.filter(person => directory.is_returning(person, day))
-    directory.offer_last_usernames(returners, day)
-    directory.offer_proposals(returners, day)
+    directory.name_returners(people, day, is_changeover: false)
     for person in people { directory.review(person, day) }
   }
 

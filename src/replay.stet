@@ -5,11 +5,12 @@ part proofs/replay
 import ./accounts { Policy, Standing, Username }
 import ./agenda { Agenda, Appointment }
 import ./changeover { Changeover }
-import ./directory { Account, DeletedAccount, Directory }
+import ./directory { Account, Directory }
 import ./notices { Day, Id, Notice }
 import ./old_module { Step }
 import ./records
 import ./rules { account_on, version_on }
+import ./usernames { DeletedAccount }
 
 // What a person has from this day on. With no account, theirs was deleted.
 pub data Decision { day: Day, person: Id, account: Account? }
@@ -244,20 +245,15 @@ fn Replay.name_returners(edit self, day: Day) {
   claim identical(self, Replay { ..old self, directory: @directory })
   claim @directory.policy == old @directory.policy
 
-  returners = @agenda.people_through(day).filter(person => @directory.is_returning(person, day))
+  people = @agenda.people_through(day)
   prove every person: Id {
-    if @directory.people.has(person) and @directory.is_returning(person, day) {
-      returners.has(person)
-    }
+    if @directory.people.has(person) and @directory.is_returning(person, day) { people.has(person) }
   } by {
     records_agree(self, person, day)
     prove not @has_right_account(person, day)
   }
 
-  @directory.offer_last_usernames(returners, day)
-
-  // On the day of a changeover, those who are left take their turns among the newcomers.
-  if day != @changeover_day { @directory.offer_proposals(returners, day) }
+  @directory.name_returners(people, day, is_changeover: day == @changeover_day)
 }
 
 // Keeps the day's next appointment. Returns false if there's none left.

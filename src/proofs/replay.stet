@@ -103,7 +103,9 @@ spec fn Replay.knows_deletions(self) -> Bool {
   every person: Id {
     (@directory.accounts.has(person) or @knows_last_deletion(person)) and every username: Username {
       every day: Day {
-        if @directory.has_deleted(person, username, day) { @had_until(person, username, day) }
+        if @directory.usernames.has_deleted(person, username, day) {
+          @had_until(person, username, day)
+        }
       }
     }
   }
@@ -116,7 +118,7 @@ spec fn Replay.had_until(self, person: Id, username: Username, day: Day) -> Bool
 }
 
 spec fn Replay.knows_last_deletion(self, person: Id) -> Bool {
-  match @directory.last_deleted.get(person) {
+  match @directory.usernames.last_deleted.get(person) {
     some(last) => @had_until(person, last.username, last.day) and every day: Int {
       day < last.day or account_on(@decisions, person, day) is none
     }
@@ -152,7 +154,7 @@ spec fn Replay.is_ready_for(self, day: Int) -> Bool {
 
 // No day is half decided. Only then is it known who got a name that several returners wanted.
 spec fn Replay.is_between_days(self) -> Bool {
-  @directory.promises.is_empty()
+  @directory.usernames.promises.is_empty()
     and rules.gives_names_back(@heard, @directory.policy, @decisions, @changeover_day)
     and every person: Id {
       every due: Day {
@@ -177,7 +179,7 @@ spec fn Replay.is_during(self, day: Day) -> Bool {
 spec fn Replay.has_offered_names(self, day: Day) -> Bool {
   every person: Id {
     if not @directory.accounts.has(person) and @directory.is_engaged(person, day) {
-      @directory.has_offered(person, day)
+      @directory.usernames.has_offered(person, day)
     }
   }
 }
@@ -267,7 +269,7 @@ proof fn retained_run(replay: Replay, decisions: [Decision], person: Id, day: Da
 // A name that the directory releases is one that the notices and decisions say is free.
 proof fn name_was_free(replay: Replay, person: Id, username: Username, day: Day) {
   require replay.mirrors_history(), replay.remembers_owners(), replay.last_heard() <= day
-  require replay.directory.is_released(username, person, day)
+  require replay.directory.usernames.is_released(username, person, day)
   require every _, account in replay.directory.accounts { account.username != username }
   claim every other: Id {
     every earlier: Day {
@@ -283,9 +285,9 @@ proof fn name_was_free(replay: Replay, person: Id, username: Username, day: Day)
 proof fn promises_were_kept(dusk: Replay, day: Day) {
   require dusk.mirrors_history(), dusk.is_right_until_reviewed()
   require dusk.is_during(day), dusk.is_ready_for(day + 1)
-  claim dusk.directory.promises.is_empty()
+  claim dusk.directory.usernames.promises.is_empty()
 
-  prove every person: Id { not dusk.directory.promises.has(person) }
+  prove every person: Id { not dusk.directory.usernames.promises.has(person) }
 }
 
 // `dawn` is the replay once the day's names are offered, and `dusk` is after its last review.
@@ -296,7 +298,7 @@ proof fn names_came_back(dawn: Replay, dusk: Replay, day: Day) {
     dawn.heard, dawn.directory.policy, dawn.decisions, dawn.changeover_day,
   )
   require dusk.mirrors_history(), dusk.is_right_until_reviewed(), dusk.continues(dawn, day)
-  require dusk.is_ready_for(day + 1), dusk.directory.promises.is_empty()
+  require dusk.is_ready_for(day + 1), dusk.directory.usernames.promises.is_empty()
   require dusk.changeover_day == dawn.changeover_day
   claim rules.gives_names_back(
     dusk.heard, dusk.directory.policy, dusk.decisions, dusk.changeover_day,
@@ -342,12 +344,12 @@ proof fn name_came_back(dawn: Replay, dusk: Replay, person: Id, day: Day) {
   require dawn.mirrors_history(), dawn.knows_deletions(), dawn.has_offered_names(day)
   require dawn.is_during(day), dawn.last_decided() < day
   require dusk.mirrors_history(), dusk.has_right_account(person, day), dusk.continues(dawn, day)
-  require dusk.last_decided() <= day, dusk.directory.promises.is_empty()
+  require dusk.last_decided() <= day, dusk.directory.usernames.promises.is_empty()
   claim rules.gets_last_username(dusk.heard, dusk.directory.policy, dusk.decisions, person, day)
 
   if account_on(dusk.decisions, person, day - 1) is none
       and account_on(dusk.decisions, person, day) is some(account)
-      and dawn.directory.last_deleted.get(person) is some(last) {
+      and dawn.directory.usernames.last_deleted.get(person) is some(last) {
     prove dawn.knows_last_deletion(person)
     if account.username != last.username { name_was_kept(dawn, dusk, person, last, day) }
   }
@@ -355,11 +357,13 @@ proof fn name_came_back(dawn: Replay, dusk: Replay, person: Id, day: Day) {
 
 // Each reason for not promising a name is one that the rule allows.
 proof fn name_was_kept(dawn: Replay, dusk: Replay, person: Id, last: DeletedAccount, day: Day) {
-  require dawn.mirrors_history(), dawn.knows_deletions(), dawn.directory.has_offered(person, day)
+  require dawn.mirrors_history(),
+    dawn.knows_deletions(),
+    dawn.directory.usernames.has_offered(person, day)
   require dawn.is_during(day), dawn.last_decided() < day
   require dusk.mirrors_history(), dusk.continues(dawn, day)
-  require dusk.last_decided() <= day, dusk.directory.promises.is_empty()
-  require dawn.directory.last_deleted.get(person) == last,
+  require dusk.last_decided() <= day, dusk.directory.usernames.promises.is_empty()
+  require dawn.directory.usernames.last_deleted.get(person) == last,
     dawn.directory.name_of(person) != last.username
 
   spec policy = dusk.directory.policy
@@ -377,13 +381,13 @@ proof fn name_was_kept(dawn: Replay, dusk: Replay, person: Id, last: DeletedAcco
   }
 
   prove every other: Id {
-    if dawn.directory.has_claim_to(other, last) {
+    if dawn.directory.usernames.has_claim_to(other, last) {
       rules.is_kept_for(dusk.heard, policy, dusk.decisions, other, last.username, last.day - 1, day)
     }
   } by {
     if dawn.directory.accounts.has(other) {
       prove account_on(dusk.decisions, other, day - 1)?.username == last.username
-    } else if dawn.directory.last_deleted.get(other) is some(theirs) {
+    } else if dawn.directory.usernames.last_deleted.get(other) is some(theirs) {
       prove dawn.knows_last_deletion(other)
       prove account_on(dusk.decisions, other, theirs.day - 1)?.username == last.username
       prove dusk.directory.name_of(other) == last.username
@@ -393,7 +397,7 @@ proof fn name_was_kept(dawn: Replay, dusk: Replay, person: Id, last: DeletedAcco
 
   prove every other: Id {
     every deleted: Day {
-      if dawn.directory.has_deleted(other, last.username, deleted) {
+      if dawn.directory.usernames.has_deleted(other, last.username, deleted) {
         rules.is_kept_for(
           dusk.heard,
           policy,
