@@ -111,11 +111,8 @@ pub fn Directory.inherit(edit self, person: Id, day: Day, standing: Standing?) {
     @usernames.lost_since(person, had.username, day)
   }
 
-  claim every other: Id {
-    other == person or @accounts.get(other) == (old @accounts).get(other)
-  }
-
-  claim identical(@people, old @people) and @usernames.promises.is_empty()
+  claim @usernames.promises.is_empty()
+  claim @changes_only_account_of(old self, person)
   claim @notes_deletion(old self, person, day)
 
   // The old module never renames an account, but it can delete one and open another in a day.
@@ -181,74 +178,21 @@ fn Directory.offer_proposals(edit self, returners: [Id], day: Day) {
   }
 }
 
-pub fn Directory.is_active(self, person: Id) -> Bool {
-  @accounts.get(person) is some(account) and account.status == :active
-}
-
 // Brings one person's account up to date.
 pub fn Directory.review(edit self, person: Id, day: Day) {
   require @people.has(person)
   proved require @can_keep_promises(day)
-
-  // The account is active exactly when an engagement covers the day and no suspension applies.
-  claim if succeeds {
-    @is_active(person)
-      == (@people[person].is_engaged(day) and not @people[person].is_suspended(day))
+  claim if succeeds { @has_right_status(person, day) }
+  claim if (old @accounts).get(person) is some(had) {
+    succeeds and @keeps_account(had, person, day)
   }
 
-  // Otherwise it's suspended while they're engaged, and only when they aren't is it retained or
-  // gone.
-  claim if succeeds {
-    match @accounts.get(person)?.status {
-      some(:active) => true
-      some(:suspended) => @people[person].is_engaged(day) and @people[person].is_suspended(day)
-      some(:retained) | none => not @people[person].is_engaged(day)
-    }
-  }
-
-  // Somebody who has an account keeps that one, or else it's deleted when nothing needs it.
-  claim if (old @accounts).get(person) is some(before) {
-    succeeds and match @accounts.get(person) {
-      some(now) => now.username == before.username
-        and now.opened == before.opened
-        and now.since == if now.status == before.status { before.since } else { day }
-      none => (if before.status == :retained { before.since } else { day }) + @policy.retention_days
-          <= day
-        and @people[person].every_engagement_ended_before(day - @policy.retention_days)
-        and @people[person].every_hold_ended_before(day)
-        and @usernames.lost_since(person, before.username, day)
-    }
-  }
-
-  // No account is kept once it may be deleted.
-  claim if @accounts.get(person) is some(kept) {
-    not is_expired(kept, @people[person], day, @policy)
-  }
-
-  // Whatever Go proposes, a new account never has a name that's waiting or held for someone else.
-  claim if not (old @accounts).has(person) and @accounts.get(person) is some(opened) {
-    opened.opened == day
-      and opened.since == day
-      and opened.status != :retained
-      and (old @usernames).is_released(opened.username, person, day)
-  }
-
-  // Promises are kept.
+  claim not @has_expired_account(person, day)
+  claim @opens_with_free_name(old self, person, day)
   claim @can_keep_promises(day)
-  claim every owner: Id {
-    if @is_engaged(owner, day) and (old self).name_of(owner) is some(username) {
-      @name_of(owner) == username
-    }
-  }
-
+  claim @keeps_names_of_engaged(old self, day)
+  claim @changes_only_account_of(old self, person)
   claim @notes_deletion(old self, person, day)
-
-  // Nobody else is affected.
-  claim every other: Id {
-    other == person or @accounts.get(other) == (old @accounts).get(other)
-  }
-
-  claim identical(@people, old @people)
 
   status = status_on(@people[person], day)
   if edit @accounts.get(person) is some(account) {
@@ -262,6 +206,9 @@ pub fn Directory.review(edit self, person: Id, day: Day) {
 
 fn Directory.open(edit self, person: Id, username: Username, status: Status, day: Day) {
   proved require @usernames.can_give(username, person) and not @accounts.has(person)
+  claim every other: Id {
+    @name_of(other) == if other == person { some(username) } else { (old self).name_of(other) }
+  }
 
   @usernames.give(person, username)
   @accounts[person] = Account { username, opened: day, status, since: day }
@@ -276,22 +223,7 @@ fn Directory.delete(edit self, person: Id, day: Day) {
 pub fn Directory.next_review(self, person: Id, day: Day) -> Day? {
   require @people.has(person)
   claim if result is some(next) { day < next }
-
-  // Nobody's engagement or suspension begins or ends on a day that's skipped.
-  claim every skipped: Day {
-    if records.is_between(skipped, day, result) {
-      @people[person].is_engaged(skipped) == @people[person].is_engaged(day)
-        and @people[person].is_suspended(skipped) == @people[person].is_suspended(day)
-    }
-  }
-
-  // Nor does their account become due for deletion on one.
-  claim every skipped: Day {
-    if records.is_between(skipped, day, result) and @accounts.get(person) is some(account) {
-      is_expired(account, @people[person], skipped, @policy)
-        == is_expired(account, @people[person], day, @policy)
-    }
-  }
+  claim @is_steady_between(person, day, result)
 
   var turn = @people[person].next_turn(day, @policy.retention_days)
   if @accounts.get(person) is some(account) and account.status == :retained {

@@ -5,11 +5,77 @@ pub spec fn Directory.version_of(self, person: Id, record: Id) -> Version? {
   if @people.get(person) is some(known) { known.latest.get(record) } else { none }
 }
 
-pub spec fn is_expired(account: Account, known: Records, day: Int, policy: Policy) -> Bool {
-  account.status == :retained
-    and account.since + policy.retention_days <= day
-    and known.every_engagement_ended_before(day - policy.retention_days)
+// The account is active exactly when an engagement covers the day and no suspension applies.
+// Otherwise it's suspended while they're engaged, and only when they aren't is it retained or gone.
+pub spec fn Directory.has_right_status(self, person: Id, day: Day) -> Bool {
+  known = @people.get(person) else return false
+  match @accounts.get(person)?.status {
+    some(:active) => known.is_engaged(day) and not known.is_suspended(day)
+    some(:suspended) => known.is_engaged(day) and known.is_suspended(day)
+    some(:retained) | none => not known.is_engaged(day)
+  }
+}
+
+// The person keeps the account that they had, or else it's deleted when nothing needs it.
+pub spec fn Directory.keeps_account(self, had: Account, person: Id, day: Day) -> Bool {
+  known = @people.get(person) else return false
+  match @accounts.get(person) {
+    some(now) => now.username == had.username
+      and now.opened == had.opened
+      and now.since == if now.status == had.status { had.since } else { day }
+    none => (if had.status == :retained { had.since } else { day }) + @policy.retention_days <= day
+      and known.every_engagement_ended_before(day - @policy.retention_days)
+      and known.every_hold_ended_before(day)
+      and @usernames.lost_since(person, had.username, day)
+  }
+}
+
+// The person still has an account, though it may be deleted.
+pub spec fn Directory.has_expired_account(self, person: Id, day: Day) -> Bool {
+  @accounts.get(person) is some(account)
+    and @people.get(person) is some(known)
+    and account.status == :retained
+    and account.since + @policy.retention_days <= day
+    and known.every_engagement_ended_before(day - @policy.retention_days)
     and known.every_hold_ended_before(day)
+}
+
+// Whatever Go proposes, a new account never has a name that's waiting or held for someone else.
+pub spec fn Directory.opens_with_free_name(self, before: Directory, person: Id, day: Day) -> Bool {
+  if not before.accounts.has(person) and @accounts.get(person) is some(opened) {
+    opened.opened == day
+      and opened.since == day
+      and opened.status != :retained
+      and before.usernames.is_released(opened.username, person, day)
+  }
+}
+
+// Nobody who is engaged loses a name that they had, or were promised.
+pub spec fn Directory.keeps_names_of_engaged(self, before: Directory, day: Day) -> Bool {
+  every owner: Id {
+    if @is_engaged(owner, day) and before.name_of(owner) is some(username) {
+      @name_of(owner) == username
+    }
+  }
+}
+
+pub spec fn Directory.changes_only_account_of(self, before: Directory, person: Id) -> Bool {
+  identical(@people, before.people) and every other: Id {
+    other == person or @accounts.get(other) == before.accounts.get(other)
+  }
+}
+
+// On the days in between, none of the person's engagements or suspensions begins or ends, and their
+// account doesn't become due for deletion.
+pub spec fn Directory.is_steady_between(self, person: Id, day: Day, next: Day?) -> Bool {
+  known = @people.get(person) else return false
+  every skipped: Day {
+    if records.is_between(skipped, day, next) {
+      known.is_engaged(skipped) == known.is_engaged(day)
+        and known.is_suspended(skipped) == known.is_suspended(day)
+        and @has_expired_account(person, skipped) == @has_expired_account(person, day)
+    }
+  }
 }
 
 // The username that the person has, or has been promised.
