@@ -44,16 +44,7 @@ pub type Directory {
     }
   }
 
-  // No deletion is forgotten, and the policy never changes.
-  claim every method {
-    @policy == old @policy and every person: Id {
-      every username: Username {
-        if (old @usernames.reservations).lost_on(person, username) is some(day) {
-          @usernames.lost_since(person, username, day)
-        }
-      }
-    }
-  }
+  claim every method { @policy == old @policy and @forgets_no_deletion(old self) }
 
 pub fn Directory.new(policy: Policy) -> Directory {
   Directory { policy, usernames: Usernames.new(policy.waiting_days) }
@@ -94,23 +85,7 @@ pub fn Directory.receive(edit self, notice: Notice) {
 // Gives the person what the old module left them with at the end of the day, right or wrong.
 pub fn Directory.inherit(edit self, person: Id, day: Day, standing: Standing?) {
   proved require @usernames.promises.is_empty()
-
-  spec before = (old @accounts).get(person)
-  claim match @accounts.get(person) {
-    some(now) => standing == Standing { username: now.username, status: now.status }
-      and if before is some(had) and had.username == now.username and had.status == now.status {
-        now == had
-      } else {
-        now.since == day
-      }
-    none => standing is none
-  }
-
-  // A name that they lose is reserved like any other.
-  claim if before is some(had) and had.username != standing?.username {
-    @usernames.lost_since(person, had.username, day)
-  }
-
+  claim @takes_standing(standing, (old @accounts).get(person), person, day)
   claim @usernames.promises.is_empty()
   claim @changes_only_account_of(old self, person)
   claim @notes_deletion(old self, person, day)

@@ -137,16 +137,8 @@ fn Replay.take_over(edit self, changeover: Changeover) {
 fn Replay.receive(edit self, notice: Notice) {
   proved require @is_sound() and @is_between_days() and @is_ready_for(notice.received)
   claim @is_between_days()
-  claim @knows_deletions()
-  claim @keeps_the_past()
-  claim @mirrors_history()
-  claim @looks_only_ahead()
-  claim @knows_since_when()
-  claim @remembers_owners()
-  claim @has_unique_names()
-  claim @gave_only_free_names()
+  claim @is_sound() by { prove @knows_deletions() }
   claim @directory.policy == old @directory.policy
-  claim @is_right_until_reviewed()
   claim @heard == old @heard + [notice]
   claim identical(@decisions, old @decisions)
 
@@ -159,44 +151,18 @@ fn Replay.receive(edit self, notice: Notice) {
 fn Replay.inherit(edit self, step: Step) {
   require @directory.people.has(step.person)
   proved require @is_sound() and step.day < @changeover_day and @last_heard() <= @changeover_day
-  proved require @is_between_days()
-  proved require every made in @decisions {
-    made.day < step.day or (made.day == step.day and made.person != step.person)
-  }
-
-  claim @keeps_the_past()
-  claim @mirrors_history()
-  claim @looks_only_ahead()
-  claim @knows_since_when()
-  claim @remembers_owners()
-  claim @has_unique_names()
-  claim @gave_only_free_names()
+  proved require @is_between_days() and @is_undecided(step.person, step.day)
+  claim @is_sound() and @is_between_days()
   claim @directory.policy == old @directory.policy
-  claim @is_right_until_reviewed()
-  claim @knows_deletions() by { deletions_stay_known(old self, self, step.person, step.day) }
-  claim @is_between_days()
   claim @inherited == old @inherited + [step]
 
   Step { day, person, standing, .. } = step
   before: Account? = copy @directory.accounts.get(person)
-  prove account_on(@decisions, person, day - 1) == before by {
-    rules.undecided_day(@decisions, person, day)
-  }
-
   @directory.inherit(person, day, standing)
-  account: read Account? = @directory.accounts.get(person)
-  if account != before {
-    proof one_more_decision(@decisions, Decision { day, person, account })
-    @decisions.push(Decision { day, person, account })
-  }
-
+  @record_change(person, day, before)
   @agenda.add(person, @changeover_day)
   @inherited = proof_only(@inherited + [step])
-
-  // An account has only changed if there's a decision to show it.
-  prove every other, has in @directory.accounts {
-    (old @directory.accounts).get(other) == has or (other == person and account != before)
-  }
+  proof inheriting_is_sound(old self, self, step)
 }
 
 fn Replay.review_before(edit self, end: Int) {
@@ -259,73 +225,29 @@ fn Replay.name_returners(edit self, day: Day) {
 // Keeps the day's next appointment. Returns false if there's none left.
 fn Replay.review_next(edit self, day: Day) -> Bool {
   proved require @is_sound() and @is_during(day)
-  claim if succeeds { @keeps_the_past() }
-  claim if succeeds { @mirrors_history() }
-  claim if succeeds { @looks_only_ahead() }
-  claim if succeeds { @knows_since_when() }
-  claim if succeeds { @remembers_owners() }
-  claim if succeeds { @has_unique_names() }
-  claim if succeeds { @gave_only_free_names() }
-  claim @directory.policy == old @directory.policy
-  claim if succeeds { @is_right_until_reviewed() }
-  claim if succeeds { @knows_deletions() }
-  claim if succeeds { @is_during(day) }
-  claim if succeeds { @continues(old self, day) }
+  claim if succeeds {
+    @is_sound() and @is_during(day) and @continues(old self, day)
+  }
+
   claim if succeeds { result or @is_ready_for(day + 1) }
+  claim @directory.policy == old @directory.policy
 
   Appointment { person, .. } = @agenda.take_before(day + 1) else return false
-  prove (old self).agenda.has(person, day)
   before: Account? = copy @directory.accounts.get(person)
   @directory.review(person, day)
-  account: read Account? = @directory.accounts.get(person)
-  if account != before {
-    proof one_more_decision(@decisions, Decision { day, person, account })
-    @decisions.push(Decision { day, person, account })
-  }
+  @record_change(person, day, before)
 
   next = @directory.next_review(person, day)
   if next is some(due) { @agenda.add(person, due) }
-
-  // The person is right today, and on each day that's skipped. Nothing else has changed.
-  prove @mirrors_history() and @knows_since_when()
-  prove @has_right_account(person, day) by {
-    records_agree(self, person, day)
-    if before is not none { retained_run(old self, @decisions, person, day) }
-  }
-
-  prove every later: Day {
-    if records.is_between(later, day, next) { @has_right_account(person, later) }
-  } by {
-    records_agree(self, person, later)
-    if account is not none { retained_run(self, @decisions, person, later) }
-  }
-
-  prove every other: Id {
-    every other_day: Day {
-      if (other != person or other_day < day) and (old self).has_right_account(other, other_day) {
-        @has_right_account(other, other_day)
-      }
-    }
-  }
-
-  // A name that's given today was free, and no other opening is seen any differently.
-  prove rules.gets_free_username(@heard, @directory.policy, @decisions, person, day) by {
-    if before is none and account is some(opened) {
-      name_was_free(old self, person, opened.username, day)
-    }
-  }
-
-  prove every other: Id {
-    every other_day: Day {
-      if @changeover_day <= other_day and (other != person or other_day != day) {
-        rules.gets_free_username(@heard, @directory.policy, @decisions, other, other_day)
-      }
-    }
-  } by {
-    cases other_day <= day
-  }
-
-  proof deletions_stay_known(old self, self, person, day)
+  proof reviewing_is_sound(old self, self, person, day, next)
 
   true
+}
+
+// Adds a decision, if the person's account is no longer as it was.
+fn Replay.record_change(edit self, person: Id, day: Day, before: Account?) {
+  claim @shows_change(old @decisions, before, person, day)
+
+  account: read Account? = @directory.accounts.get(person)
+  if account != before { @decisions.push(Decision { day, person, account }) }
 }

@@ -5,6 +5,31 @@ pub spec fn Directory.version_of(self, person: Id, record: Id) -> Version? {
   if @people.get(person) is some(known) { known.latest.get(record) } else { none }
 }
 
+// The person now has the standing in place of what they had. A name that they lose is reserved like
+// any other.
+pub spec fn Directory.takes_standing(
+  self,
+  standing: Standing?,
+  before: Account?,
+  person: Id,
+  day: Day,
+) -> Bool {
+  has_standing = match @accounts.get(person) {
+    some(now) => standing == Standing { username: now.username, status: now.status }
+      and if before is some(had) and had.username == now.username and had.status == now.status {
+        now == had
+      } else {
+        now.since == day
+      }
+    none => standing is none
+  }
+
+  has_standing
+    and if before is some(had) and had.username != standing?.username {
+      @usernames.lost_since(person, had.username, day)
+    }
+}
+
 // The account is active exactly when an engagement covers the day and no suspension applies.
 // Otherwise it's suspended while they're engaged, and only when they aren't is it retained or gone.
 pub spec fn Directory.has_right_status(self, person: Id, day: Day) -> Bool {
@@ -81,6 +106,16 @@ pub spec fn Directory.is_steady_between(self, person: Id, day: Day, next: Day?) 
 // The username that the person has, or has been promised.
 pub spec fn Directory.name_of(self, person: Id) -> Username? {
   @usernames.promises.get(person) else @accounts.get(person)?.username
+}
+
+pub spec fn Directory.forgets_no_deletion(self, before: Directory) -> Bool {
+  every person: Id {
+    every username: Username {
+      if before.usernames.reservations.lost_on(person, username) is some(day) {
+        @usernames.lost_since(person, username, day)
+      }
+    }
+  }
 }
 
 // Since `before`, the only deletion that can have been noted is of the person's account on the day.

@@ -143,6 +143,13 @@ spec fn Replay.gave_only_free_names(self) -> Bool {
   }
 }
 
+// Nothing has been decided for the person on the day, or for anybody after it.
+spec fn Replay.is_undecided(self, person: Id, day: Day) -> Bool {
+  every made in @decisions {
+    made.day < day or (made.day == day and made.person != person)
+  }
+}
+
 // Every earlier day is finished, and this one isn't begun.
 spec fn Replay.is_ready_for(self, day: Int) -> Bool {
   @last_heard() <= day and @last_decided() < day and every person: Id {
@@ -202,6 +209,141 @@ spec fn Replay.continues(self, before: Replay, day: Day) -> Bool {
     }
 }
 
+// The decisions are the earlier ones, with one more if the person's account isn't what they had.
+spec fn Replay.shows_change(
+  self,
+  earlier: [Decision],
+  had: Account?,
+  person: Id,
+  day: Day,
+) -> Bool {
+  account = @directory.accounts.get(person)
+  if account == had {
+    @decisions == earlier
+  } else {
+    @decisions == earlier + [Decision { day, person, account }]
+  }
+}
+
+// Only the person's account may have changed, and the directory and the decisions both show it.
+spec fn Replay.changes_one_account(self, before: Replay, person: Id, day: Day) -> Bool {
+  @heard == before.heard
+    and @changeover_day == before.changeover_day
+    and @directory.policy == before.directory.policy
+    and @directory.people.has(person)
+    and @directory.changes_only_account_of(before.directory, person)
+    and @directory.notes_deletion(before.directory, person, day)
+    and @directory.forgets_no_deletion(before.directory)
+    and @shows_change(before.decisions, before.directory.accounts.get(person), person, day)
+}
+
+// `after` is `before`, once it has inherited the step.
+proof fn inheriting_is_sound(before: Replay, after: Replay, step: Step) {
+  spec person = step.person
+  spec day = step.day
+  spec had = before.directory.accounts.get(person)
+
+  require before.is_sound(), before.is_between_days()
+  require day < before.changeover_day, before.last_heard() <= before.changeover_day
+  require before.is_undecided(person, day), after.changes_one_account(before, person, day)
+  require after.directory.takes_standing(step.standing, had, person, day)
+  require after.directory.usernames.promises.is_empty()
+  require after.inherited == before.inherited + [step]
+  require every other: Id {
+    every due: Day {
+      after.agenda.has(other, due)
+        == (before.agenda.has(other, due) or (other == person and due == before.changeover_day))
+    }
+  }
+
+  claim after.is_sound()
+  claim after.is_between_days()
+
+  prove account_on(before.decisions, person, day - 1) == had by {
+    rules.undecided_day(before.decisions, person, day)
+  }
+
+  one_more_decision(before, after, person, day)
+  deletions_stay_known(before, after, person, day)
+}
+
+// `after` is `before`, once the person's appointment has been kept and their next one made.
+proof fn reviewing_is_sound(before: Replay, after: Replay, person: Id, day: Day, next: Day?) {
+  spec had = before.directory.accounts.get(person)
+  spec has = after.directory.accounts.get(person)
+  spec policy = after.directory.policy
+
+  require before.is_sound(), before.is_during(day), before.agenda.has(person, day)
+  require after.changes_one_account(before, person, day), after.inherited == before.inherited
+  require after.directory.has_right_status(person, day)
+  require if had is some(account) { after.directory.keeps_account(account, person, day) }
+  require not after.directory.has_expired_account(person, day)
+  require after.directory.opens_with_free_name(before.directory, person, day)
+  require after.directory.is_steady_between(person, day, next)
+  require if next is some(due) { day < due }
+  require every other: Id {
+    every due: Day {
+      after.agenda.has(other, due)
+        == if other == person {
+          (before.agenda.has(person, due) and due != day) or next == due
+        } else {
+          before.agenda.has(other, due)
+        }
+    }
+  }
+
+  claim after.is_sound()
+
+  one_more_decision(before, after, person, day)
+  deletions_stay_known(before, after, person, day)
+
+  // The person is right today, and on each day that's skipped. Nothing else has changed.
+  prove after.mirrors_history() and after.knows_since_when()
+  prove after.has_right_account(person, day) by {
+    records_agree(after, person, day)
+    if had is not none { retained_run(before, after.decisions, person, day) }
+  }
+
+  prove every later: Day {
+    if records.is_between(later, day, next) { after.has_right_account(person, later) }
+  } by {
+    records_agree(after, person, later)
+    if has is not none { retained_run(after, after.decisions, person, later) }
+  }
+
+  prove every other: Id {
+    every other_day: Day {
+      if (other != person or other_day < day) and before.has_right_account(other, other_day) {
+        after.has_right_account(other, other_day)
+      }
+    }
+  }
+
+  // A name that's given today was free, and no other opening is seen any differently.
+  prove rules.gets_free_username(after.heard, policy, after.decisions, person, day) by {
+    if had is none and has is some(opened) { name_was_free(before, person, opened.username, day) }
+  }
+
+  prove every other: Id {
+    every other_day: Day {
+      if after.changeover_day <= other_day and (other != person or other_day != day) {
+        rules.gets_free_username(after.heard, policy, after.decisions, other, other_day)
+      }
+    }
+  } by {
+    cases other_day <= day
+  }
+}
+
+proof fn deletions_stay_known(before: Replay, after: Replay, person: Id, day: Day) {
+  require before.knows_deletions(), before.last_decided() <= day
+  require account_on(before.decisions, person, day - 1) == before.directory.accounts.get(person)
+  require after.changes_one_account(before, person, day)
+  claim after.knows_deletions()
+
+  one_more_decision(before, after, person, day)
+}
+
 proof fn one_more_notice(heard: [Notice], notice: Notice) {
   claim every person: Id {
     every record: Id {
@@ -217,14 +359,19 @@ proof fn one_more_notice(heard: [Notice], notice: Notice) {
   }
 }
 
-proof fn one_more_decision(decisions: [Decision], made: Decision) {
-  claim every person: Id {
-    every day: Int {
-      account_on(decisions + [made], person, day)
-        == if person == made.person and made.day <= day {
-          made.account
+proof fn one_more_decision(before: Replay, after: Replay, person: Id, day: Day) {
+  spec had = before.directory.accounts.get(person)
+  spec has = after.directory.accounts.get(person)
+
+  require after.shows_change(before.decisions, had, person, day)
+
+  claim every other: Id {
+    every other_day: Int {
+      account_on(after.decisions, other, other_day)
+        == if has != had and other == person and day <= other_day {
+          has
         } else {
-          account_on(decisions, person, day)
+          account_on(before.decisions, other, other_day)
         }
     }
   }
@@ -417,30 +564,6 @@ proof fn name_was_kept(dawn: Replay, dusk: Replay, person: Id, last: DeletedAcco
     records_agree(dawn, other, day)
     prove account_on(dusk.decisions, other, deleted - 1)?.username == last.username
   }
-}
-
-// Only the person's account may have changed, and if it has, there's one more decision to show it.
-proof fn deletions_stay_known(before: Replay, after: Replay, person: Id, day: Day) {
-  spec account = after.directory.accounts.get(person)
-
-  require before.knows_deletions(), before.last_decided() <= day
-  require account_on(before.decisions, person, day - 1) == before.directory.accounts.get(person)
-  require after.directory.notes_deletion(before.directory, person, day)
-  require identical(after.directory.people, before.directory.people)
-  require after.directory.people.has(person)
-  require every other: Id {
-    other == person or after.directory.accounts.get(other) == before.directory.accounts.get(other)
-  }
-
-  require if account == before.directory.accounts.get(person) {
-    after.decisions == before.decisions
-  } else {
-    after.decisions == before.decisions + [Decision { day, person, account }]
-  }
-
-  claim after.knows_deletions()
-
-  one_more_decision(before.decisions, Decision { day, person, account })
 }
 
 proof fn name_lasts(
