@@ -1,6 +1,6 @@
 // The day on which the new rules take over, and the real history that they start from. Where
 // a changeover or its day is none, the new rules have always been in charge.
-import ./accounts { Policy, Username }
+import ./accounts { Policy }
 import ./notices { Day, Id, Notice }
 import ./old_module { OldModule, Step }
 import ./rules { old_standing }
@@ -89,16 +89,4 @@ pub fn Changeover.of(steps: [Step], day: Day) -> Changeover {
   }
 
   Changeover { day, past }
-}
-
-// The last username that each person had from the old module.
-pub fn Changeover.last_usernames(self) -> Map<Id, Username> {
-  var found = Map<Id, Username>()
-  for step in reverse @past {
-    if step.standing is some(had) and not found.has(step.person) {
-      found[step.person] = had.username
-    }
-  }
-
-  found
 }

@@ -194,6 +194,11 @@ fn Directory.delete(edit self, person: Id, day: Day) {
   @usernames.take_back(person, account.username, day)
 }
 
+// The name of their most recently deleted account, whichever system gave it.
+pub fn Directory.last_username(self, person: Id) -> Username? {
+  @usernames.last_deleted.get(person)?.username
+}
+
 // After a review, the next day on which another could change anything, unless a notice comes first.
 pub fn Directory.next_review(self, person: Id, day: Day) -> Day? {
   require @people.has(person)

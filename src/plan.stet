@@ -1,7 +1,7 @@
 // What has to be done to the real accounts on the day of a changeover.
 import ./accounts { Policy, Standing, Status, Username }
 import ./changeover { Changeover }
-import ./notices { Id, Notice }
+import ./notices { Day, Id, Notice }
 import ./replay { Decision }
 import ./rules { new_standing }
 
@@ -46,35 +46,34 @@ pub fn draw_up(arrivals: [Notice], policy: Policy, changeover: Changeover) -> Li
     }
   }
 
-  items_in(replay.decide(arrivals, policy, changeover), changeover)
+  items_in(replay.decide(arrivals, policy, changeover), changeover.day)
 }
 
-fn items_in(decisions: [Decision], changeover: Changeover) -> List<Item> {
+fn items_in(decisions: [Decision], changeover_day: Day) -> List<Item> {
   proved require rules.are_in_order(decisions)
-  claim rules.lists_each_change(result, decisions, changeover.day)
+  claim rules.lists_each_change(result, decisions, changeover_day)
 
-  last_usernames = changeover.last_usernames()
   var on_eve = Map<Id, Standing?>(), items = List<Item>()
   for at, made in decisions {
-    invariant rules.lists_each_change(items, decisions[..at], changeover.day)
+    invariant rules.lists_each_change(items, decisions[..at], changeover_day)
     invariant every person: Id {
-      (on_eve.get(person) else none) == new_standing(decisions[..at], person, changeover.day - 1)
+      (on_eve.get(person) else none) == new_standing(decisions[..at], person, changeover_day - 1)
     }
 
-    prove if made.day <= changeover.day {
-      new_standing(decisions[..at], made.person, changeover.day)
-        == new_standing(decisions[..at], made.person, changeover.day - 1)
+    prove if made.day <= changeover_day {
+      new_standing(decisions[..at], made.person, changeover_day)
+        == new_standing(decisions[..at], made.person, changeover_day - 1)
     } by {
-      rules.undecided_day(decisions[..at], made.person, changeover.day)
+      rules.undecided_day(decisions[..at], made.person, changeover_day)
     }
 
     after = made.standing()
-    if made.day < changeover.day { on_eve[made.person] = after }
+    if made.day < changeover_day { on_eve[made.person] = after }
 
     before = on_eve.get(made.person) else none
-    if made.day == changeover.day and after != before {
-      last = last_usernames.get(made.person)
-      formerly = if after is some(has) and last != has.username { last } else { none }
+    if made.day == changeover_day and after != before {
+      last = made.last_username
+      formerly = if before is none and last != after?.username { last } else { none }
       items.push(Item { person: made.person, before, after, formerly })
     }
   }

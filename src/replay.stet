@@ -13,7 +13,12 @@ import ./rules { account_on, version_on }
 import ./usernames { DeletedAccount }
 
 // What a person has from this day on. With no account, theirs was deleted.
-pub data Decision { day: Day, person: Id, account: Account? }
+pub data Decision {
+  day: Day,
+  person: Id,
+  account: Account?,
+  last_username: Username?,  // of their most recently deleted account, counting one deleted today
+}
 
 pub fn Decision.standing(self) -> Standing? {
   @account.map(has => Standing { username: has.username, status: has.status })
@@ -249,5 +254,8 @@ fn Replay.record_change(edit self, person: Id, day: Day, before: Account?) {
   claim @shows_change(old @decisions, before, person, day)
 
   account: read Account? = @directory.accounts.get(person)
-  if account != before { @decisions.push(Decision { day, person, account }) }
+  if account == before { return }
+
+  last_username = @directory.last_username(person)
+  @decisions.push(Decision { day, person, account, last_username })
 }

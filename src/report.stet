@@ -11,16 +11,18 @@ import ./replay { Decision }
 // The decisions before a changeover are the old module's, and are left out.
 pub fn decision_table(decisions: [Decision], changeover_day: Day?) -> Text {
   var rows: List<List<Text>> = [["DAY", "PERSON", "USERNAME", "ACCOUNT"]]
-  var usernames = Map<Text, Text>()  // Each person's latest, to say which account was deleted.
   for decision in decisions {
+    if changeover_day is some(day) and decision.day < day { continue }
+
+    username = decision.account?.username
+      else decision.last_username
+      else panic("a deleted account is its owner's last")
     var outcome = "deleted"
     if decision.account is some(account) {
-      usernames[decision.person] = account.username
       outcome = "{account.status.name}{if account.opened == decision.day { " (new)" } else { "" }}"
     }
 
-    if changeover_day is some(day) and decision.day < day { continue }
-    rows.push(["{date_of(decision.day)}", decision.person, usernames[decision.person], outcome])
+    rows.push(["{date_of(decision.day)}", decision.person, username, outcome])
   }
 
   unicode.format_table(rows, [])

@@ -221,7 +221,8 @@ spec fn Replay.shows_change(
   if account == had {
     @decisions == earlier
   } else {
-    @decisions == earlier + [Decision { day, person, account }]
+    last_username = @directory.last_username(person)
+    @decisions == earlier + [Decision { day, person, account, last_username }]
   }
 }
 
