@@ -63,7 +63,7 @@ pub fn parse(text: Str) -> Contents {
     listing.add(row, rows.line) catch problem { fail BadNotice { line: rows.line, problem } }
   }
 
-  Contents { warnings: listing.warnings(), arrivals: listing.arrivals() }
+  listing.into_contents()
 }
 
 // Checks what has to be true of the whole file before any row is read.
@@ -102,11 +102,12 @@ fn Listing.keep_kind(edit self, row: Row) {
   if row.kind != first_kind { fail Problem.kind_changed }
 }
 
-fn Listing.warnings(self) -> List<Warning> {
-  strays.find(@notices).map(at => Warning { line: @lines[at], notice: @notices[at] })
+// Taking the listing lets its notices be sorted without a copy.
+fn Listing.into_contents(take self) -> Contents {
+  warnings = strays.find(@notices).map(at => Warning { line: @lines[at], notice: @notices[at] })
+  @notices.sort_by(notice => notice.received)
+  Contents { arrivals: @notices, warnings }
 }
-
-fn Listing.arrivals(self) -> List<Notice> { @notices.sorted_by(notice => notice.received) }
 
 fn Row.period(self) -> Period {
   first = @first else fail Problem.no_first_day
