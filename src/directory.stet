@@ -169,11 +169,12 @@ pub fn Directory.review(edit self, person: Id, day: Day) {
   claim @changes_only_account_of(old self, person)
   claim @notes_deletion(old self, person, day)
 
-  status = status_on(@people[person], day)
+  known = @people[person]
+  status = status_on(known, day)
   if edit @accounts.get(person) is some(account) {
     account.set_status(status, day)
-    if is_due_for_deletion(account, @people[person], day, @policy) { @delete(person, day) }
-  } else if @people[person].engaged_as(day) is some(full_name) {
+    if is_due_for_deletion(account, known, day, @policy) { @delete(person, day) }
+  } else if known.engaged_as(day) is some(full_name) {
     username = @usernames.choose(person, full_name, day)
     @open(person, username, status, day)
   }
