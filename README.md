@@ -1,22 +1,95 @@
 # Joiners, Leavers and Returners
 
-`joiners` takes over account life cycles from the identity team's older Go module, which is in oldaccounts/. That module acts on each staff notice as it comes, so the end of an old contract shuts off the account of somebody who has since become an employee. The command still asks it for username proposals, but decides activation, suspension, deletion and name reuse from dated records. It runs careers through both, and lists the days on which an account would be treated differently. It changes no real account. The old module's faults are what's being compared, so don't mend them.
+`joiners` helps an identity team to replace the Go module that opens, suspends and deletes its staff accounts. That *old module* acts on each notice from the staff office as it comes, so the end of an old contract can shut off the account of somebody who has since become an employee. The *new rules* keep the old module's proposals for usernames, but decide each account from all of its owner's dated records.
 
-## Running it
-Build it with `stet build`, which needs Go 1.23 or later and a C compiler. That writes tmp/main, and the folder tmp/main.foreign that has to stay beside it.
+The command runs a file of notices through both systems. It lists the days on which they would treat an account differently, and the accounts to change on the day that you switch. It changes no real account.
 
-    tmp/main compare                                  # 14 invented careers, one of each kind
-    tmp/main compare --each-day --until 2026-12-31    # CSV, with a row for each person and day
-    tmp/main invent --careers 500 --seed 7 > tmp/notices.csv
-    tmp/main compare tmp/notices.csv --retention-days 30 --waiting-days 365
-    tmp/main decide tmp/notices.csv                   # what the new rules do, and when
-    tmp/main plan tmp/notices.csv --changeover 2027-01-01    # what to change, to switch that day
+## An example
+Run these commands from the project's top folder. Building needs Go 1.23 or later and a C compiler. It writes the program as tmp/main, along with the folder tmp/main.foreign, which has to stay beside it.
 
-`compare` prints a line for each run of days, both ends included. A run goes on for as long as the person's OLD, NEW, DIFFERENCE and WHY all stay the same. Then it prints how many people had each kind of difference:
+    stet build
 
-    PERSON       FROM        TO          OLD               NEW             DIFFERENCE  WHY
-    03-converts  2026-10-17  2027-01-14  twojcik retained  twojcik active  locked out  old: C1 ended
-    03-converts  2027-01-15  onward      no account        twojcik active  locked out  old: retention ran out
+Save four notices in a file. Jo has the contract C1 until the end of March, and starts the permanent job E1 before it runs out. Di's job ends in February, during a suspension that runs on into March.
+
+    cat > tmp/notices.csv <<'END'
+    received,written,person,record,kind,first,last,name
+    2026-01-02,2026-01-02,jo,C1,engagement,2026-01-05,2026-03-31,Jo Smith
+    2026-03-09,2026-03-02,jo,E1,engagement,2026-03-16,,Jo Smith
+    2026-01-02,2026-01-02,di,E1,engagement,2026-01-05,2026-02-27,Di Khan
+    2026-02-16,2026-02-16,di,S1,suspension,2026-02-16,2026-03-13,
+    END
+
+`compare` shows where the two systems differ.
+
+    tmp/main compare tmp/notices.csv
+
+It prints a line for each run of days, and then counts the people with each kind of difference.
+
+    PERSON  FROM        TO          OLD              NEW             DIFFERENCE  WHY
+    di      2026-03-14  2026-05-28  dkhan active     dkhan retained  left open   old: S1 ended
+    di      2026-05-29  onward      dkhan active     no account      left open   old: S1 ended
+    jo      2026-04-01  2026-06-29  jsmith retained  jsmith active   locked out  old: C1 ended
+    jo      2026-06-30  onward      no account       jsmith active   locked out  old: retention ran out
+
+    Treated differently: 2 of 2 people
+    1  locked out
+    1  left open
+
+The old module turns Di's account back on when her suspension ends, though she has left. The new rules keep it *retained*, which means closed but kept, and later delete it. The old module also closes Jo's account when her contract ends, and later deletes it, though she still works there.
+
+Suppose that the new rules take over on May 1. `plan` says what has to change on that day.
+
+    tmp/main plan tmp/notices.csv --changeover 2026-05-01
+
+Di's account has to be closed, and Jo's has to be activated.
+
+    ACTION    PERSON  BEFORE           AFTER           NOTE
+    close     di      dkhan active     dkhan retained
+    activate  jo      jsmith retained  jsmith active
+
+    Accounts to change: 2
+
+## Other commands
+`decide` lists what the new rules do to each account, and when. `invent` makes up notices to try, and `compare` uses 14 invented careers, one of each kind, if you give it no file. With `--each-day`, it prints CSV with a row for each person and day.
+
+    tmp/main decide tmp/notices.csv
+    tmp/main compare tmp/notices.csv --each-day --until 2026-12-31
+    tmp/main invent --careers 500 --seed 7 > tmp/invented.csv
+    tmp/main compare tmp/invented.csv --retention-days 30 --waiting-days 365
+
+`compare` exits with 0 if there are no differences, and with 1 if there are. The other commands exit with 0, and any of them exits with 2 for an error.
+
+## Notices
+A file of notices is CSV, and its days can come in any order. Give `-` as the file to read standard input.
+
+| Column | Meaning |
+|-|-|
+| received, written | When the notice arrived, and when the staff office wrote it |
+| person, record | Ids, in ASCII with no spaces. To correct or end a record, send all of it again |
+| kind | `engagement`, `suspension`, `hold`, or `withdrawal`, which cancels the record |
+| first, last | The record's days, both included. Leave `last` empty if it has no end |
+| name | The person's full name, on an engagement |
+
+Of a record's notices, the one that was written last counts. Notices have no time of day, so **of two that are written on one day, the later arrival wins**, and those received on one day arrive in the file's order. So if an offer and its withdrawal are written on one day and the withdrawal arrives first, the account is opened. That's warned of, as below, unless the record has an older notice for the withdrawal to cancel.
+
+`decide`, `compare` and `plan` warn of each withdrawal for which the whole file has no older engagement, suspension or hold with that person and record id. Older means written on an earlier day, or written on the same day and arriving earlier. They also warn of each suspension or hold notice whose person has no engagement notice anywhere in the file. A later or withdrawn engagement counts as one, and withdrawing the suspension or hold doesn't silence its warning. The warnings go to standard error, in the file's order:
+
+    joiners: warning: line 3: the withdrawal of e1 for jo cancels nothing
+    joiners: warning: line 4: the suspension S1 is for Jo, who has no engagement
+
+They change no account, and neither standard output nor the exit code. `--until` hides none, and a refused file gives only its error.
+
+## Accounts and usernames
+An account is *active* when an engagement covers the day and no suspension applies, and *suspended* when both do. Otherwise it's retained for 90 days, or longer if its owner is due back or on hold, and then deleted. Its username is reserved for the 180 days after that, and during any hold. `--retention-days` and `--waiting-days` change those periods for both systems. A late notice takes effect on the day that it arrives. NOTES.md has the finer rules.
+
+Somebody who comes back after deletion gets a new account with their *last username*. That's the name of their most recently deleted account, however long they were away, and even if their own name has changed. Their own waiting period or hold doesn't keep it from them.
+
+**That name isn't reserved for them any longer than usual, even if they're due back, so they can lose it.** If somebody else has it by then, or it's waiting or on hold for somebody else, they get the first free proposal, and have no claim to an earlier username.
+
+Of those who start on one day, returners get their last usernames first, and a name that several of them want goes to whoever had it last. Then the other returners take proposals, and then newcomers do, each in the order that they were first heard of.
+
+## Reading a comparison
+A line's run of days includes both of its ends. It goes on for as long as the person's OLD, NEW, DIFFERENCE and WHY all stay the same. `--each-day` lists an "onward" run up to `--until`, or else up to the last day on which either system changes any account.
 
 | Difference | The old module's account | The new rules' account |
 |-|-|-|
@@ -39,16 +112,6 @@ A *former owner* is somebody else who had that name from the old module on an ea
 
 The report gives the strongest reason, and among equals the person who had the name last. A difference of status keeps its own label, with this reason after the old module's. **Nobody is named where both systems give the person the same username, so a reuse can go unreported there.**
 
-`--each-day` lists an "onward" run up to `--until`, or else up to the last day on which either system changes any account. The exit code is 0 for no differences, 1 for differences and 2 for an error.
-
-An account is *active*, *suspended*, or *retained*, which means closed but kept. It's retained for 90 days, or longer if its owner is due back or on hold, and then deleted. Its username is reserved for the 180 days after that, and during any hold. `--retention-days` and `--waiting-days` change those periods for both systems. A late notice takes effect on the day that it arrives. NOTES.md has the finer rules.
-
-Somebody who comes back after deletion gets a new account with their *last username*. That's the name of their most recently deleted account, however long they were away, and even if their own name has changed. Their own waiting period or hold doesn't keep it from them.
-
-**That name isn't reserved for them any longer than usual, even if they're due back, so they can lose it.** If somebody else has it by then, or it's waiting or on hold for somebody else, they get the first free proposal, and have no claim to an earlier username.
-
-Of those who start on one day, returners get their last usernames first, and a name that several of them want goes to whoever had it last. Then the other returners take proposals, and then newcomers do, each in the order that they were first heard of.
-
 ## Taking over on a date
 By themselves, the new rules start from no accounts. With `--changeover DATE`, the old module is in charge through the *eve*, the day before DATE, and its accounts at the end of each of those days are the real history. The new rules decide everybody on DATE, in the order that they were first heard of, from every notice received so far.
 - Every account that exists on the eve is inherited, with its username.
@@ -59,44 +122,7 @@ By themselves, the new rules start from no accounts. With `--changeover DATE`, t
 
 `decide` then lists only the changes from DATE on. `compare` sets the old module, carrying on as if nothing had happened, against the changeover, so it lists no earlier day. In judging former owners, the new rules' accounts before DATE are the old module's.
 
-`plan` needs the option. It lists each person whose account at the end of DATE differs from the eve's, or prints `Nothing to change.`, and exits with 0.
-
-    ACTION    PERSON  BEFORE           AFTER            NOTE
-    close     di      dkhan active     dkhan retained
-    suspend   ed      eberg active     eberg suspended
-    activate  cy      cwu retained     cwu active
-    open      ann     no account       jsmith2 active   formerly jsmith
-    delete    flo     fpatel retained  no account
-
-    Accounts to change: 5
-
-Rows come in that order of action, and then by person. A new account is `open` even if it's suspended, and one that goes is `delete` whatever its status was. NOTE gives the person's last username, if the new account has another.
-
-## Notices
-A file of notices is CSV, in any order of days. `-` reads standard input.
-
-    received,written,person,record,kind,first,last,name
-    2026-01-02,2026-01-02,jo,C1,engagement,2026-01-05,2026-03-31,Jo Smith
-    2026-03-09,2026-03-02,jo,E1,engagement,2026-03-16,,Jo Smith
-    2026-05-04,2026-05-04,jo,S1,suspension,2026-05-04,2026-05-29,
-    2026-05-11,2026-05-08,jo,S1,withdrawal,,,
-
-| Column | Meaning |
-|-|-|
-| received, written | When the notice arrived, and when the staff office wrote it |
-| person, record | Ids, in ASCII with no spaces. To correct or end a record, send all of it again |
-| kind | `engagement`, `suspension`, `hold`, or `withdrawal`, which cancels the record |
-| first, last | The record's days, both included. Leave `last` empty if it has no end |
-| name | The person's full name, on an engagement |
-
-Of a record's notices, the one that was written last counts. Notices have no time of day, so **of two that are written on one day, the later arrival wins**, and those received on one day arrive in the file's order. So if an offer and its withdrawal are written on one day and the withdrawal arrives first, the account is opened. That's warned of, as below, unless the record has an older notice for the withdrawal to cancel.
-
-`decide`, `compare` and `plan` warn of each withdrawal for which the whole file has no older engagement, suspension or hold with that person and record id. Older means written on an earlier day, or written on the same day and arriving earlier. They also warn of each suspension or hold notice whose person has no engagement notice anywhere in the file. A later or withdrawn engagement counts as one, and withdrawing the suspension or hold doesn't silence its warning. The warnings go to standard error, in the file's order:
-
-    joiners: warning: line 3: the withdrawal of e1 for jo cancels nothing
-    joiners: warning: line 4: the suspension S1 is for Jo, who has no engagement
-
-They change no account, and neither standard output nor the exit code. `--until` hides none, and a refused file gives only its error.
+`plan` needs the option. It lists each person whose account at the end of DATE differs from the eve's, or prints `Nothing to change.` if there is nobody. Its rows come in the order `close`, `suspend`, `activate`, `open` and `delete`, and then by person. A new account is `open` even if it's suspended, and one that goes is `delete` whatever its status was. NOTE gives the person's last username, if the new account has another.
 
 ## Limits
 - No cell may have a line break (CR or LF), even in quotes, in the header or in an extra column. Such a file is refused, with the line where that row starts. Other quoting and CRLF line endings work.
@@ -132,21 +158,21 @@ These are proved of one function each. Passing their answers along is only teste
 The proofs start from notices and options that have been read, and stop before printing. They're about runs that finish: they don't rule out a panic or an endless loop, and a run ends with an error if Go proposes no free name.
 
 ## What's only tested
-- That runs finish, that an account gets the first free name, and that namesakes choose in turn. These are compared, day by day, with a slow model on generated notices.
-- Which name a returner gets if they can't have their last, the order of the plan, and its notes. These have slow models too.
-- Rule 13, that usernames never change an account's days. Generated notices are decided with shared names and with different ones. The days themselves are proved, by 1, 2 and 4.
-- Rule 14, that no row is read as part of another. A pair of quotes is tried between every two rows and columns of a small file.
-- That no day is listed twice, the order of the list, and the old module's reason for each difference.
-- Joining a person's days into lines. The table is checked against `--each-day`, on generated notices.
-- That full names with the same first proposal get the same later ones, which the search for the first free name relies on.
-- Reading the options and their defaults, reading CSV, handing those to the proved code, and printing.
-- That `decide` is about as fast for namesakes as for people whose names all differ. test/namesakes.py, which needs Python 3.9 or later, times both.
-- The invented careers, the Go module, and passing values to and from it.
+- Runs finish, an account gets the first free name, and namesakes choose in turn. The tests compare these, day by day, with a slow model on generated notices.
+- Slow models also check which name a returner gets if they can't have their last, the order of the plan, and its notes.
+- Usernames never change an account's days, which is rule 13. Generated notices are decided with shared names and with different ones. The days themselves are proved, by rules 1, 2 and 4.
+- No row is read as part of another, which is rule 14. A pair of quotes is tried between every two rows and columns of a small file.
+- `compare` lists no day twice, keeps its list in order, and gives the old module's reason for each difference.
+- It joins a person's days into as few lines as it can. The table is checked against `--each-day`, on generated notices.
+- Full names with the same first proposal get the same later ones, which the search for the first free name relies on.
+- `decide` is about as fast for namesakes as for people whose names all differ. test/namesakes.py, which needs Python 3.9 or later, times both.
+- Only tests cover reading the options and their defaults, reading CSV, handing those to the proved code, and printing.
+- The same goes for the invented careers, the Go module, and passing values to and from it.
 
 ## What's checked at run time
-- That notices are in order of arrival when they're decided.
-- The form of each username that Go returns, and the order of its steps.
-- That before a changeover, the old module only has accounts for people who have been heard of, and never gives out a name that somebody has.
+- Notices are in order of arrival when they're decided.
+- Each username that Go returns has the right form, and its steps are in order.
+- Before a changeover, the old module only has accounts for people who have been heard of, and never gives out a name that somebody has.
 
 ## Speed
 15,000 invented careers take about half a second to compare, and 100,000, which share 480 names, take about 10 seconds.
@@ -156,3 +182,10 @@ All names with no Latin letters compete for `user`, but the new rules take about
 The old module tries every earlier namesake's username for each new account, so its time grows with the square of the number who compete for one. 15,000 who start together take about 17 seconds in `compare`, and the two files above take about a minute or more. Looking for former owners grows with the square of the number who have had one name, and 15,000 in turn take 2 to 4 seconds.
 
 With a changeover, `decide` and `plan` run the old module too, up to the eve. So many namesakes slow them as well, and those 100,000 careers take them 6 to 9 seconds, where `decide` otherwise takes 3 or 4.
+
+## Working on it
+Check a change with `stet prove --thorough`, and then `stet test --thorough --scripts`.
+- The old module is in oldaccounts/. Its faults are what's being compared, so don't mend them.
+- src/notice_file.stet reads the notices, and src/replay.stet takes them through the new rules a day at a time. src/directory.stet decides each account, and src/usernames.stet names it.
+- src/comparison.stet and src/plan.stet work from those decisions, and src/report.stet prints the results.
+- src/proofs/ has the terms and lemmas of the proofs, and src/end_to_end/ tests the whole command.
