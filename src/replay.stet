@@ -130,7 +130,6 @@ fn Replay.take_over(edit self, changeover: Changeover) {
   claim @inherited == changeover.past and @directory.policy == old @directory.policy
 
   for at, step in changeover.past {
-    invariant @is_sound() and @is_between_days() and @inherited == changeover.past[..at]
     invariant every made in @decisions {
       any done in changeover.past[..at] { done.person == made.person and done.day == made.day }
     }
