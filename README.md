@@ -60,6 +60,8 @@ Di's account has to be closed, and Jo's has to be activated.
 `compare` exits with 0 if there are no differences, and with 1 if there are. The other commands exit with 0, and any of them exits with 2 for an error.
 
 ## Notices
+Each notice states or withdraws one of a person's *records*. An *engagement* is a job or a contract, a *suspension* turns their account off for a time, and a *hold* keeps their account and usernames from being given up.
+
 A file of notices is CSV, and its days can come in any order. Give `-` as the file to read standard input.
 
 | Column | Meaning |
